@@ -1,0 +1,98 @@
+// The tree of series, boxes and folders, and who owns each folder.
+import time { Date }
+import ./amounts { Pages }
+import ./refusal { Refusal }
+
+pub type Id = Text where not it.is_empty(), "can't be empty"
+
+// A series or a box.
+pub data Container { id: Id, parent: Id, title: Text = "" }
+
+// A deposit still belongs to the family. A gift belongs to the archive.
+pub type Tenure = deposit | gift
+
+pub data Folder {
+  id: Id,
+  parent: Id,
+  title: Text = "",
+  pages: Pages,
+  received: Date,
+  tenure: Tenure,
+}
+
+type Level = collection | series | box | folder
+
+table can_hold(outer: Level, inner: Level) -> Bool {
+  :collection or :series | _       => true
+  :box                   | :folder => true
+  _                      | _       => false
+}
+
+// The collection itself, or a series, a box or a folder in it.
+type Part { level: Level, children: List<Text> = [] }
+
+pub type Collection {
+  parts: Map<Text, Part>,
+  pub readonly folders: Map<Text, Folder> = Map(),
+  pub readonly gifts: Set<Text> = Set(),
+  // This is kept so that no sum of pages can overflow.
+  total_pages: Int = 0,
+}
+  // A gift is a gift for good.
+  claim every method {
+    every id in old @gifts { @gifts.has(id) }
+  }
+
+// `id` names the whole collection, which is the parent of its outermost parts.
+pub fn Collection.new(id: Id) -> Collection {
+  Collection { parts: Map.of_pairs([(Text(id), Part { level: :collection })]) }
+}
+
+pub fn Collection.add_series(edit self, series: Container) {
+  add_part(edit @parts, series.id, series.parent, :series)
+}
+
+pub fn Collection.add_box(edit self, box: Container) {
+  add_part(edit @parts, box.id, box.parent, :box)
+}
+
+pub fn Collection.add_folder(edit self, folder: Folder) {
+  claim if succeeds and folder.tenure is :gift { @gifts.has(folder.id) }
+
+  total_pages = @total_pages.checked_add(folder.pages) else fail Refusal.too_many_pages
+  add_part(edit @parts, folder.id, folder.parent, :folder)
+  @total_pages = total_pages
+  @folders[folder.id] = folder
+  if folder.tenure is :gift { @gifts.add(folder.id) }
+}
+
+fn add_part(edit parts: Map<Text, Part>, id: Str, parent_id: Str, level: Level) {
+  if parts.has(id) { fail Refusal.duplicate_id(id) }
+  edit parent = parts.get(parent_id) else fail Refusal.unknown_part(parent_id)
+  if not can_hold(parent.level, level) { fail Refusal.misplaced(id, parent_id) }
+
+  parent.children.push(id)
+  parts[id] = Part { level }
+}
+
+// Returns the folders at or below a part, in shelf order: each series and box is a run of its own.
+pub fn Collection.folders_in(self, part_id: Str) -> List<Folder> {
+  if not @parts.has(part_id) { fail Refusal.unknown_part(part_id) }
+
+  var found = List<Folder>(), pending: List<Str> = [part_id]
+  while pending.pop() is some(id) {
+    if @folders.get(id) is some(folder) { found.push(folder) }
+    part = @parts.get(id) else panic("every child is a part")
+    for child in reverse part.children { pending.push(child) }
+  }
+
+  found
+}
+
+// Gives the archive every folder that it now holds in a part.
+pub fn Collection.give(edit self, part_id: Str) {
+  held = @folders_in(part_id)
+  if held.is_empty() { fail Refusal.nothing_held(part_id) }
+
+  for folder in held { @gifts.add(folder.id) }
+}

@@ -1,0 +1,57 @@
+import ./samples { folder }
+
+// The folders aren't added in shelf order.
+fn letters() -> Collection {
+  var collection = Collection.new("hale")
+  collection.add_series(Container { id: "letters", parent: "hale" })
+  collection.add_series(Container { id: "war", parent: "letters" })
+  collection.add_box(Container { id: "box", parent: "war" })
+  collection.add_folder(folder("a", "box", 10))
+  collection.add_folder(folder("c", "letters", 30, :gift))
+  collection.add_folder(folder("b", "box", 20))
+  collection
+}
+
+fn ids(folders: [Folder]) -> List<Text> { folders.map(each_folder => Text(each_folder.id)) }
+
+test "a part's folders are listed in shelf order" {
+  collection = letters()
+  expect ids(collection.folders_in(each("hale", "letters"))) == ["a", "b", "c"]
+  expect ids(collection.folders_in("war")) == ["a", "b"]
+  expect ids(collection.folders_in("b")) == ["b"]
+  expect collection.folders_in("x") fails :unknown_part("x")
+}
+
+test "a part that doesn't fit is refused, and changes nothing" {
+  var collection = letters()
+  expect collection.add_box(Container { id: "a", parent: "war" }) fails :duplicate_id("a")
+  expect collection.add_box(Container { id: "x", parent: "x" }) fails :unknown_part("x")
+  expect collection.add_box(Container { id: "x", parent: "box" }) fails :misplaced("x", "box")
+  expect collection.add_series(Container { id: "x", parent: "box" }) fails :misplaced("x", "box")
+  expect collection.add_folder(folder("x", "a", 1)) fails :misplaced("x", "a")
+  expect collection.add_folder(folder("x", "box", Int.max_value())) fails :too_many_pages
+  expect collection == letters()
+}
+
+test "a gift covers what its part holds, and not what's deposited there later" {
+  var collection = letters()
+  collection.give("war")
+  collection.add_folder(folder("d", "box", 5))
+  expect collection.gifts.keys() == ["c", "a", "b"]
+}
+
+test "an empty box can't be given" {
+  var collection = letters()
+  collection.add_box(Container { id: "empty", parent: "hale" })
+  expect collection.give("empty") fails :nothing_held("empty")
+}
+
+test "series can be nested very deeply" {
+  var collection = Collection.new("0")
+  for depth in 1..=20_000 {
+    collection.add_series(Container { id: "{depth}", parent: "{depth - 1}" })
+  }
+
+  collection.add_folder(folder("a", "20000", 1))
+  expect ids(collection.folders_in("0")) == ["a"]
+}
