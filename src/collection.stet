@@ -1,6 +1,7 @@
 // The tree of series, boxes and folders, and who owns each folder.
 import time { Date }
 import ./amounts { Pages }
+import ./bill { Release }
 import ./refusal { Refusal }
 
 pub type Id = Text where not it.is_empty(), "can't be empty"
@@ -20,6 +21,12 @@ pub data Folder {
   tenure: Tenure,
 }
 
+// A folder counts as withdrawn from the day of its request, even while it waits to be released.
+pub data Departure { requested: Date, released: Date }
+
+// What a request's parts hold: the folders that can go, and the gifts that have to stay.
+pub data Selection { folders: List<Folder>, gifts: List<Text> }
+
 type Level = collection | series | box | folder
 
 table can_hold(outer: Level, inner: Level) -> Bool {
@@ -35,9 +42,11 @@ pub type Collection {
   parts: Map<Text, Part>,
   pub readonly folders: Map<Text, Folder> = Map(),
   pub readonly gifts: Set<Text> = Set(),
+  pub readonly withdrawn: Map<Text, Departure> = Map(),
   // This is kept so that no sum of pages can overflow.
   total_pages: Int = 0,
 }
+  claim every id, _ in @withdrawn { @parts.has(id) and not @gifts.has(id) }
   // A gift is a gift for good.
   claim every method {
     every id in old @gifts { @gifts.has(id) }
@@ -91,8 +100,59 @@ pub fn Collection.folders_in(self, part_id: Str) -> List<Folder> {
 
 // Gives the archive every folder that it now holds in a part.
 pub fn Collection.give(edit self, part_id: Str) {
-  held = @folders_in(part_id)
+  held = @folders_in(part_id).filter(folder => not @withdrawn.has(folder.id))
   if held.is_empty() { fail Refusal.nothing_held(part_id) }
 
   for folder in held { @gifts.add(folder.id) }
+}
+
+pub fn Collection.can_withdraw(self, id: Str) -> Bool {
+  @parts.has(id) and not @gifts.has(id) and not @withdrawn.has(id)
+}
+
+// Finds the folders that a request takes, each once and in the order asked for. Every part that's
+// named has to hold something that can go, so that a family is never left to think that it has
+// asked for papers that won't come.
+pub fn Collection.select(self, part_ids: [Text], requested: Date) -> Selection {
+  claim if succeeds {
+    every folder in result.folders { @can_withdraw(folder.id) }
+  }
+
+  if part_ids.is_empty() { fail Refusal.empty_request }
+
+  var folders = Map<Text, Folder>(), gifts = Set<Text>()
+  for part_id in part_ids {
+    contents = @folders_in(part_id)
+    given = contents.filter(folder => @gifts.has(folder.id))
+    deposited = contents.filter(folder => @can_withdraw(folder.id))
+    if deposited.is_empty() {
+      fail if given.is_empty() {
+        Refusal.nothing_held(part_id)
+      } else {
+        Refusal.given_outright(part_id)
+      }
+    }
+
+    for folder in given { gifts.add(folder.id) }
+    for folder in deposited {
+      if requested < folder.received { fail Refusal.not_yet_received(folder.id, folder.received) }
+      folders[folder.id] = folder
+    }
+  }
+
+  Selection { folders: folders.values(), gifts: gifts.keys() }
+}
+
+pub fn Collection.mark_withdrawn(edit self, releases: Map<Text, Release>, requested: Date) {
+  proved require every id, _ in releases { @can_withdraw(id) }
+
+  claim every id: Text {
+    @withdrawn.has(id) == ((old @withdrawn).has(id) or releases.has(id))
+  }
+
+  claim identical(self, Collection { ..old self, withdrawn: @withdrawn })
+
+  for id, release in releases {
+    @withdrawn[id] = Departure { requested, released: release.date }
+  }
 }

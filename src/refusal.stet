@@ -1,4 +1,5 @@
 // The one way in which the library fails. A call that's refused changes nothing.
+import time { Date }
 
 pub type Refusal =
   | unknown_part(Text)
@@ -6,6 +7,11 @@ pub type Refusal =
   | misplaced(part: Text, parent: Text)
   | nothing_held(part: Text)
   | too_many_pages
+  | empty_request
+  | given_outright(part: Text)
+  | not_yet_received(folder: Text, received: Date)
+  | before_last_request(last: Date)
+  | past_the_calendar
 
 pub Refusal is Shown {
   fn text(self) -> Text {
@@ -16,6 +22,11 @@ pub Refusal is Shown {
         "\"{part}\" can't go in \"{parent}\": a box holds only folders, and a folder only pages"
       :nothing_held(part) => "the archive holds no papers in \"{part}\""
       :too_many_pages => "the collection has more pages than can be counted"
+      :empty_request => "the request names no papers"
+      :given_outright(part) => "\"{part}\" was given to the archive, and can't be withdrawn"
+      :not_yet_received(folder, received) => "\"{folder}\" wasn't received until {received}"
+      :before_last_request(last) => "a request can't be dated before the last one, of {last}"
+      :past_the_calendar => "the notice would end after the year 9999"
     }
   }
 }
