@@ -1,5 +1,6 @@
 // A withdrawal request, and the answer to it.
 import time { Date }
+import ./amounts { Money }
 
 pub data Request {
   date: Date,
@@ -10,10 +11,16 @@ pub data Request {
 // The earliest day on which a folder can leave.
 pub data Release { date: Date }
 
+// What one folder owes toward one piece of work.
+pub data Charge { folder: Text, share: Money, amount: Money }
+
 pub data Bill {
   request: Request,
   // By folder.
   releases: Map<Text, Release>,
   // The folders in the request's parts that stay, because they were given to the archive.
   gifts: List<Text>,
+  // By work. Work on none of the folders is left out.
+  charges: Map<Text, List<Charge>>,
+  total: Money,
 }

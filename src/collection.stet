@@ -98,6 +98,21 @@ pub fn Collection.folders_in(self, part_id: Str) -> List<Folder> {
   found
 }
 
+// Returns the folders that work or a grant of this date covers. There's always at least one.
+pub fn Collection.held_on(self, part_id: Str, date: Date) -> List<Folder> {
+  held = @folders_in(part_id).filter(folder => {
+    folder.received <= date and not @was_withdrawn_before(folder.id, date)
+  })
+
+  if held.is_empty() { fail Refusal.nothing_held_on(part_id, date) }
+
+  held
+}
+
+pub fn Collection.was_withdrawn_before(self, id: Str, date: Date) -> Bool {
+  @withdrawn.get(id) is some(departure) and departure.requested < date
+}
+
 // Gives the archive every folder that it now holds in a part.
 pub fn Collection.give(edit self, part_id: Str) {
   held = @folders_in(part_id).filter(folder => not @withdrawn.has(folder.id))

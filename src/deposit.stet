@@ -2,16 +2,23 @@
 //
 // Record things in the order in which the archive learns of them. Every method that can be refused
 // fails with a `Refusal`, and then changes nothing.
+import time { Date }
 import ./agreement { Agreement }
-import ./bill { Bill, Release, Request }
+import ./amounts { Money }
+import ./bill { Bill, Charge, Release, Request }
 import ./collection { Collection, Container, Folder }
+import ./costs { Cost, Work }
 import ./refusal { Refusal }
 
 pub type Deposit {
   pub readonly agreement: Agreement,
   pub readonly collection: Collection,
+  // By work.
+  pub readonly costs: Map<Text, Cost> = Map(),
   // Every bill that has been issued, oldest first.
   pub readonly bills: List<Bill> = [],
+  // This is kept so that no bill's total can overflow.
+  total_recorded: Money = 0,
 }
   // No bill releases a gift.
   claim every bill in @bills {
@@ -41,6 +48,14 @@ pub fn Deposit.add_folder(edit self, folder: Folder) { @collection.add_folder(fo
 // Records that the family has given the archive every folder that it now holds in a part.
 pub fn Deposit.give(edit self, part_id: Str) { @collection.give(part_id) }
 
+// Divides the work's cost among the folders that its part held on that day.
+pub fn Deposit.record_work(edit self, work: Work) {
+  if @costs.has(work.id) { fail Refusal.duplicate_id(work.id) }
+  folders = @collection.held_on(work.part, work.date)
+  @total_recorded = @total_recorded.checked_add(work.cost) else fail Refusal.too_much_money
+  @costs[work.id] = Cost.apportion(work, folders)
+}
+
 // Returns the bill that `withdraw` would issue.
 pub fn Deposit.quote(self, request: Request) -> Bill {
   claim if succeeds {
@@ -54,7 +69,24 @@ pub fn Deposit.quote(self, request: Request) -> Bill {
   selection = @collection.select(request.parts, request.date)
   ready = @agreement.end_of_notice(request.date)
   releases = Map.of(selection.folders, folder => (Text(folder.id), Release { date: ready }))
-  Bill { request, releases, gifts: selection.gifts }
+  charges = @charges_for(releases, request.date)
+  total = charges.values().sum(lines => lines.sum(charge => charge.amount))
+  Bill { request, releases, gifts: selection.gifts, charges, total }
+}
+
+fn Deposit.charges_for(
+  self,
+  releases: Map<Text, Release>,
+  requested: Date,
+) -> Map<Text, List<Charge>> {
+  var charges = Map<Text, List<Charge>>()
+  for id, cost in @costs {
+    if cost.work.date > requested { continue }
+    lines = cost.charges(releases)
+    if not lines.is_empty() { charges[id] = lines }
+  }
+
+  charges
 }
 
 // Issues the bill for a request. Its folders count as withdrawn from now on.

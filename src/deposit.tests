@@ -1,3 +1,5 @@
+import ./collection { Id }
+import ./amounts { Hundredths }
 import ./samples { day, folder }
 
 // hale
@@ -58,4 +60,62 @@ test "requests come in the order of their dates" {
   _ = deposit.withdraw(ask(["a"], "2020-06-01"))
   expect deposit.quote(ask(["b"], "2020-05-31")) fails :before_last_request(_)
   expect deposit.quote(ask(["b"], "2020-06-01")).releases.has("b")
+}
+
+fn work(id: Id, part: Id, cost: Money, date: Str = "2015-01-01") -> Work {
+  Work { id, part, kind: :cataloging, date: day(date), cost }
+}
+
+fn shares(deposit: Deposit, work_id: Str) -> List<Text> {
+  deposit.costs[work_id].shares.map(share => "{share.folder} {share.amount}")
+}
+
+test "work at each level is billed by pages, and the archive bears a gift's share" {
+  var deposit = hale()
+  deposit.record_work(work("survey", "hale", 1000))
+  deposit.record_work(work("listing", "letters", 100))
+  deposit.record_work(work("repair", "d", 7))
+  expect shares(deposit, "listing") == ["a 16.66", "b 33.34", "c 50.00"]
+
+  bill = deposit.quote(ask(["letters"]))
+  expect bill.charges.keys() == ["survey", "listing"]
+  expect bill.charges["survey"].map(charge => charge.amount) == [100, 200]
+  expect bill.total == 350
+}
+
+test "a folder that arrives between two requests doesn't shift a cost" {
+  var deposit = hale()
+  deposit.record_work(work("listing", "box", 90))
+  expect deposit.withdraw(ask(["a"])).total == 30
+  deposit.add_folder(folder("e", "box", 1000))
+  expect deposit.withdraw(ask(["box"])).total == 60
+}
+
+test "work is shared only by the folders that were held on its day" {
+  var deposit = hale()
+  deposit.add_folder(Folder { ..folder("e", "box", 20), received: day("2021-01-01") })
+  _ = deposit.withdraw(ask(["a"], "2020-06-01"))
+  deposit.record_work(work("same day", "box", 60, "2020-06-01"))
+  deposit.record_work(work("next day", "box", 60, "2020-06-02"))
+  deposit.record_work(work("next year", "box", 60, "2021-01-01"))
+  expect shares(deposit, "same day") == ["a 20.00", "b 40.00"]
+  expect shares(deposit, "next day") == ["b 60.00"]
+  expect shares(deposit, "next year") == ["b 30.00", "e 30.00"]
+}
+
+test "work that's dated after a request isn't billed to it" {
+  var deposit = hale()
+  deposit.record_work(work("repair", "a", 5, "2020-06-02"))
+  expect deposit.quote(ask(["a"], "2020-06-01")).total == 0
+  expect deposit.quote(ask(["a"], "2020-06-02")).total == 5
+}
+
+test "work that can't be divided or counted is refused" {
+  var deposit = hale()
+  most = Hundredths.units(Int.max_value())
+  deposit.record_work(work("all", "box", most))
+  expect deposit.record_work(work("all", "a", 0)) fails :duplicate_id("all")
+  expect deposit.record_work(work("early", "a", 0, "2009-12-31")) fails :nothing_held_on("a", _)
+  expect deposit.record_work(work("more", "a", 0.01)) fails :too_much_money
+  expect deposit.quote(ask(["box"])).total == most
 }

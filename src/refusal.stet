@@ -6,7 +6,9 @@ pub type Refusal =
   | duplicate_id(Text)
   | misplaced(part: Text, parent: Text)
   | nothing_held(part: Text)
+  | nothing_held_on(part: Text, date: Date)
   | too_many_pages
+  | too_much_money
   | empty_request
   | given_outright(part: Text)
   | not_yet_received(folder: Text, received: Date)
@@ -21,6 +23,8 @@ pub Refusal is Shown {
       :misplaced(part, parent) =>
         "\"{part}\" can't go in \"{parent}\": a box holds only folders, and a folder only pages"
       :nothing_held(part) => "the archive holds no papers in \"{part}\""
+      :nothing_held_on(part, date) => "the archive held no papers in \"{part}\" on {date}"
+      :too_much_money => "the amounts add up to more than can be counted"
       :too_many_pages => "the collection has more pages than can be counted"
       :empty_request => "the request names no papers"
       :given_outright(part) => "\"{part}\" was given to the archive, and can't be withdrawn"

@@ -1,0 +1,46 @@
+// Work that the archive has done, each folder's share of its cost, and what that share is billed
+// at.
+import time { Date }
+import ./amounts { Money, divide }
+import ./bill { Charge, Release }
+import ./collection { Folder, Id }
+
+pub type WorkKind = cataloging | conservation
+
+pub data Work {
+  id: Id,
+  // The series, box or folder that was worked on, or the whole collection.
+  part: Id,
+  kind: WorkKind,
+  date: Date,
+  cost: Money,
+}
+
+pub data Share { folder: Text, amount: Money }
+
+// The shares are fixed when the work is recorded. If they were worked out for each request, a
+// folder that came or went in between would shift them, and part of the cost could be billed twice.
+pub type Cost { pub readonly work: Work, pub readonly shares: List<Share> }
+  claim @shares.sum(share => share.amount.units) == @work.cost.units
+
+pub fn Cost.apportion(work: Work, folders: [Folder]) -> Cost {
+  require not folders.is_empty()
+
+  claim result.work == work and result.shares.size == folders.size
+  claim every at, share in result.shares { share.folder == folders[at].id }
+
+  amounts = divide(work.cost, folders.map(folder => folder.pages))
+  shares = List.filled_by(folders.size, at => Share { folder: folders[at].id, amount: amounts[at] })
+  Cost { work, shares }
+}
+
+// Returns a charge for the share of each folder that's being released.
+pub fn Cost.charges(self, releases: Map<Text, Release>) -> List<Charge> {
+  var charges = List<Charge>()
+  for share in @shares {
+    if not releases.has(share.folder) { continue }
+    charges.push(Charge { folder: share.folder, share: share.amount, amount: share.amount })
+  }
+
+  charges
+}
