@@ -11,8 +11,13 @@ pub data Request {
 // The earliest day on which a folder can leave.
 pub data Release { date: Date }
 
+// Why a charge is what it is.
+pub type Basis =
+  | years_open(Size)  // The share is reduced for this many full years of public access.
+  | term_ended        // The folder isn't taken back early, so it owes nothing.
+
 // What one folder owes toward one piece of work.
-pub data Charge { folder: Text, share: Money, amount: Money }
+pub data Charge { folder: Text, share: Money, basis: Basis, amount: Money }
 
 pub data Bill {
   request: Request,

@@ -42,6 +42,8 @@ pub type Collection {
   parts: Map<Text, Part>,
   pub readonly folders: Map<Text, Folder> = Map(),
   pub readonly gifts: Set<Text> = Set(),
+  // The day on which each folder was first opened to the public.
+  pub readonly opened: Map<Text, Date> = Map(),
   pub readonly withdrawn: Map<Text, Departure> = Map(),
   // This is kept so that no sum of pages can overflow.
   total_pages: Int = 0,
@@ -113,12 +115,24 @@ pub fn Collection.was_withdrawn_before(self, id: Str, date: Date) -> Bool {
   @withdrawn.get(id) is some(departure) and departure.requested < date
 }
 
-// Gives the archive every folder that it now holds in a part.
-pub fn Collection.give(edit self, part_id: Str) {
+fn Collection.held_now(self, part_id: Str) -> List<Folder> {
   held = @folders_in(part_id).filter(folder => not @withdrawn.has(folder.id))
   if held.is_empty() { fail Refusal.nothing_held(part_id) }
 
-  for folder in held { @gifts.add(folder.id) }
+  held
+}
+
+// Gives the archive every folder that it now holds in a part.
+pub fn Collection.give(edit self, part_id: Str) {
+  for folder in @held_now(part_id) { @gifts.add(folder.id) }
+}
+
+// Opens every folder that the archive now holds in a part. A folder's earliest opening counts.
+pub fn Collection.open(edit self, part_id: Str, date: Date) {
+  for folder in @held_now(part_id) {
+    edit opened = @opened.get_or_insert(folder.id, date)
+    if date < opened { opened = date }
+  }
 }
 
 pub fn Collection.can_withdraw(self, id: Str) -> Bool {

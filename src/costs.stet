@@ -1,8 +1,9 @@
 // Work that the archive has done, each folder's share of its cost, and what that share is billed
 // at.
 import time { Date }
+import ./agreement { Agreement }
 import ./amounts { Money, divide }
-import ./bill { Charge, Release }
+import ./bill { Basis, Charge, Release }
 import ./collection { Folder, Id }
 
 pub type WorkKind = cataloging | conservation
@@ -34,13 +35,38 @@ pub fn Cost.apportion(work: Work, folders: [Folder]) -> Cost {
   Cost { work, shares }
 }
 
-// Returns a charge for the share of each folder that's being released.
-pub fn Cost.charges(self, releases: Map<Text, Release>) -> List<Charge> {
+// Returns a charge for the share of each folder that's being released. `opened` has the day on
+// which each folder was opened to the public.
+pub fn Cost.charges(
+  self,
+  releases: Map<Text, Release>,
+  opened: Map<Text, Date>,
+  agreement: Agreement,
+) -> List<Charge> {
   var charges = List<Charge>()
   for share in @shares {
-    if not releases.has(share.folder) { continue }
-    charges.push(Charge { folder: share.folder, share: share.amount, amount: share.amount })
+    release = releases.get(share.folder) else continue
+    basis = @work.basis(opened.get(share.folder), release.date, agreement)
+    amount: Money = match basis {
+      :years_open(years) => agreement.reduce(share.amount, years)
+      :term_ended => 0
+    }
+
+    charges.push(Charge { folder: share.folder, share: share.amount, basis, amount })
   }
 
   charges
+}
+
+fn Work.basis(self, opened: Date?, released: Date, agreement: Agreement) -> Basis {
+  if released >= agreement.term_ends { return :term_ended }
+
+  :years_open(@years_open(opened, released))
+}
+
+// Counts the full years for which the public has had the use of this work.
+fn Work.years_open(self, opened: Date?, released: Date) -> Size {
+  opening = opened else return 0
+  since = if opening < @date { @date } else { opening }
+  if released < since { 0 } else { since.months_until(released) / 12 }
 }

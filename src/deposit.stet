@@ -48,6 +48,9 @@ pub fn Deposit.add_folder(edit self, folder: Folder) { @collection.add_folder(fo
 // Records that the family has given the archive every folder that it now holds in a part.
 pub fn Deposit.give(edit self, part_id: Str) { @collection.give(part_id) }
 
+// Records that every folder that the archive now holds in a part is open to the public from `date`.
+pub fn Deposit.open(edit self, part_id: Str, date: Date) { @collection.open(part_id, date) }
+
 // Divides the work's cost among the folders that its part held on that day.
 pub fn Deposit.record_work(edit self, work: Work) {
   if @costs.has(work.id) { fail Refusal.duplicate_id(work.id) }
@@ -82,7 +85,7 @@ fn Deposit.charges_for(
   var charges = Map<Text, List<Charge>>()
   for id, cost in @costs {
     if cost.work.date > requested { continue }
-    lines = cost.charges(releases)
+    lines = cost.charges(releases, @collection.opened, @agreement)
     if not lines.is_empty() { charges[id] = lines }
   }
 

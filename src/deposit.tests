@@ -1,3 +1,4 @@
+import ./bill { Basis }
 import ./collection { Id }
 import ./amounts { Hundredths }
 import ./samples { day, folder }
@@ -8,7 +9,13 @@ import ./samples { day, folder }
 //     c (30, a gift)
 //   d (40)
 fn hale() -> Deposit {
-  var deposit = Deposit.new(Agreement { collection: "hale", notice_days: 30 })
+  var deposit = Deposit.new(Agreement {
+    collection: "hale",
+    term_ends: day("2040-01-01"),
+    notice_days: 30,
+    percent_off_per_year: 7.5,
+  })
+
   deposit.add_series(Container { id: "letters", parent: "hale" })
   deposit.add_box(Container { id: "box", parent: "letters" })
   deposit.add_folder(folder("a", "box", 10))
@@ -118,4 +125,48 @@ test "work that can't be divided or counted is refused" {
   expect deposit.record_work(work("early", "a", 0, "2009-12-31")) fails :nothing_held_on("a", _)
   expect deposit.record_work(work("more", "a", 0.01)) fails :too_much_money
   expect deposit.quote(ask(["box"])).total == most
+}
+
+fn charge_for_a(deposit: Deposit, requested: Str) -> (Basis, Money) {
+  charge = deposit.quote(ask(["a"], requested)).charges["repair"][0]
+  (charge.basis, charge.amount)
+}
+
+fn repaired_in_2015() -> Deposit {
+  var deposit = hale()
+  deposit.record_work(work("repair", "a", 100.01, "2015-01-01"))
+  deposit
+}
+
+test "each full year of access before the release takes a part off" {
+  var deposit = repaired_in_2015()
+  expect charge_for_a(deposit, "2020-06-01") == (:years_open(0), 100.01)
+
+  deposit.open("letters", day("2018-07-01"))
+  expect charge_for_a(deposit, "2016-01-01") == (:years_open(0), 100.01)
+  expect charge_for_a(deposit, "2020-05-31") == (:years_open(1), 92.50)
+  expect charge_for_a(deposit, "2020-06-01") == (:years_open(2), 85.00)
+  expect charge_for_a(deposit, "2031-06-01") == (:years_open(13), 2.50)
+  expect charge_for_a(deposit, "2032-06-01") == (:years_open(14), 0)
+}
+
+test "access counts from the earliest opening, but not from before the work" {
+  var deposit = repaired_in_2015()
+  deposit.open("a", day("2018-01-01"))
+  deposit.open("hale", day("2011-01-01"))
+  deposit.open("box", day("2019-01-01"))
+  expect charge_for_a(deposit, "2020-06-01") == (:years_open(5), 62.50)
+}
+
+test "a year from 29 February is full on 1 March" {
+  var deposit = repaired_in_2015()
+  deposit.open("a", day("2016-02-29"))
+  expect charge_for_a(deposit, "2017-01-29").0 == :years_open(0)
+  expect charge_for_a(deposit, "2017-01-30").0 == :years_open(1)
+}
+
+test "papers that are released once the term has ended owe nothing for work" {
+  deposit = repaired_in_2015()
+  expect charge_for_a(deposit, "2039-12-01") == (:years_open(0), 100.01)
+  expect charge_for_a(deposit, "2039-12-02") == (:term_ended, 0)
 }
