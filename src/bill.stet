@@ -19,6 +19,17 @@ pub type Basis =
 // What one folder owes toward one piece of work.
 pub data Charge { folder: Text, share: Money, basis: Basis, amount: Money }
 
+pub type Outcome =
+  | satisfied      // Enough stays.
+  | ended          // The condition is over by the time that anything leaves.
+  | repaid         // Too little stays, so this bill repays the grant.
+  | repaid_before  // An earlier bill repaid it, so it has no condition left.
+  // Too little stays, but not because of this request. That takes a grant that was recorded late.
+  | already_short
+
+// How a grant stands after a request. `kept_pages` are those that stay until the grant ends.
+pub data GrantCheck { covered_pages: Int, kept_pages: Int, outcome: Outcome, amount: Money }
+
 pub data Bill {
   request: Request,
   // By folder.
@@ -27,5 +38,11 @@ pub data Bill {
   gifts: List<Text>,
   // By work. Work on none of the folders is left out.
   charges: Map<Text, List<Charge>>,
+  // By grant, for every grant that had been awarded by the day of the request.
+  grants: Map<Text, GrantCheck>,
   total: Money,
+}
+
+pub fn Bill.repays(self, grant_id: Str) -> Bool {
+  @grants.get(grant_id) is some(check) and check.outcome is :repaid
 }

@@ -5,9 +5,10 @@
 import time { Date }
 import ./agreement { Agreement }
 import ./amounts { Money }
-import ./bill { Bill, Charge, Release, Request }
+import ./bill { Bill, Charge, GrantCheck, Release, Request }
 import ./collection { Collection, Container, Folder }
 import ./costs { Cost, Work }
+import ./grants { Grant, Pledge }
 import ./refusal { Refusal }
 
 pub type Deposit {
@@ -15,6 +16,8 @@ pub type Deposit {
   pub readonly collection: Collection,
   // By work.
   pub readonly costs: Map<Text, Cost> = Map(),
+  // By grant.
+  pub readonly pledges: Map<Text, Pledge> = Map(),
   // Every bill that has been issued, oldest first.
   pub readonly bills: List<Bill> = [],
   // This is kept so that no bill's total can overflow.
@@ -59,6 +62,14 @@ pub fn Deposit.record_work(edit self, work: Work) {
   @costs[work.id] = Cost.apportion(work, folders)
 }
 
+// Pledges the folders that the grant's part held on the day of its award.
+pub fn Deposit.record_grant(edit self, grant: Grant) {
+  if @pledges.has(grant.id) { fail Refusal.duplicate_id(grant.id) }
+  folders = @collection.held_on(grant.part, grant.awarded)
+  @total_recorded = @total_recorded.checked_add(grant.amount) else fail Refusal.too_much_money
+  @pledges[grant.id] = Pledge.new(grant, folders)
+}
+
 // Returns the bill that `withdraw` would issue.
 pub fn Deposit.quote(self, request: Request) -> Bill {
   claim if succeeds {
@@ -73,8 +84,10 @@ pub fn Deposit.quote(self, request: Request) -> Bill {
   ready = @agreement.end_of_notice(request.date)
   releases = Map.of(selection.folders, folder => (Text(folder.id), Release { date: ready }))
   charges = @charges_for(releases, request.date)
+  grants = @check_grants(releases, request.date, ready)
   total = charges.values().sum(lines => lines.sum(charge => charge.amount))
-  Bill { request, releases, gifts: selection.gifts, charges, total }
+    + grants.values().sum(check => check.amount)
+  Bill { request, releases, gifts: selection.gifts, charges, grants, total }
 }
 
 fn Deposit.charges_for(
@@ -91,6 +104,23 @@ fn Deposit.charges_for(
 
   charges
 }
+
+fn Deposit.check_grants(
+  self,
+  releases: Map<Text, Release>,
+  requested: Date,
+  ready: Date,
+) -> Map<Text, GrantCheck> {
+  var checks = Map<Text, GrantCheck>()
+  for id, pledge in @pledges {
+    if pledge.grant.awarded > requested { continue }
+    checks[id] = pledge.check(@collection, releases, ready, @is_repaid(id))
+  }
+
+  checks
+}
+
+pub fn Deposit.is_repaid(self, grant_id: Str) -> Bool { @bills.any(bill => bill.repays(grant_id)) }
 
 // Issues the bill for a request. Its folders count as withdrawn from now on.
 pub fn Deposit.withdraw(edit self, request: Request) -> Bill {

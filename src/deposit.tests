@@ -1,6 +1,6 @@
 import ./bill { Basis }
 import ./collection { Id }
-import ./amounts { Hundredths }
+import ./amounts { Hundredths, Percent }
 import ./samples { day, folder }
 
 // hale
@@ -169,4 +169,70 @@ test "papers that are released once the term has ended owe nothing for work" {
   deposit = repaired_in_2015()
   expect charge_for_a(deposit, "2039-12-01") == (:years_open(0), 100.01)
   expect charge_for_a(deposit, "2039-12-02") == (:term_ended, 0)
+}
+
+fn grant(id: Id, part: Id, keep_percent: Percent, ends: Str = "2025-01-01") -> Grant {
+  Grant { id, part, amount: 500, awarded: day("2015-01-01"), ends: day(ends), keep_percent }
+}
+
+test "a grant is repaid by the request that breaks it, and by no other" {
+  var deposit = hale()
+  deposit.record_grant(grant("fund", "hale", 90))
+
+  first = deposit.withdraw(ask(["a"]))
+  expect first.grants["fund"]
+    == GrantCheck { covered_pages: 100, kept_pages: 90, outcome: :satisfied, amount: 0 }
+
+  second = deposit.withdraw(ask(["b"]))
+  expect second.grants["fund"].outcome == :repaid and second.total == 500
+
+  third = deposit.withdraw(ask(["d"]))
+  expect third.grants["fund"].outcome == :repaid_before and third.total == 0
+}
+
+test "gifts count toward what stays" {
+  var deposit = hale()
+  deposit.record_grant(grant("half", "letters", 50))
+  deposit.record_grant(grant("more", "letters", 50.01))
+  bill = deposit.quote(ask(["hale"]))
+  expect bill.grants["half"].outcome == :satisfied and bill.grants["more"].outcome == :repaid
+}
+
+test "papers that arrived after a grant neither help nor break it" {
+  var deposit = hale()
+  deposit.add_folder(Folder { ..folder("e", "box", 1000), received: day("2015-01-02") })
+  deposit.record_grant(grant("fund", "box", 90))
+  expect deposit.quote(ask(["e"])).grants["fund"].outcome == :satisfied
+  expect deposit.quote(ask(["a"])).grants["fund"].outcome == :repaid
+}
+
+test "papers are free to leave on the day that a grant ends" {
+  var deposit = hale()
+  deposit.record_grant(grant("fund", "a", 100, "2020-07-01"))
+  expect deposit.quote(ask(["a"], "2020-05-31")).grants["fund"].outcome == :repaid
+  expect deposit.quote(ask(["a"], "2020-06-01")).grants["fund"].outcome == :ended
+}
+
+test "a grant doesn't bind a request that's dated before its award" {
+  var deposit = hale()
+  deposit.record_grant(grant("fund", "hale", 100))
+  expect deposit.withdraw(ask(["a"], "2014-12-31")).grants.is_empty()
+  expect deposit.quote(ask(["b"])).grants["fund"].covered_pages == 90
+}
+
+test "a grant that's recorded late is repaid by the next request that takes its papers" {
+  var deposit = hale()
+  _ = deposit.withdraw(ask(["b"]))
+  deposit.record_grant(grant("fund", "box", 50))
+  expect deposit.withdraw(ask(["d"])).grants["fund"].outcome == :already_short
+  expect deposit.withdraw(ask(["a"])).grants["fund"].outcome == :repaid
+}
+
+test "a grant that can't be pledged or counted is refused" {
+  var deposit = hale()
+  deposit.record_grant(grant("fund", "box", 50))
+  expect deposit.record_grant(grant("fund", "d", 50)) fails :duplicate_id("fund")
+  expect deposit.record_grant(grant("other", "x", 50)) fails :unknown_part("x")
+  huge = Grant { ..grant("huge", "d", 50), amount: Hundredths.units(Int.max_value()) }
+  expect deposit.record_grant(huge) fails :too_much_money
 }

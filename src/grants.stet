@@ -1,0 +1,85 @@
+// Grants, and whether the papers that remain still satisfy them.
+import time { Date }
+import ./amounts { Money, Pages, Percent, whole_percent }
+import ./bill { GrantCheck, Outcome, Release }
+import ./collection { Collection, Folder, Id }
+
+// Money that a funder gave on the condition that enough of a part stays at the archive.
+pub data Grant {
+  id: Id,
+  // The series, box or folder that it was for, or the whole collection.
+  part: Id,
+  amount: Money,
+  awarded: Date,
+  // The condition no longer holds on this day.
+  ends: Date,
+  // How much of the part, in pages, has to stay until then.
+  keep_percent: Percent,
+} where awarded < ends, "a grant has to end after it's awarded"
+
+pub data Covered { folder: Text, pages: Pages }
+
+// A grant, and the folders that its part held when it was awarded.
+pub type Pledge { pub readonly grant: Grant, pub readonly folders: List<Covered> }
+
+pub fn Pledge.new(grant: Grant, folders: [Folder]) -> Pledge {
+  Pledge {
+    grant,
+    folders: folders.map(folder => Covered { folder: folder.id, pages: folder.pages }),
+  }
+}
+
+fn Grant.is_satisfied(self, kept_pages: Int, covered_pages: Int) -> Bool {
+  i128(kept_pages) * whole_percent >= i128(covered_pages) * @keep_percent.units
+}
+
+// A request can be entered after a grant that's dated later. Its folders were never promised.
+fn Pledge.covers(self, folder: Str, collection: Collection) -> Bool {
+  not collection.was_withdrawn_before(folder, @grant.awarded)
+}
+
+fn Pledge.has_lost(self, folder: Str, collection: Collection) -> Bool {
+  collection.withdrawn.get(folder) is some(departure) and departure.released < @grant.ends
+}
+
+fn Pledge.would_lose(self, folder: Str, releases: Map<Text, Release>) -> Bool {
+  releases.get(folder) is some(release) and release.date < @grant.ends
+}
+
+fn Pledge.covered_pages(self, collection: Collection) -> Int {
+  @folders.sum(item => if @covers(item.folder, collection) { Int(item.pages) } else { 0 })
+}
+
+// Counts the covered pages that would stay until the grant ends.
+fn Pledge.kept_pages(self, collection: Collection, releases: Map<Text, Release>) -> Int {
+  @folders.sum(item => {
+    stays = not @has_lost(item.folder, collection) and not @would_lose(item.folder, releases)
+    if stays and @covers(item.folder, collection) { Int(item.pages) } else { 0 }
+  })
+}
+
+// Checks the grant against what would remain after `releases`, none of which is before `ready`.
+pub fn Pledge.check(
+  self,
+  collection: Collection,
+  releases: Map<Text, Release>,
+  ready: Date,
+  was_repaid: Bool,
+) -> GrantCheck {
+  covered_pages = @covered_pages(collection)
+  kept_pages = @kept_pages(collection, releases)
+  outcome: Outcome = if was_repaid {
+    :repaid_before
+  } else if @grant.ends <= ready {
+    :ended
+  } else if @grant.is_satisfied(kept_pages, covered_pages) {
+    :satisfied
+  } else if @folders.any(item => @would_lose(item.folder, releases)) {
+    :repaid
+  } else {
+    :already_short
+  }
+
+  amount: Money = if outcome is :repaid { @grant.amount } else { 0 }
+  GrantCheck { covered_pages, kept_pages, outcome, amount }
+}
