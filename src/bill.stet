@@ -15,6 +15,7 @@ pub data Release { date: Date }
 pub type Basis =
   | years_open(Size)  // The share is reduced for this many full years of public access.
   | term_ended        // The folder isn't taken back early, so it owes nothing.
+  | paid_by_grant     // The archive didn't pay for the work, so it has nothing to recover.
 
 // What one folder owes toward one piece of work.
 pub data Charge { folder: Text, share: Money, basis: Basis, amount: Money }

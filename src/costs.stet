@@ -15,6 +15,8 @@ pub data Work {
   kind: WorkKind,
   date: Date,
   cost: Money,
+  // The grant that paid for all of it. Record work that a grant paid part of as two pieces.
+  paid_by: Id? = none,
 }
 
 pub data Share { folder: Text, amount: Money }
@@ -49,7 +51,7 @@ pub fn Cost.charges(
     basis = @work.basis(opened.get(share.folder), release.date, agreement)
     amount: Money = match basis {
       :years_open(years) => agreement.reduce(share.amount, years)
-      :term_ended => 0
+      :term_ended | :paid_by_grant => 0
     }
 
     charges.push(Charge { folder: share.folder, share: share.amount, basis, amount })
@@ -59,6 +61,7 @@ pub fn Cost.charges(
 }
 
 fn Work.basis(self, opened: Date?, released: Date, agreement: Agreement) -> Basis {
+  if @paid_by is not none { return :paid_by_grant }
   if released >= agreement.term_ends { return :term_ended }
 
   :years_open(@years_open(opened, released))

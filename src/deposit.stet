@@ -58,7 +58,13 @@ pub fn Deposit.open(edit self, part_id: Str, date: Date) { @collection.open(part
 pub fn Deposit.record_work(edit self, work: Work) {
   if @costs.has(work.id) { fail Refusal.duplicate_id(work.id) }
   folders = @collection.held_on(work.part, work.date)
-  @total_recorded = @total_recorded.checked_add(work.cost) else fail Refusal.too_much_money
+  total_recorded = @total_recorded.checked_add(work.cost) else fail Refusal.too_much_money
+  if work.paid_by is some(grant_id) {
+    edit pledge = @pledges.get(grant_id) else fail Refusal.unknown_grant(grant_id)
+    pledge.spend(work.cost)
+  }
+
+  @total_recorded = total_recorded
   @costs[work.id] = Cost.apportion(work, folders)
 }
 

@@ -236,3 +236,25 @@ test "a grant that can't be pledged or counted is refused" {
   huge = Grant { ..grant("huge", "d", 50), amount: Hundredths.units(Int.max_value()) }
   expect deposit.record_grant(huge) fails :too_much_money
 }
+
+test "a family that repays a grant doesn't also pay for the work that it funded" {
+  var deposit = hale()
+  deposit.record_grant(grant("fund", "box", 100))
+  deposit.record_work(Work { ..work("funded", "box", 500), paid_by: "fund" })
+  deposit.record_work(work("own", "box", 30))
+  bill = deposit.quote(ask(["box"]))
+  expect bill.charges["funded"].all(charge => charge.basis == :paid_by_grant)
+  expect bill.total == 530
+}
+
+test "a grant can't pay for more than its amount" {
+  var deposit = hale()
+  funded = Work { ..work("first", "box", 300), paid_by: "fund" }
+  expect deposit.record_work(funded) fails :unknown_grant("fund")
+  deposit.record_grant(grant("fund", "box", 100))
+  deposit.record_work(funded)
+  expect deposit.record_work(Work { ..funded, id: "second", cost: 200.01 }) fails :grant_overspent(
+    _
+  )
+  deposit.record_work(Work { ..funded, id: "second", cost: 200 })
+}

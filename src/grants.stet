@@ -3,6 +3,7 @@ import time { Date }
 import ./amounts { Money, Pages, Percent, whole_percent }
 import ./bill { GrantCheck, Outcome, Release }
 import ./collection { Collection, Folder, Id }
+import ./refusal { Refusal }
 
 // Money that a funder gave on the condition that enough of a part stays at the archive.
 pub data Grant {
@@ -20,13 +21,19 @@ pub data Grant {
 pub data Covered { folder: Text, pages: Pages }
 
 // A grant, and the folders that its part held when it was awarded.
-pub type Pledge { pub readonly grant: Grant, pub readonly folders: List<Covered> }
+pub type Pledge { pub readonly grant: Grant, pub readonly folders: List<Covered>, unspent: Money }
 
 pub fn Pledge.new(grant: Grant, folders: [Folder]) -> Pledge {
   Pledge {
     grant,
+    unspent: grant.amount,
     folders: folders.map(folder => Covered { folder: folder.id, pages: folder.pages }),
   }
+}
+
+pub fn Pledge.spend(edit self, cost: Money) {
+  if cost > @unspent { fail Refusal.grant_overspent(@grant.id) }
+  @unspent -= cost
 }
 
 fn Grant.is_satisfied(self, kept_pages: Int, covered_pages: Int) -> Bool {

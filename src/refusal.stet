@@ -7,6 +7,8 @@ pub type Refusal =
   | misplaced(part: Text, parent: Text)
   | nothing_held(part: Text)
   | nothing_held_on(part: Text, date: Date)
+  | unknown_grant(Text)
+  | grant_overspent(Text)
   | too_many_pages
   | too_much_money
   | empty_request
@@ -24,6 +26,8 @@ pub Refusal is Shown {
         "\"{part}\" can't go in \"{parent}\": a box holds only folders, and a folder only pages"
       :nothing_held(part) => "the archive holds no papers in \"{part}\""
       :nothing_held_on(part, date) => "the archive held no papers in \"{part}\" on {date}"
+      :unknown_grant(id) => "there's no grant \"{id}\""
+      :grant_overspent(id) => "the grant \"{id}\" hasn't enough left to pay for this work"
       :too_much_money => "the amounts add up to more than can be counted"
       :too_many_pages => "the collection has more pages than can be counted"
       :empty_request => "the request names no papers"
