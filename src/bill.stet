@@ -2,14 +2,22 @@
 import time { Date }
 import ./amounts { Money }
 
+// What the family wants done about a grant that its request would break.
+pub type GrantChoice =
+  | repay  // Repay the grant, and have everything once the notice is over.
+  | wait   // Leave the folders that the grant can't spare until it ends.
+
 pub data Request {
   date: Date,
-  // The ids of series, boxes or folders, or of the whole collection.
+  // The ids of series, boxes or folders, or of the whole collection. Where a grant can spare only
+  // some of them, those that are named first leave first.
   parts: List<Text>,
+  grants: GrantChoice = :repay,
 }
 
-// The earliest day on which a folder can leave.
-pub data Release { date: Date }
+// The earliest day on which a folder can leave, and the grant that keeps it past the notice, if
+// any.
+pub data Release { date: Date, waits_for: Text? = none }
 
 // Why a charge is what it is.
 pub type Basis =

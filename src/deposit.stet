@@ -8,7 +8,7 @@ import ./amounts { Money }
 import ./bill { Bill, Charge, GrantCheck, Release, Request }
 import ./collection { Collection, Container, Folder }
 import ./costs { Cost, Work }
-import ./grants { Grant, Pledge }
+import ./grants { Grant, Pledge, earliest_releases }
 import ./refusal { Refusal }
 
 pub type Deposit {
@@ -88,12 +88,21 @@ pub fn Deposit.quote(self, request: Request) -> Bill {
 
   selection = @collection.select(request.parts, request.date)
   ready = @agreement.end_of_notice(request.date)
-  releases = Map.of(selection.folders, folder => (Text(folder.id), Release { date: ready }))
+  releases = earliest_releases(selection.folders, @pledges_to_wait_for(request), @collection, ready)
   charges = @charges_for(releases, request.date)
   grants = @check_grants(releases, request.date, ready)
   total = charges.values().sum(lines => lines.sum(charge => charge.amount))
     + grants.values().sum(check => check.amount)
   Bill { request, releases, gifts: selection.gifts, charges, grants, total }
+}
+
+fn Deposit.pledges_to_wait_for(self, request: Request) -> List<Pledge> {
+  match request.grants {
+    :repay => []
+    :wait => @pledges.values().filter(pledge => {
+      pledge.grant.awarded <= request.date and not @is_repaid(pledge.grant.id)
+    })
+  }
 }
 
 fn Deposit.charges_for(

@@ -258,3 +258,41 @@ test "a grant can't pay for more than its amount" {
   )
   deposit.record_work(Work { ..funded, id: "second", cost: 200 })
 }
+
+fn ask_to_wait(parts: [Text]) -> Request { Request { ..ask(parts), grants: :wait } }
+
+fn dates(bill: Bill) -> List<Text> {
+  bill.releases.map((id, release) => "{id} {release.date} {release.waits_for else "-"}")
+}
+
+test "a family that waits gets what the grant can spare at once, in the order asked for" {
+  var deposit = hale()
+  deposit.record_grant(grant("fund", "hale", 50))
+
+  bill = deposit.quote(ask_to_wait(["d", "b", "a"]))
+  expect dates(bill) == ["d 2020-07-01 -", "b 2025-01-01 fund", "a 2020-07-01 -"]
+  expect bill.grants["fund"].outcome == :satisfied and bill.total == 0
+  expect dates(deposit.quote(ask_to_wait(["hale"])))
+    == ["a 2020-07-01 -", "b 2020-07-01 -", "d 2025-01-01 fund"]
+}
+
+test "a folder waits for the last grant that needs it, and so spares the others" {
+  var deposit = hale()
+  deposit.record_grant(grant("long", "b", 100, "2030-01-01"))
+  deposit.record_grant(grant("short", "letters", 60, "2025-01-01"))
+  expect dates(deposit.quote(ask_to_wait(["b", "a"]))) == ["b 2030-01-01 long", "a 2020-07-01 -"]
+}
+
+test "nobody waits for a grant that has been repaid" {
+  var deposit = hale()
+  deposit.record_grant(grant("fund", "box", 100))
+  _ = deposit.withdraw(ask(["a"]))
+  expect dates(deposit.quote(ask_to_wait(["b"]))) == ["b 2020-07-01 -"]
+}
+
+test "the years of waiting count as access" {
+  var deposit = repaired_in_2015()
+  deposit.open("a", day("2015-01-01"))
+  deposit.record_grant(grant("fund", "a", 100))
+  expect deposit.quote(ask_to_wait(["a"])).charges["repair"][0].basis == :years_open(10)
+}

@@ -90,3 +90,49 @@ pub fn Pledge.check(
   amount: Money = if outcome is :repaid { @grant.amount } else { 0 }
   GrantCheck { covered_pages, kept_pages, outcome, amount }
 }
+
+// How a grant stands while folders are being given their dates.
+type Standing { grant: Grant, covered_pages: Int, kept_pages: Int }
+
+// Gives each folder in turn the earliest date, from `ready` on, that breaks none of the pledges.
+pub fn earliest_releases(
+  folders: [Folder],
+  pledges: [Pledge],
+  collection: Collection,
+  ready: Date,
+) -> Map<Text, Release> {
+  var standings = pledges.map(pledge => Standing {
+    grant: pledge.grant,
+    covered_pages: pledge.covered_pages(collection),
+    kept_pages: pledge.kept_pages(collection, Map()),
+  })
+
+  // The positions of the pledges that cover each folder.
+  var covering = Map.of(folders, folder => (Text(folder.id), List<Size>()))
+  for at, pledge in pledges {
+    for item in pledge.folders {
+      if edit covering.get(item.folder) is some(positions) { positions.push(at) }
+    }
+  }
+
+  var releases = Map<Text, Release>()
+  for folder in folders {
+    var release = Release { date: ready }
+    for at in covering[folder.id] {
+      Standing { grant, covered_pages, kept_pages } = standings[at]
+      if release.date < grant.ends
+          and not grant.is_satisfied(kept_pages - folder.pages, covered_pages) {
+        release = Release { date: grant.ends, waits_for: grant.id }
+      }
+    }
+
+    // A folder that waits for one grant costs nothing to those that end no later.
+    for at in covering[folder.id] {
+      if release.date < standings[at].grant.ends { standings[at].kept_pages -= folder.pages }
+    }
+
+    releases[folder.id] = release
+  }
+
+  releases
+}
