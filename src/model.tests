@@ -141,7 +141,7 @@ fn lines_of(bill: Bill) -> List<(Text, Int)> {
 
 data World { deposit: Deposit, model: Model = Model {}, rng: random.Rng, today: Int = 1000 }
 
-fn World.new(seed: u32) -> World {
+fn World.new(seed: Int) -> World {
   var deposit = Deposit.new(Agreement {
     collection: "h",
     term_ends: date(term_days),
@@ -212,8 +212,9 @@ fn World.record_work(edit self, id: Str, cents: Int, paid_by: Text?) {
   @model.jobs.push(Job { id, on, is_funded: paid_by is not none, shares: shares_of(cents, held) })
 }
 
+// Most grants are on a container, so that they overlap.
 fn World.record_grant(edit self, id: Str) {
-  part = @any_part()
+  part = if @rng.below(4) == 0 { @any_part() } else { containers[@rng.below(containers.size)] }
   from = @any_day()
   papers = @model.held(part, from).map(paper => paper.id)
   if papers.is_empty() { return }
@@ -235,7 +236,7 @@ fn World.record_grant(edit self, id: Str) {
 
 fn World.withdraw(edit self) {
   parts = List.filled_by(1 + @rng.below(2), _ => @any_part())
-  waits = @rng.below(2) == 0
+  waits = @rng.below(4) > 0
   request = Request { date: date(@today), parts, grants: if waits { :wait } else { :repay } }
   expected = @model.withdraw(parts, @today, waits) else {
     expect @deposit.withdraw(request) fails _
@@ -248,18 +249,27 @@ fn World.withdraw(edit self) {
   if waits { expect bill.grants.all((_, check) => check.amount == 0) }
 }
 
-test "every bill agrees with the model" (seed: u32) {
+fn run_history(seed: Int) {
   var world = World.new(seed)
-  for number in 0..10 { world.add_folder(number) }
-  for number in 10..50 {
+  for number in 0..16 { world.add_folder(number) }
+  for number in 0..3 { world.record_grant("grant {number}") }
+  for number in 16..50 {
     match world.rng.below(16) {
       0 | 1 => world.add_folder(number)
       2 => if world.rng.below(3) == 0 { world.give_or_open(is_gift: true) }
       3 | 4 => world.give_or_open(is_gift: false)
       5..=7 => world.record_work("work {number}", world.rng.below(9999), none)
-      8..=10 => world.record_grant("grant {number}")
-      11 | 12 => world.today += 100 * world.rng.below(9)
+      8 | 9 => world.record_grant("grant {number}")
+      10 | 11 => world.today += 100 * world.rng.below(9)
       else => world.withdraw()
     }
   }
+}
+
+test "every bill agrees with the model" (seed: u32) { run_history(seed) }
+
+// Few histories have a folder that waits for one grant while another can just spare the next.
+test "every bill agrees with the model, in many more histories" {
+  set_time_limit(120s)
+  for seed in 0..500 { run_history(seed) }
 }
