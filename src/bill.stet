@@ -55,3 +55,8 @@ pub data Bill {
 pub fn Bill.repays(self, grant_id: Str) -> Bool {
   @grants.get(grant_id) is some(check) and check.outcome is :repaid
 }
+
+// The cents that this bill charges for a piece of work.
+pub spec fn Bill.charged_for(self, work_id: Text) -> Int {
+  if @charges.get(work_id) is some(lines) { lines.sum(charge => charge.amount.units) } else { 0 }
+}

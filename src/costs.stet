@@ -37,6 +37,11 @@ pub fn Cost.apportion(work: Work, folders: [Folder]) -> Cost {
   Cost { work, shares }
 }
 
+// The cents of this cost that fall on the folders in a map.
+pub spec fn shares_in<V>(shares: [Share], folders: Map<Text, V>) -> Int {
+  shares.sum(share => if folders.has(share.folder) { share.amount.units } else { 0 })
+}
+
 // Returns a charge for the share of each folder that's being released. `opened` has the day on
 // which each folder was opened to the public.
 pub fn Cost.charges(
@@ -45,8 +50,21 @@ pub fn Cost.charges(
   opened: Map<Text, Date>,
   agreement: Agreement,
 ) -> List<Charge> {
+  claim result.sum(charge => charge.share.units) == shares_in(@shares, releases)
+  claim result.sum(charge => charge.amount.units) <= shares_in(@shares, releases)
+  claim every charge in result {
+    releases.has(charge.folder) and charge.amount <= charge.share
+  }
+
+  claim if @work.paid_by is not none {
+    every charge in result { charge.amount == 0 }
+  }
+
   var charges = List<Charge>()
-  for share in @shares {
+  for at, share in @shares {
+    invariant charges.sum(charge => charge.share.units) == shares_in(@shares[..at], releases)
+    invariant charges.sum(charge => charge.amount.units) <= shares_in(@shares[..at], releases)
+
     release = releases.get(share.folder) else continue
     basis = @work.basis(opened.get(share.folder), release.date, agreement)
     amount: Money = match basis {

@@ -7,7 +7,7 @@ import ./agreement { Agreement }
 import ./amounts { Money }
 import ./bill { Bill, Charge, GrantCheck, Release, Request }
 import ./collection { Collection, Container, Folder }
-import ./costs { Cost, Work }
+import ./costs { Cost, Share, Work, shares_in }
 import ./grants { Grant, Pledge, earliest_releases }
 import ./refusal { Refusal }
 
@@ -31,12 +31,42 @@ pub type Deposit {
   }
   // No folder is released twice.
   claim every id: Text { @bills.count(bill => bill.releases.has(id)) <= 1 }
+  // All the bills together charge no more for a piece of work than the withdrawn folders' shares.
+  claim every id: Text {
+    charged_for(@bills, id) <= recoverable(@costs, id, @collection.withdrawn)
+  }
   claim every method {
     every id in old @collection.gifts { @collection.gifts.has(id) }
   }
   claim every method {
     if fails { identical(self, old self) }
   }
+
+spec fn charged_for(bills: [Bill], work_id: Text) -> Int {
+  bills.sum(bill => bill.charged_for(work_id))
+}
+
+spec fn recoverable<V>(costs: Map<Text, Cost>, work_id: Text, folders: Map<Text, V>) -> Int {
+  if costs.get(work_id) is some(cost) { shares_in(cost.shares, folders) } else { 0 }
+}
+
+pub proof fn no_cost_is_recovered_twice(deposit: Deposit, work_id: Text) {
+  require deposit.costs.has(work_id)
+
+  claim charged_for(deposit.bills, work_id) <= deposit.costs[work_id].work.cost.units
+}
+
+proof fn shares_add_up<A, B>(
+  shares: [Share],
+  before: Map<Text, A>,
+  added: Map<Text, B>,
+  after: Map<Text, A>,
+) {
+  require every id: Text { after.has(id) == (before.has(id) or added.has(id)) }
+  require every id: Text { not (before.has(id) and added.has(id)) }
+
+  claim shares_in(shares, after) == shares_in(shares, before) + shares_in(shares, added)
+}
 
 pub fn Deposit.new(agreement: Agreement) -> Deposit {
   Deposit { agreement, collection: Collection.new(agreement.collection) }
@@ -82,6 +112,12 @@ pub fn Deposit.quote(self, request: Request) -> Bill {
     every id, _ in result.releases { @collection.can_withdraw(id) }
   }
 
+  claim if succeeds {
+    every id: Text {
+      result.charged_for(id) <= recoverable(@costs, id, result.releases)
+    }
+  }
+
   if @bills.last() is some(last) and request.date < last.request.date {
     fail Refusal.before_last_request(last.request.date)
   }
@@ -110,6 +146,10 @@ fn Deposit.charges_for(
   releases: Map<Text, Release>,
   requested: Date,
 ) -> Map<Text, List<Charge>> {
+  claim every id, lines in result {
+    lines.sum(charge => charge.amount.units) <= recoverable(@costs, id, releases)
+  }
+
   var charges = Map<Text, List<Charge>>()
   for id, cost in @costs {
     if cost.work.date > requested { continue }
@@ -142,7 +182,15 @@ pub fn Deposit.withdraw(edit self, request: Request) -> Bill {
   claim if succeeds { identical(@bills, old @bills + [result]) }
 
   bill = @quote(request)
+  spec before = @collection.withdrawn
   @collection.mark_withdrawn(bill.releases, request.date)
+  prove every _, cost in @costs {
+    shares_in(cost.shares, @collection.withdrawn)
+      == shares_in(cost.shares, before) + shares_in(cost.shares, bill.releases)
+  } by {
+    shares_add_up(cost.shares, before, bill.releases, @collection.withdrawn)
+  }
+
   @bills.push(bill)
   bill
 }

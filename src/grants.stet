@@ -101,6 +101,10 @@ pub fn earliest_releases(
   collection: Collection,
   ready: Date,
 ) -> Map<Text, Release> {
+  claim every id, release in result {
+    release.date >= ready and any folder in folders { folder.id == id }
+  }
+
   var standings = pledges.map(pledge => Standing {
     grant: pledge.grant,
     covered_pages: pledge.covered_pages(collection),
