@@ -35,6 +35,11 @@ pub type Deposit {
   claim every id: Text {
     charged_for(@bills, id) <= recoverable(@costs, id, @collection.withdrawn)
   }
+  // A grant is repaid in full by one bill, or not at all.
+  claim every id: Text { @bills.count(bill => bill.repays(id)) <= 1 }
+  claim every bill in @bills {
+    every id, check in bill.grants { is_whole_or_nothing(@pledges, id, check) }
+  }
   claim every method {
     every id in old @collection.gifts { @collection.gifts.has(id) }
   }
@@ -48,6 +53,11 @@ spec fn charged_for(bills: [Bill], work_id: Text) -> Int {
 
 spec fn recoverable<V>(costs: Map<Text, Cost>, work_id: Text, folders: Map<Text, V>) -> Int {
   if costs.get(work_id) is some(cost) { shares_in(cost.shares, folders) } else { 0 }
+}
+
+spec fn is_whole_or_nothing(pledges: Map<Text, Pledge>, grant_id: Text, check: GrantCheck) -> Bool {
+  pledges.get(grant_id) is some(pledge)
+    and check.amount == if check.outcome is :repaid { pledge.grant.amount } else { 0 }
 }
 
 pub proof fn no_cost_is_recovered_twice(deposit: Deposit, work_id: Text) {
@@ -106,6 +116,18 @@ pub fn Deposit.record_grant(edit self, grant: Grant) {
   @pledges[grant.id] = Pledge.new(grant, folders)
 }
 
+spec fn Deposit.must_repay(
+  self,
+  id: Text,
+  pledge: Pledge,
+  releases: Map<Text, Release>,
+  requested: Date,
+) -> Bool {
+  pledge.grant.awarded <= requested
+    and pledge.is_breached_by(releases, @collection.withdrawn)
+    and every bill in @bills { not bill.repays(id) }
+}
+
 // Returns the bill that `withdraw` would issue.
 pub fn Deposit.quote(self, request: Request) -> Bill {
   claim if succeeds {
@@ -116,6 +138,23 @@ pub fn Deposit.quote(self, request: Request) -> Bill {
     every id: Text {
       result.charged_for(id) <= recoverable(@costs, id, result.releases)
     }
+  }
+
+  // A grant is repaid exactly when this request is the first to breach it.
+  claim if succeeds {
+    every id, pledge in @pledges {
+      result.repays(id) == @must_repay(id, pledge, result.releases, request.date)
+    }
+  }
+
+  claim if succeeds {
+    every id, check in result.grants { is_whole_or_nothing(@pledges, id, check) }
+  }
+
+  claim if succeeds {
+    result.total.units
+      == result.charges.values().sum(lines => lines.sum(charge => charge.amount.units))
+        + result.grants.values().sum(check => check.amount.units)
   }
 
   if @bills.last() is some(last) and request.date < last.request.date {
@@ -166,6 +205,15 @@ fn Deposit.check_grants(
   requested: Date,
   ready: Date,
 ) -> Map<Text, GrantCheck> {
+  proved require every _, release in releases { release.date >= ready }
+
+  claim every id, pledge in @pledges {
+    (result.get(id) is some(check) and check.outcome is :repaid)
+      == @must_repay(id, pledge, releases, requested)
+  }
+
+  claim every id, check in result { is_whole_or_nothing(@pledges, id, check) }
+
   var checks = Map<Text, GrantCheck>()
   for id, pledge in @pledges {
     if pledge.grant.awarded > requested { continue }
@@ -180,6 +228,7 @@ pub fn Deposit.is_repaid(self, grant_id: Str) -> Bool { @bills.any(bill => bill.
 // Issues the bill for a request. Its folders count as withdrawn from now on.
 pub fn Deposit.withdraw(edit self, request: Request) -> Bill {
   claim if succeeds { identical(@bills, old @bills + [result]) }
+  claim if succeeds { identical(result, (old self).quote(request)) }
 
   bill = @quote(request)
   spec before = @collection.withdrawn

@@ -2,7 +2,7 @@
 import time { Date }
 import ./amounts { Money, Pages, Percent, whole_percent }
 import ./bill { GrantCheck, Outcome, Release }
-import ./collection { Collection, Folder, Id }
+import ./collection { Collection, Departure, Folder, Id }
 import ./refusal { Refusal }
 
 // Money that a funder gave on the condition that enough of a part stays at the archive.
@@ -65,6 +65,33 @@ fn Pledge.kept_pages(self, collection: Collection, releases: Map<Text, Release>)
   })
 }
 
+// Whether `releases` takes any of the grant's papers before it ends, and leaves too few of them.
+// This calls none of the functions above, so that a slip in one can't change the rule too.
+pub spec fn Pledge.is_breached_by(
+  self,
+  releases: Map<Text, Release>,
+  withdrawn: Map<Text, Departure>,
+) -> Bool {
+  covered = @folders.sum(item => {
+    if withdrawn.get(item.folder) is some(gone) and gone.requested < @grant.awarded {
+      0
+    } else {
+      Int(item.pages)
+    }
+  })
+
+  kept = @folders.sum(item => {
+    has_left = withdrawn.get(item.folder) is some(gone)
+      and (gone.requested < @grant.awarded or gone.released < @grant.ends)
+    leaves = releases.get(item.folder) is some(release) and release.date < @grant.ends
+    if has_left or leaves { 0 } else { Int(item.pages) }
+  })
+
+  kept * 10_000 < covered * @grant.keep_percent.units and any item in @folders {
+    releases.get(item.folder) is some(release) and release.date < @grant.ends
+  }
+}
+
 // Checks the grant against what would remain after `releases`, none of which is before `ready`.
 pub fn Pledge.check(
   self,
@@ -73,6 +100,12 @@ pub fn Pledge.check(
   ready: Date,
   was_repaid: Bool,
 ) -> GrantCheck {
+  proved require every _, release in releases { release.date >= ready }
+
+  claim (result.outcome is :repaid)
+    == (not was_repaid and @is_breached_by(releases, collection.withdrawn))
+  claim result.amount == if result.outcome is :repaid { @grant.amount } else { 0 }
+
   covered_pages = @covered_pages(collection)
   kept_pages = @kept_pages(collection, releases)
   outcome: Outcome = if was_repaid {
