@@ -1,0 +1,77 @@
+import tasks
+import ./bill { Request }
+import ./samples { day }
+
+const hale: Str = embed "../examples/hale.jsonl"
+
+fn withdraw(journal: Str, part: Text) -> Text {
+  var deposit = read(journal)
+  with_bill(journal, deposit.withdraw(Request { date: day("2027-01-08"), parts: [part] }))
+}
+
+fn problem_in(journal: Str) -> Text {
+  _ = read(journal) catch e { return "{e}" }
+  "none"
+}
+
+test "every kind of line is read" {
+  deposit = read(hale)
+  expect deposit.collection.gifts.keys() == ["mill", "diary-1921"]
+  expect deposit.collection.opened.keys() == ["edith", "tom", "mill"]
+  expect deposit.costs.keys() == ["survey", "listing", "repairs"]
+  expect deposit.pledges.keys() == ["heritage"]
+}
+
+test "a bill is still there when the journal is read again" {
+  journal = each(hale, hale.trim_end(), "\u{feff}" + hale.replace("\n", "\r\n"))
+  deposit = read(withdraw(withdraw(journal, "edith"), "tom"))
+  expect deposit.bills.map(bill => bill.total) == [320, 2713.33]
+  expect deposit.is_repaid("heritage")
+}
+
+test "an edit that would change a bill is refused, and other edits aren't" {
+  journal = withdraw(hale, "edith")
+  expect problem_in(journal.replace(`"pages":80`, `"pages":800`))
+    == "line 21: {Mistake.bill_has_changed}"
+  expect problem_in(journal.replace("Tom to Edith", "Thomas to Edith")) == "none"
+}
+
+test "a mistake is reported with its line" {
+  expect problem_in("") == "line 1: a journal has to begin with its agreement"
+  expect problem_in(`{"type":"gift","part":"a"}`)
+    == "line 1: a journal has to begin with its agreement"
+  expect problem_in(hale + hale) == "line 22: a journal can have only one agreement"
+  expect problem_in(hale.replace(`"id":"tom"`, `"id":"edith"`))
+    == `line 8: the id "edith" is already in use`
+}
+
+fn problem_with(before: Str, after: Str) -> Text { problem_in(hale.replace(before, after)) }
+
+test "a field that's missing, misspelled or repeated is refused" {
+  expect problem_with(`,"tenure":"gift"`, "") == `line 10: "tenure": is needed`
+  expect problem_with("paid_by", "payed_by") == "line 20: the name at column 100 isn't allowed here"
+  expect problem_with(`"tenure":"gift"`, `"tenure":"gift","tenure":"deposit"`)
+    == `line 10: "tenure": appears twice`
+}
+
+test "a value that's out of range is refused" {
+  expect problem_with("1400", "1400.005")
+    == `line 15: "cost": must have at most 2 digits after the point`
+  expect problem_with("1400", "-1400") == `line 15: "cost": must be at least 0`
+  expect problem_with(":80", ":0") == `line 8: "pages": must be at least 1`
+  expect problem_with(":60", ":100.01") == `line 19: "keep_percent": must be 0 to 100`
+  expect problem_with("2017-01-01", "2017-02-29")
+    == `line 17: "date": must be a date, such as 2026-01-02`
+  expect problem_with("2031-04-01", "2021-04-01")
+    == "line 19: a grant has to end after it's awarded"
+}
+
+test "a damaged journal is read or refused, and doesn't panic or hang" (
+  position: u16,
+  new_byte: u8?,
+) {
+  var bytes = copy withdraw(hale, "letters").bytes
+  at = Int(position) % bytes.size
+  if new_byte is some(byte) { bytes[at] = byte } else { bytes.truncate(at) }
+  _ = tasks.isolated(limits: tasks.Limits { cpu: :total(1s) }, () => problem_in(bytes.utf8_lossy()))
+}
