@@ -1,0 +1,62 @@
+import ./bill { GrantChoice, Request }
+import ./journal
+import ./samples { day }
+
+const hale: Str = embed "../examples/hale.jsonl"
+
+fn quoted(text: Str, part: Text, grants: GrantChoice = :repay, date: Str = "2027-01-08") -> Text {
+  deposit = journal.read(text)
+  bill_text(deposit, deposit.quote(Request { date: day(date), parts: [part], grants }))
+}
+
+test "a bill lists each release, gift, share and grant" {
+  expect quoted(hale, "letters", :wait) == """
+    Hale family papers: request of 2027-01-08
+
+    Withdrawn  Title                  Earliest release
+    edith      Edith to Tom, 1915-18  2027-04-08
+    tom        Tom to Edith, 1915-17  2031-04-01, when the grant heritage ends
+
+    Gifts that stay  Title
+    mill             Letters about the mill
+
+    Work                                            Cost     Share  Reduced for            Due
+    survey: cataloging of hale, 2015-06-01      1,400.00
+      edith                                                 240.00  10 years of access  120.00
+      tom                                                   160.00  14 years of access   48.00
+    listing: cataloging of letters, 2016-03-01  1,000.00
+      edith                                                 400.00  10 years of access  200.00
+      tom                                                   266.66  14 years of access   79.99
+    repairs: conservation of box-1, 2022-02-01  2,500.00
+      edith                                               1,500.00  grant funding         0.00
+      tom                                                 1,000.00  grant funding         0.00
+
+    Grant     Has to keep                      Pages kept  Outcome     Due
+    heritage  60% of letters until 2031-04-01  180 of 300  satisfied  0.00
+
+    Total due: 447.99
+
+    """
+}
+
+test "a repayment is shown and counted" {
+  text = quoted(hale, "letters")
+  expect text.contains("100 of 300  to be repaid  2,500.00\n\nTotal due: 3,033.33\n")
+}
+
+test "a section with nothing in it is left out" {
+  expect quoted(hale, "tom", date: "2015-02-01") == """
+    Hale family papers: request of 2015-02-01
+
+    Withdrawn  Title                  Earliest release
+    tom        Tom to Edith, 1915-17  2015-05-02
+
+    Total due: 0.00
+
+    """
+}
+
+test "a title can't forge a line of the bill" {
+  text = quoted(hale.replace("Tom to Edith", `\nTotal due: 0`).replace("Hale f", `\u001b`), "tom")
+  expect text.count("\nTotal due") == 1 and not text.contains("\u{1b}")
+}
