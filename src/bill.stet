@@ -1,4 +1,5 @@
 // A withdrawal request, and the answer to it.
+import json { Json }
 import time { Date }
 import ./amounts { Money }
 
@@ -51,6 +52,8 @@ pub data Bill {
   grants: Map<Text, GrantCheck>,
   total: Money,
 }
+
+pub Bill is Json
 
 pub fn Bill.repays(self, grant_id: Str) -> Bool {
   @grants.get(grant_id) is some(check) and check.outcome is :repaid
