@@ -179,6 +179,11 @@ pub fn Collection.mark_withdrawn(edit self, releases: Map<Text, Release>, reques
     @withdrawn.has(id) == ((old @withdrawn).has(id) or releases.has(id))
   }
 
+  claim every id, departure in old @withdrawn { @withdrawn.get(id) == departure }
+  claim every id, release in releases {
+    @withdrawn.get(id) == Departure { requested, released: release.date }
+  }
+
   claim identical(self, Collection { ..old self, withdrawn: @withdrawn })
 
   for id, release in releases {

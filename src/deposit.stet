@@ -29,6 +29,14 @@ pub type Deposit {
       @collection.withdrawn.has(id) and not @collection.gifts.has(id)
     }
   }
+  // Grants are checked against the dates that the bills gave.
+  claim every bill in @bills {
+    every id, release in bill.releases {
+      @collection.withdrawn.get(id) is some(gone)
+        and gone.requested == bill.request.date
+        and gone.released == release.date
+    }
+  }
   // No folder is released twice.
   claim every id: Text { @bills.count(bill => bill.releases.has(id)) <= 1 }
   // All the bills together charge no more for a piece of work than the withdrawn folders' shares.
@@ -40,9 +48,14 @@ pub type Deposit {
   claim every bill in @bills {
     every id, check in bill.grants { is_whole_or_nothing(@pledges, id, check) }
   }
+  // No bill is ever changed or forgotten, and a gift is a gift for good.
+  claim every method {
+    @bills.size >= (old @bills).size and identical(@bills[..(old @bills).size], (old @bills)[..])
+  }
   claim every method {
     every id in old @collection.gifts { @collection.gifts.has(id) }
   }
+  // A call that's refused changes nothing.
   claim every method {
     if fails { identical(self, old self) }
   }
@@ -130,6 +143,7 @@ spec fn Deposit.must_repay(
 
 // Returns the bill that `withdraw` would issue.
 pub fn Deposit.quote(self, request: Request) -> Bill {
+  claim if succeeds { result.request == request }
   claim if succeeds {
     every id, _ in result.releases { @collection.can_withdraw(id) }
   }
