@@ -26,7 +26,6 @@ pub fn divide(amount: Money, pages: [Pages]) -> List<Money> {
   for at, count in pages {
     invariant shares.size == at and 0 <= carried < whole
     invariant shares.sum(share => share.units) * whole + carried == amount.units * pages[..at].sum()
-    invariant every i, share in shares { (share.units * all - amount.units * pages[i]).abs() < all }
 
     due = i128(amount.units) * count + carried
     shares.push(Hundredths.units(Int(due / whole)))

@@ -62,7 +62,6 @@ pub fn Cost.charges(
 
   var charges = List<Charge>()
   for at, share in @shares {
-    invariant charges.sum(charge => charge.share.units) == shares_in(@shares[..at], releases)
     invariant charges.sum(charge => charge.amount.units) <= shares_in(@shares[..at], releases)
 
     release = releases.get(share.folder) else continue

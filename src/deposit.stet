@@ -230,6 +230,16 @@ fn Deposit.check_grants(
 
   var checks = Map<Text, GrantCheck>()
   for id, pledge in @pledges {
+    // Without these, the proof needs a long search.
+    invariant every key, item in @pledges {
+      checks.has(key) == (not _rest.has(key) and item.grant.awarded <= requested)
+    }
+
+    invariant every key, check in checks {
+      @pledges.get(key) is some(item)
+        and (check.outcome is :repaid) == @must_repay(key, item, releases, requested)
+    }
+
     if pledge.grant.awarded > requested { continue }
     checks[id] = pledge.check(@collection, releases, ready, @is_repaid(id))
   }
