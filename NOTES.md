@@ -23,3 +23,33 @@ SPEC.md is a short brief. These are the choices that the owner is most likely to
 5. Papers never leave in breach of a grant, unless that grant is repaid.
 6. Public access never raises a charge, or turns it into a payment to the family.
 7. A request that's refused changes nothing.
+
+## Other rules
+**Requests**
+- A request for a series or a box takes its deposited folders, and lists the gifts that stay. If any
+  part that it names has nothing that can go, the whole request is refused.
+- A request can't be dated before the last one, or before one of its folders was received.
+- A folder counts as withdrawn from the day of its request. It can't be given while it waits to
+  leave, and it takes no share of later work.
+- A gift or an opening covers the folders that its part holds when it's recorded, and no later ones.
+  A gift takes effect at once, whatever date a later request has.
+
+**Costs**
+- Shares are fixed when the work is recorded. Odd cents are carried from folder to folder in the
+  order of the tree, so each folder, box and series is within a cent of its exact proportion.
+- Each folder is priced as of its own release date. It owes nothing for work if that's on or after
+  the end of the term, though a grant can still be broken then.
+- A reduced share is rounded down. A year from 29 February is full on 1 March.
+- The archive bears a folder's share of work that's dated after its request, or recorded after its
+  bill.
+- Work that names a grant can't cost more than that grant has left.
+- Work and grants are refused if their part held no papers on their date.
+
+**Grants**
+- A grant covers the folders that its part held on the day of its award, gifts included. It doesn't
+  bind a request that's dated before that day.
+- When a family waits, its folders get their dates in the order that it named them, and then in the
+  order of the tree. Each gets the earliest date that the ones before it leave possible.
+- A release date stands once it's issued, even if a later request repays the grant that it waits for.
+- A grant that's recorded after a withdrawal has already broken it shows as "already short". The next
+  request that takes any of its papers early repays it, or waits for it.
