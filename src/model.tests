@@ -1,14 +1,16 @@
-// Runs random histories through the library and through a slow model, and compares every bill. The
-// model calls nothing of the library's, and counts in plain cents and days.
+// Runs random histories through the library and through a slow model, and compares the whole of
+// every bill, and the reason for every request that's refused. The model calls nothing of the
+// library's, and counts in plain cents and days.
 import random
 import time { Date }
 import ./agreement { Agreement }
 import ./amounts { Hundredths }
-import ./bill { Bill, Request }
+import ./bill { Basis, Bill, Charge, GrantCheck, Outcome, Release, Request }
 import ./collection { Container, Folder }
 import ./costs { Work }
 import ./deposit { Deposit }
 import ./grants { Grant }
+import ./refusal { Refusal }
 import ./samples { day }
 
 // An id spells out its path, so a folder is in a part if its id starts with the part's.
@@ -27,6 +29,7 @@ data Model {
   jobs: List<Job> = [],
   awards: List<Award> = [],
   repaid: List<Text> = [],
+  last_request: Int? = none,
 }
 
 fn date(days: Int) -> Date {
@@ -58,10 +61,16 @@ fn shares_of(cents: Int, papers: [Paper]) -> Map<Text, Int> {
   shares
 }
 
-fn Model.is_broken(self, award: Award) -> Bool {
+// Returns the pages that an award covers, and those of them that stay until it ends.
+fn Model.pages_of(self, award: Award) -> (Int, Int) {
   covered = @held("h", award.from).filter(paper => award.papers.has(paper.id))
   kept = covered.filter(paper => not (paper.gone is some(gone) and gone.released < award.ends))
-  kept.sum(paper => paper.pages) * 10_000 < covered.sum(paper => paper.pages) * award.keep
+  (covered.sum(paper => paper.pages), kept.sum(paper => paper.pages))
+}
+
+fn Model.is_broken(self, award: Award) -> Bool {
+  (covered, kept) = @pages_of(award)
+  kept * 10_000 < covered * award.keep
 }
 
 // Returns the awards that are broken, and that this paper leaves early.
@@ -82,9 +91,10 @@ fn Model.leave(edit self, at: Int, today: Int, released: Int) -> List<Award> {
   @breached_by(@papers[at])
 }
 
-// Takes one paper, and adds a line for everything that it leads to.
-fn Model.take_out(edit self, at: Int, today: Int, waits: Bool, edit lines: List<(Text, Int)>) {
-  var released = today + @terms.notice_days
+// Takes one paper, and adds its release to the bill.
+fn Model.take_out(edit self, at: Int, today: Int, waits: Bool, edit bill: Bill) {
+  ready = today + @terms.notice_days
+  var released = ready
   if waits {
     // This finds the day that counting one by one would, since leaving later never harms a grant.
     for stride in [512, 64, 8, 1] {
@@ -92,62 +102,99 @@ fn Model.take_out(edit self, at: Int, today: Int, waits: Bool, edit lines: List<
     }
   }
 
-  breached = @leave(at, today, released)
-  paper = @papers[at]
-  lines.push(("{paper.id} leaves {date(released)}", 0))
-  for award in breached {
-    @repaid.push(award.id)
-    lines.push(("repay {award.id}", award.cents))
-  }
-
-  for job in @jobs {
-    share = job.shares.get(paper.id) else continue
-    if job.on > today { continue }
-    years = if paper.opened is some(opened) { full_years(max(opened, job.on), released) } else { 0 }
-    is_free = job.is_funded or released >= @terms.ends
-    owed = if is_free {
-      0
-    } else {
-      share * max(10_000 - years * @terms.off_per_year, 0) / 10_000
-    }
-
-    lines.push(("{paper.id} for {job.id}, of {share}", owed))
-  }
+  var release = Release { date: date(released) }
+  if released > ready { release.waits_for = @leave(at, today, released - 1)[0].id }
+  for award in @leave(at, today, released) { @repaid.push(award.id) }
+  bill.releases[@papers[at].id] = release
 }
 
-// Returns none if the request is refused.
-fn Model.withdraw(edit self, parts: [Text], today: Int, waits: Bool) -> List<(Text, Int)>? {
-  var taken = List<Int>()
+fn Model.charge(self, job: Job, paper: Paper, released: Int) -> Charge {
+  share = job.shares[paper.id]
+  years = if paper.opened is some(opened) { full_years(max(opened, job.on), released) } else { 0 }
+  var basis = Basis.years_open(years)
+  var owed = share * max(10_000 - years * @terms.off_per_year, 0) / 10_000
+  if job.is_funded or released >= @terms.ends {
+    basis = if job.is_funded { :paid_by_grant } else { :term_ended }
+    owed = 0
+  }
+
+  Charge { folder: paper.id, share: Hundredths.units(share), basis, amount: Hundredths.units(owed) }
+}
+
+fn Model.check(self, award: Award, today: Int, was_repaid: Bool) -> GrantCheck {
+  (covered_pages, kept_pages) = @pages_of(award)
+  is_over = today + @terms.notice_days >= award.ends
+  outcome = outcome_of(was_repaid, @repaid.has(award.id), is_over, @is_broken(award))
+  amount = Hundredths.units(if outcome is :repaid { award.cents } else { 0 })
+  GrantCheck { covered_pages, kept_pages, outcome, amount }
+}
+
+table outcome_of(was_repaid: Bool, is_repaid: Bool, is_over: Bool, is_broken: Bool) -> Outcome {
+  true | _    | _    | _     => :repaid_before
+  _    | true | _    | _     => :repaid
+  _    | _    | true | _     => :ended
+  _    | _    | _    | true  => :already_short
+  _    | _    | _    | false => :satisfied
+}
+
+// Returns the positions of the papers that a request takes, and the ids of the gifts that stay.
+fn Model.select(self, parts: [Text], today: Int) -> (List<Int>, List<Text>) {
+  if @last_request is some(last) and today < last { fail Refusal.before_last_request(date(last)) }
+
+  var taken = List<Int>(), gifts = List<Text>()
   for part in parts {
-    var is_empty = true
+    var has_gift = false, has_deposit = false
     for at, paper in @papers {
-      if not paper.id.starts_with(part) or paper.is_gift or paper.gone is not none { continue }
-      if paper.received > today { return none }
-      is_empty = false
+      if not paper.id.starts_with(part) or paper.gone is not none { continue }
+      if paper.is_gift {
+        has_gift = true
+        gifts.push_unique(paper.id)
+        continue
+      }
+
+      if paper.received > today {
+        fail Refusal.not_yet_received(paper.id, date(paper.received))
+      }
+
+      has_deposit = true
       taken.push_unique(at)
     }
 
-    if is_empty { return none }
+    if has_deposit { continue }
+    fail if has_gift { Refusal.given_outright(part) } else { Refusal.nothing_held(part) }
   }
 
-  var lines = List<(Text, Int)>()
-  for at in taken { @take_out(at, today, waits, edit lines) }
-  lines.sorted()
+  (taken, gifts)
 }
 
-fn lines_of(bill: Bill) -> List<(Text, Int)> {
-  var lines = bill.releases.map((id, release) => ("{id} leaves {release.date}", 0))
-  for id, check in bill.grants {
-    if check.outcome is :repaid { lines.push(("repay {id}", check.amount.units)) }
-  }
+fn Model.withdraw(edit self, request: Request, today: Int) -> Bill {
+  (taken, gifts) = @select(request.parts, today)
+  repaid_before = copy @repaid
+  @last_request = today
+  var bill = Bill { request, releases: Map(), gifts, charges: Map(), grants: Map(), total: 0 }
+  for at in taken { @take_out(at, today, request.grants is :wait, edit bill) }
 
-  for id, charges in bill.charges {
-    for charge in charges {
-      lines.push(("{charge.folder} for {id}, of {charge.share.units}", charge.amount.units))
+  for job in @jobs {
+    for paper in @papers {
+      gone = paper.gone else continue
+      if job.on > today or not bill.releases.has(paper.id) or not job.shares.has(paper.id) {
+        continue
+      }
+
+      charge = @charge(job, paper, gone.released)
+      bill.charges.get_or_insert(job.id, []).push(charge)
+      bill.total += charge.amount
     }
   }
 
-  lines.sorted()
+  for award in @awards {
+    if award.from > today { continue }
+    check = @check(award, today, repaid_before.has(award.id))
+    bill.grants[award.id] = check
+    bill.total += check.amount
+  }
+
+  bill
 }
 
 // The source of a history's numbers. Its dates are about `grain` days apart, so that they often
@@ -179,7 +226,8 @@ fn Dice.percent(edit self, limit: Int) -> Int {
   }
 }
 
-data World { deposit: Deposit, model: Model, dice: Dice, today: Int }
+// `seen` names the kinds of answer that the history has had.
+data World { deposit: Deposit, model: Model, dice: Dice, today: Int, seen: Set<Text> = Set() }
 
 fn World.new(seed: Int) -> World {
   var dice = Dice.new(seed)
@@ -241,7 +289,12 @@ fn World.give_or_open(edit self, is_gift: Bool) {
     if is_gift { paper.is_gift = true } else { paper.opened = min(paper.opened else on, on) }
   }
 
-  if count == 0 { return }
+  if count == 0 {
+    expect @deposit.give(part) fails :nothing_held(_)
+    expect @deposit.open(part, date(on)) fails :nothing_held(_)
+    return
+  }
+
   if is_gift { @deposit.give(part) } else { @deposit.open(part, date(on)) }
 }
 
@@ -265,39 +318,57 @@ fn World.record_grant(edit self, id: Str) {
   part = if @dice.below(4) == 0 { @any_part() } else { containers[@dice.below(containers.size)] }
   from = @any_day()
   papers = @model.held(part, from).map(paper => paper.id)
-  if papers.is_empty() { return }
-
   ends = from + max(@dice.days(2600), 1)
   award = Award { id, cents: @dice.below(9999), from, ends, keep: @dice.percent(10_000), papers }
-  @deposit.record_grant(Grant {
+  grant = Grant {
     id,
     part,
     amount: Hundredths.units(award.cents),
     awarded: date(from),
     ends: date(ends),
     keep_percent: Hundredths.units(award.keep),
-  })
+  }
 
+  if papers.is_empty() {
+    expect @deposit.record_grant(grant) fails :nothing_held_on(_, _)
+    return
+  }
+
+  @deposit.record_grant(grant)
   @model.awards.push(award)
   if @dice.below(3) == 0 { @record_work("funded by {id}", award.cents, id) }
 }
 
+// A few requests are dated before today, and so perhaps before the last one.
 fn World.withdraw(edit self) {
   parts = List.filled_by(1 + @dice.below(2), _ => @any_part())
   waits = @dice.below(4) > 0
-  request = Request { date: date(@today), parts, grants: if waits { :wait } else { :repay } }
-  expected = @model.withdraw(parts, @today, waits) else {
-    expect @deposit.withdraw(request) fails _
+  on = if @dice.below(8) == 0 { @any_day() } else { @today }
+  request = Request { date: date(on), parts, grants: if waits { :wait } else { :repay } }
+  expected = @model.withdraw(request, on) catch refusal {
+    expect @deposit.withdraw(request) fails refusal
+    @seen.add(refusal.name)
     return
   }
 
   bill = @deposit.withdraw(request)
-  expect lines_of(bill) == expected
-  expect bill.total.units == expected.sum(line => line.1)
+  expect bill == expected
+
+  // A Map's order isn't part of `==`, but it's the order of the printed bill.
+  expect bill.releases.keys() == expected.releases.keys()
+  expect bill.charges.keys() == expected.charges.keys()
+  expect bill.grants.keys() == expected.grants.keys()
   if waits { expect bill.grants.all((_, check) => check.amount == 0) }
+
+  if bill.releases.any((_, release) => release.waits_for is not none) { @seen.add("waits") }
+  for _, check in bill.grants { @seen.add(check.outcome.name) }
+  for _, charges in bill.charges {
+    for charge in charges { @seen.add(charge.basis.name) }
+  }
 }
 
-fn run_history(seed: Int) {
+// Returns the kinds of answer that came up.
+fn run_history(seed: Int) -> Set<Text> {
   var world = World.new(seed)
   for number in 0..16 { world.add_folder(number) }
   for number in 0..3 { world.record_grant("grant {number}") }
@@ -312,12 +383,22 @@ fn run_history(seed: Int) {
       else => world.withdraw()
     }
   }
+
+  world.seen
 }
 
-test "every bill agrees with the model" (seed: u32) { run_history(seed) }
+test "every bill agrees with the model" (seed: u32) { _ = run_history(seed) }
 
 // Few histories have a folder that waits for one grant while another can just spare the next.
 test "every bill agrees with the model, in many more histories" {
   set_time_limit(120s)
-  for seed in 0..1000 { run_history(seed) }
+  var seen = Set<Text>()
+  for seed in 0..1000 { seen.add_all(run_history(seed)) }
+
+  // A change to the dice mustn't stop a kind of answer from being compared.
+  expect seen.keys().sorted() == [
+    "already_short", "before_last_request", "ended", "given_outright", "not_yet_received",
+    "nothing_held", "paid_by_grant", "repaid", "repaid_before", "satisfied", "term_ended", "waits",
+    "years_open",
+  ]
 }
