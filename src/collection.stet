@@ -3,6 +3,7 @@ import time { Date }
 import ./amounts { Pages }
 import ./bill { Release }
 import ./refusal { Refusal }
+import ./tree { Tree }
 
 pub type Id = Text where not it.is_empty(), "can't be empty"
 
@@ -27,19 +28,8 @@ pub data Departure { requested: Date, released: Date }
 // What a request's parts hold: the folders that can go, and the gifts that have to stay.
 pub data Selection { folders: List<Folder>, gifts: List<Text> }
 
-type Level = collection | series | box | folder
-
-table can_hold(outer: Level, inner: Level) -> Bool {
-  :collection or :series | _       => true
-  :box                   | :folder => true
-  _                      | _       => false
-}
-
-// The collection itself, or a series, a box or a folder in it.
-type Part { level: Level, children: List<Text> = [] }
-
 pub type Collection {
-  parts: Map<Text, Part>,
+  pub readonly tree: Tree,
   pub readonly folders: Map<Text, Folder> = Map(),
   pub readonly gifts: Set<Text> = Set(),
   // The day on which each folder was first opened to the public.
@@ -48,53 +38,60 @@ pub type Collection {
   // This is kept so that no sum of pages can overflow.
   total_pages: Int = 0,
 }
-  claim every id, _ in @withdrawn { @parts.has(id) and not @gifts.has(id) }
+  claim every id, folder in @folders { folder.id == id and @tree.has(id) }
+  claim every id in @gifts { @folders.has(id) }
+  claim every id, _ in @withdrawn { @folders.has(id) and not @gifts.has(id) }
   // A gift is a gift for good.
   claim every method {
     every id in old @gifts { @gifts.has(id) }
   }
 
 // `id` names the whole collection, which is the parent of its outermost parts.
-pub fn Collection.new(id: Id) -> Collection {
-  Collection { parts: Map.of_pairs([(Text(id), Part { level: :collection })]) }
-}
+pub fn Collection.new(id: Id) -> Collection { Collection { tree: Tree.new(id) } }
 
 pub fn Collection.add_series(edit self, series: Container) {
-  add_part(edit @parts, series.id, series.parent, :series)
+  @tree.add(series.id, series.parent, :series)
 }
 
-pub fn Collection.add_box(edit self, box: Container) {
-  add_part(edit @parts, box.id, box.parent, :box)
-}
+pub fn Collection.add_box(edit self, box: Container) { @tree.add(box.id, box.parent, :box) }
 
 pub fn Collection.add_folder(edit self, folder: Folder) {
   claim if succeeds and folder.tenure is :gift { @gifts.has(folder.id) }
 
   total_pages = @total_pages.checked_add(folder.pages) else fail Refusal.too_many_pages
-  add_part(edit @parts, folder.id, folder.parent, :folder)
+  @tree.add(folder.id, folder.parent, :folder)
   @total_pages = total_pages
   @folders[folder.id] = folder
   if folder.tenure is :gift { @gifts.add(folder.id) }
 }
 
-fn add_part(edit parts: Map<Text, Part>, id: Str, parent_id: Str, level: Level) {
-  if parts.has(id) { fail Refusal.duplicate_id(id) }
-  edit parent = parts.get(parent_id) else fail Refusal.unknown_part(parent_id)
-  if not can_hold(parent.level, level) { fail Refusal.misplaced(id, parent_id) }
+// Whether `id` is a folder at or below a part.
+pub spec fn Collection.has_folder_in(self, part_id: Text, id: Text) -> Bool {
+  @folders.has(id) and @tree.holds(part_id, id)
+}
 
-  parent.children.push(id)
-  parts[id] = Part { level }
+// Whether `folders` has each folder that's wanted once, as it was recorded, and has no others.
+pub spec fn Collection.lists(self, folders: [Folder], is_wanted: fn(Text) -> Bool) -> Bool {
+  folders.all(folder => @folders.get(folder.id) == folder) and every id: Text {
+    folders.count(folder => folder.id == id) == if is_wanted(id) { 1 } else { 0 }
+  }
 }
 
 // Returns the folders at or below a part, in shelf order: each series and box is a run of its own.
 pub fn Collection.folders_in(self, part_id: Str) -> List<Folder> {
-  if not @parts.has(part_id) { fail Refusal.unknown_part(part_id) }
+  claim succeeds == @tree.has(part_id)
+  claim if succeeds { @lists(result, id => @has_folder_in(part_id, id)) }
 
-  var found = List<Folder>(), pending: List<Str> = [part_id]
-  while pending.pop() is some(id) {
+  ids = @tree.contents(part_id)
+  var found = List<Folder>()
+  for at, id in ids {
+    invariant every folder in found { @folders.get(folder.id) == folder }
+    invariant every other: Text {
+      found.count(folder => folder.id == other)
+        == if @folders.has(other) { ids[..at].count(each => each == other) } else { 0 }
+    }
+
     if @folders.get(id) is some(folder) { found.push(folder) }
-    part = @parts.get(id) else panic("every child is a part")
-    for child in reverse part.children { pending.push(child) }
   }
 
   found
@@ -136,7 +133,7 @@ pub fn Collection.open(edit self, part_id: Str, date: Date) {
 }
 
 pub fn Collection.can_withdraw(self, id: Str) -> Bool {
-  @parts.has(id) and not @gifts.has(id) and not @withdrawn.has(id)
+  @folders.has(id) and not @gifts.has(id) and not @withdrawn.has(id)
 }
 
 // Finds the folders that a request takes, each once and in the order asked for. Every part that's

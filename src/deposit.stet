@@ -95,11 +95,32 @@ pub fn Deposit.new(agreement: Agreement) -> Deposit {
   Deposit { agreement, collection: Collection.new(agreement.collection) }
 }
 
-pub fn Deposit.add_series(edit self, series: Container) { @collection.add_series(series) }
+pub fn Deposit.add_series(edit self, series: Container) {
+  claim if succeeds {
+    @collection.tree.extends(old @collection.tree, series.id, series.parent)
+  }
 
-pub fn Deposit.add_box(edit self, box: Container) { @collection.add_box(box) }
+  @collection.add_series(series)
+}
 
-pub fn Deposit.add_folder(edit self, folder: Folder) { @collection.add_folder(folder) }
+pub fn Deposit.add_box(edit self, box: Container) {
+  claim if succeeds {
+    @collection.tree.extends(old @collection.tree, box.id, box.parent)
+  }
+
+  @collection.add_box(box)
+}
+
+pub fn Deposit.add_folder(edit self, folder: Folder) {
+  claim if succeeds {
+    @collection.tree.extends(old @collection.tree, folder.id, folder.parent)
+  }
+
+  claim if succeeds { @collection.folders.get(folder.id) == folder }
+  claim if succeeds { @collection.gifts.has(folder.id) == (folder.tenure is :gift) }
+
+  @collection.add_folder(folder)
+}
 
 // Records that the family has given the archive every folder that it now holds in a part.
 pub fn Deposit.give(edit self, part_id: Str) { @collection.give(part_id) }
