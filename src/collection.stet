@@ -112,7 +112,19 @@ pub fn Collection.was_withdrawn_before(self, id: Str, date: Date) -> Bool {
   @withdrawn.get(id) is some(departure) and departure.requested < date
 }
 
+// Whether `id` is a folder in a part, and hasn't been withdrawn.
+pub spec fn Collection.is_held_in(self, part_id: Text, id: Text) -> Bool {
+  @has_folder_in(part_id, id) and not @withdrawn.has(id)
+}
+
 fn Collection.held_now(self, part_id: Str) -> List<Folder> {
+  claim succeeds == any id, _ in @folders { @is_held_in(part_id, id) }
+  claim if succeeds {
+    every id: Text {
+      result.any(folder => folder.id == id) == @is_held_in(part_id, id)
+    }
+  }
+
   held = @folders_in(part_id).filter(folder => not @withdrawn.has(folder.id))
   if held.is_empty() { fail Refusal.nothing_held(part_id) }
 
@@ -121,12 +133,33 @@ fn Collection.held_now(self, part_id: Str) -> List<Folder> {
 
 // Gives the archive every folder that it now holds in a part.
 pub fn Collection.give(edit self, part_id: Str) {
-  for folder in @held_now(part_id) { @gifts.add(folder.id) }
+  held = @held_now(part_id)
+  for at, folder in held {
+    invariant every id: Text {
+      @gifts.has(id) == ((old @gifts).has(id) or held[..at].any(done => done.id == id))
+    }
+
+    @gifts.add(folder.id)
+  }
+}
+
+pub spec fn earlier(first: Date?, second: Date) -> Date? {
+  if first is some(date) and date <= second { first } else { second }
 }
 
 // Opens every folder that the archive now holds in a part. A folder's earliest opening counts.
 pub fn Collection.open(edit self, part_id: Str, date: Date) {
-  for folder in @held_now(part_id) {
+  held = @held_now(part_id)
+  for at, folder in held {
+    invariant every id: Text {
+      @opened.get(id)
+        == if held[..at].any(done => done.id == id) {
+          earlier((old @opened).get(id), date)
+        } else {
+          (old @opened).get(id)
+        }
+    }
+
     edit opened = @opened.get_or_insert(folder.id, date)
     if date < opened { opened = date }
   }

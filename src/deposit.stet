@@ -6,7 +6,7 @@ import time { Date }
 import ./agreement { Agreement }
 import ./amounts { Money }
 import ./bill { Bill, Charge, GrantCheck, Release, Request }
-import ./collection { Collection, Container, Folder }
+import ./collection { Collection, Container, Folder, earlier }
 import ./costs { Cost, Share, Work, shares_in }
 import ./grants { Grant, Pledge, earliest_releases }
 import ./refusal { Refusal }
@@ -55,6 +55,20 @@ pub type Deposit {
   claim every method {
     every id in old @collection.gifts { @collection.gifts.has(id) }
   }
+  // A folder's record never changes, and no part moves.
+  claim every method {
+    every id, folder in old @collection.folders { @collection.folders.get(id) == folder }
+  }
+  claim every method except [add_series, add_box, add_folder] {
+    identical(@collection.tree, old @collection.tree)
+  }
+  // Nothing becomes a gift, or is opened, as a side effect of something else.
+  claim every method except [give] {
+    every id, _ in old @collection.folders {
+      @collection.gifts.has(id) == (old @collection.gifts).has(id)
+    }
+  }
+  claim every method except [open] { identical(@collection.opened, old @collection.opened) }
   // A call that's refused changes nothing.
   claim every method {
     if fails { identical(self, old self) }
@@ -123,10 +137,37 @@ pub fn Deposit.add_folder(edit self, folder: Folder) {
 }
 
 // Records that the family has given the archive every folder that it now holds in a part.
-pub fn Deposit.give(edit self, part_id: Str) { @collection.give(part_id) }
+pub fn Deposit.give(edit self, part_id: Str) {
+  spec before = old @collection
+
+  claim succeeds == any id, _ in before.folders { before.is_held_in(part_id, id) }
+  claim if succeeds {
+    every id: Text {
+      @collection.gifts.has(id) == (before.gifts.has(id) or before.is_held_in(part_id, id))
+    }
+  }
+
+  @collection.give(part_id)
+}
 
 // Records that every folder that the archive now holds in a part is open to the public from `date`.
-pub fn Deposit.open(edit self, part_id: Str, date: Date) { @collection.open(part_id, date) }
+pub fn Deposit.open(edit self, part_id: Str, date: Date) {
+  spec before = old @collection
+
+  claim succeeds == any id, _ in before.folders { before.is_held_in(part_id, id) }
+  claim if succeeds {
+    every id: Text {
+      @collection.opened.get(id)
+        == if before.is_held_in(part_id, id) {
+          earlier(before.opened.get(id), date)
+        } else {
+          before.opened.get(id)
+        }
+    }
+  }
+
+  @collection.open(part_id, date)
+}
 
 // Divides the work's cost among the folders that its part held on that day.
 pub fn Deposit.record_work(edit self, work: Work) {
