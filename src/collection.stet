@@ -97,8 +97,23 @@ pub fn Collection.folders_in(self, part_id: Str) -> List<Folder> {
   found
 }
 
+// Whether `id` is a folder in a part that had been received by a day, and not requested before it.
+pub spec fn Collection.was_held_in(self, part_id: Text, id: Text, date: Date) -> Bool {
+  @tree.holds(part_id, id)
+    and @folders.get(id) is some(folder)
+    and folder.received <= date
+    and not (@withdrawn.get(id) is some(gone) and gone.requested < date)
+}
+
+pub spec fn Collection.pages_of(self, id: Text) -> Int {
+  if @folders.get(id) is some(folder) { Int(folder.pages) } else { 0 }
+}
+
 // Returns the folders that work or a grant of this date covers. There's always at least one.
 pub fn Collection.held_on(self, part_id: Str, date: Date) -> List<Folder> {
+  claim succeeds == any id, _ in @folders { @was_held_in(part_id, id, date) }
+  claim if succeeds { @lists(result, id => @was_held_in(part_id, id, date)) }
+
   held = @folders_in(part_id).filter(folder => {
     folder.received <= date and not @was_withdrawn_before(folder.id, date)
   })

@@ -5,6 +5,7 @@ import ./agreement { Agreement }
 import ./amounts { Money, divide }
 import ./bill { Basis, Charge, Release }
 import ./collection { Folder, Id }
+import ./lemmas { counts_match }
 
 pub type WorkKind = cataloging | conservation
 
@@ -26,11 +27,25 @@ pub data Share { folder: Text, amount: Money }
 pub type Cost { pub readonly work: Work, pub readonly shares: List<Share> }
   claim @shares.sum(share => share.amount.units) == @work.cost.units
 
+// Whether `share` is within a cent of the part of `cost` that `pages` are of `all_pages`.
+pub spec fn is_proportional(share: Money, cost: Money, pages: Int, all_pages: Int) -> Bool {
+  (share.units * all_pages - cost.units * pages).abs() < all_pages
+}
+
 pub fn Cost.apportion(work: Work, folders: [Folder]) -> Cost {
   require not folders.is_empty()
 
   claim result.work == work and result.shares.size == folders.size
   claim every at, share in result.shares { share.folder == folders[at].id }
+  claim every id: Text {
+    result.shares.count(share => share.folder == id) == folders.count(folder => folder.id == id)
+  } by {
+    counts_match(result.shares, folders, share => share.folder == id, folder => folder.id == id)
+  }
+
+  claim every at, share in result.shares {
+    is_proportional(share.amount, work.cost, folders[at].pages, folders.sum(folder => folder.pages))
+  }
 
   amounts = divide(work.cost, folders.map(folder => folder.pages))
   shares = List.filled_by(folders.size, at => Share { folder: folders[at].id, amount: amounts[at] })

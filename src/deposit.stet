@@ -7,8 +7,9 @@ import ./agreement { Agreement }
 import ./amounts { Money }
 import ./bill { Bill, Charge, GrantCheck, Release, Request }
 import ./collection { Collection, Container, Folder, earlier }
-import ./costs { Cost, Share, Work, shares_in }
+import ./costs { Cost, Share, Work, is_proportional, shares_in }
 import ./grants { Grant, Pledge, earliest_releases }
+import ./lemmas { sums_match }
 import ./refusal { Refusal }
 
 pub type Deposit {
@@ -48,6 +49,10 @@ pub type Deposit {
   claim every bill in @bills {
     every id, check in bill.grants { is_whole_or_nothing(@pledges, id, check) }
   }
+  // A grant counts each of its folders once, at its real size.
+  claim every id, pledge in @pledges {
+    pledge.grant.id == id and pledge.matches(@collection.folders)
+  }
   // No bill is ever changed or forgotten, and a gift is a gift for good.
   claim every method {
     @bills.size >= (old @bills).size and identical(@bills[..(old @bills).size], (old @bills)[..])
@@ -61,6 +66,15 @@ pub type Deposit {
   }
   claim every method except [add_series, add_box, add_folder] {
     identical(@collection.tree, old @collection.tree)
+  }
+  // A cost's shares never shift, and a grant's terms and folders never change.
+  claim every method {
+    every id, cost in old @costs { identical(@costs.get(id), cost) }
+  }
+  claim every method {
+    every id, pledge in old @pledges {
+      @pledges.get(id) is some(now) and now.grant == pledge.grant and now.folders == pledge.folders
+    }
   }
   // Nothing becomes a gift, or is opened, as a side effect of something else.
   claim every method except [give] {
@@ -169,8 +183,27 @@ pub fn Deposit.open(edit self, part_id: Str, date: Date) {
   @collection.open(part_id, date)
 }
 
+spec fn is_divided_by_pages(cost: Cost, collection: Collection) -> Bool {
+  all_pages = cost.shares.sum(share => collection.pages_of(share.folder))
+  every share in cost.shares {
+    is_proportional(share.amount, cost.work.cost, collection.pages_of(share.folder), all_pages)
+  }
+}
+
 // Divides the work's cost among the folders that its part held on that day.
 pub fn Deposit.record_work(edit self, work: Work) {
+  claim if succeeds { @costs.get(work.id) is some(cost) and cost.work == work }
+
+  // Each folder that the part held has one share, and no other folder has any.
+  claim if succeeds {
+    every id: Text {
+      @costs[work.id].shares.count(share => share.folder == id)
+        == if @collection.was_held_in(work.part, id, work.date) { 1 } else { 0 }
+    }
+  }
+
+  claim if succeeds { is_divided_by_pages(@costs[work.id], @collection) }
+
   if @costs.has(work.id) { fail Refusal.duplicate_id(work.id) }
   folders = @collection.held_on(work.part, work.date)
   total_recorded = @total_recorded.checked_add(work.cost) else fail Refusal.too_much_money
@@ -180,11 +213,30 @@ pub fn Deposit.record_work(edit self, work: Work) {
   }
 
   @total_recorded = total_recorded
-  @costs[work.id] = Cost.apportion(work, folders)
+  cost = Cost.apportion(work, folders)
+  proof sums_match(
+    cost.shares,
+    folders,
+    share => @collection.pages_of(share.folder),
+    folder => Int(folder.pages),
+  )
+  prove is_divided_by_pages(cost, @collection)
+  @costs[work.id] = cost
 }
 
 // Pledges the folders that the grant's part held on the day of its award.
 pub fn Deposit.record_grant(edit self, grant: Grant) {
+  claim if succeeds {
+    @pledges.get(grant.id) is some(pledge) and pledge.grant == grant
+  }
+
+  claim if succeeds {
+    every id: Text {
+      @pledges[grant.id].folders.count(item => item.folder == id)
+        == if @collection.was_held_in(grant.part, id, grant.awarded) { 1 } else { 0 }
+    }
+  }
+
   if @pledges.has(grant.id) { fail Refusal.duplicate_id(grant.id) }
   folders = @collection.held_on(grant.part, grant.awarded)
   @total_recorded = @total_recorded.checked_add(grant.amount) else fail Refusal.too_much_money

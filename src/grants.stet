@@ -3,6 +3,7 @@ import time { Date }
 import ./amounts { Money, Pages, Percent, whole_percent }
 import ./bill { GrantCheck, Outcome, Release }
 import ./collection { Collection, Departure, Folder, Id }
+import ./lemmas { counts_match }
 import ./refusal { Refusal }
 
 // Money that a funder gave on the condition that enough of a part stays at the archive.
@@ -24,11 +25,23 @@ pub data Covered { folder: Text, pages: Pages }
 pub type Pledge { pub readonly grant: Grant, pub readonly folders: List<Covered>, unspent: Money }
 
 pub fn Pledge.new(grant: Grant, folders: [Folder]) -> Pledge {
+  claim every id: Text {
+    result.folders.count(item => item.folder == id) == folders.count(folder => folder.id == id)
+  } by {
+    counts_match(result.folders, folders, item => item.folder == id, folder => folder.id == id)
+  }
+
   Pledge {
     grant,
     unspent: grant.amount,
     folders: folders.map(folder => Covered { folder: folder.id, pages: folder.pages }),
   }
+}
+
+// Whether this lists no folder twice, and has the pages that `folders` has for each.
+pub spec fn Pledge.matches(self, folders: Map<Text, Folder>) -> Bool {
+  @folders.all(item => folders.get(item.folder) is some(folder) and folder.pages == item.pages)
+    and every id: Text { @folders.count(item => item.folder == id) <= 1 }
 }
 
 pub fn Pledge.spend(edit self, cost: Money) {
