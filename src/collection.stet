@@ -184,37 +184,135 @@ pub fn Collection.can_withdraw(self, id: Str) -> Bool {
   @folders.has(id) and not @gifts.has(id) and not @withdrawn.has(id)
 }
 
+// Whether `id` is in one of the parts.
+pub spec fn Collection.is_in_any(self, part_ids: [Text], id: Text) -> Bool {
+  any part_id in part_ids { @tree.holds(part_id, id) }
+}
+
+// Whether a folder is still the family's to take. This doesn't call `can_withdraw`, so that a slip
+// there can't change the rule too.
+pub spec fn Collection.is_on_deposit(self, id: Text) -> Bool {
+  @folders.has(id) and not @gifts.has(id) and not @withdrawn.has(id)
+}
+
+// Whether a part has something that can go, and all of that had arrived by the day of the request.
+pub spec fn Collection.can_request(self, part_id: Text, requested: Date) -> Bool {
+  (any id, _ in @folders { @tree.holds(part_id, id) and @is_on_deposit(id) })
+    and every id, folder in @folders {
+      if @tree.holds(part_id, id) and @is_on_deposit(id) { folder.received <= requested }
+    }
+}
+
 // Finds the folders that a request takes, each once and in the order asked for. Every part that's
 // named has to hold something that can go, so that a family is never left to think that it has
 // asked for papers that won't come.
 pub fn Collection.select(self, part_ids: [Text], requested: Date) -> Selection {
+  claim succeeds
+    == (part_ids.size > 0 and every part_id in part_ids { @can_request(part_id, requested) })
   claim if succeeds {
-    every folder in result.folders { @can_withdraw(folder.id) }
+    @lists(result.folders, id => @is_on_deposit(id) and @is_in_any(part_ids, id))
+  }
+
+  claim if succeeds {
+    every id: Text {
+      result.gifts.has(id) == (@gifts.has(id) and @is_in_any(part_ids, id))
+    }
   }
 
   if part_ids.is_empty() { fail Refusal.empty_request }
 
   var folders = Map<Text, Folder>(), gifts = Set<Text>()
-  for part_id in part_ids {
-    contents = @folders_in(part_id)
-    given = contents.filter(folder => @gifts.has(folder.id))
-    deposited = contents.filter(folder => @can_withdraw(folder.id))
-    if deposited.is_empty() {
-      fail if given.is_empty() {
-        Refusal.nothing_held(part_id)
-      } else {
-        Refusal.given_outright(part_id)
-      }
+  for at, part_id in part_ids {
+    invariant every done in part_ids[..at] { @can_request(done, requested) }
+    invariant every id, folder in folders { @folders.get(id) == folder }
+    invariant every id: Text {
+      folders.has(id) == (@is_on_deposit(id) and @is_in_any(part_ids[..at], id))
     }
 
-    for folder in given { gifts.add(folder.id) }
-    for folder in deposited {
-      if requested < folder.received { fail Refusal.not_yet_received(folder.id, folder.received) }
-      folders[folder.id] = folder
+    invariant every id: Text {
+      gifts.has(id) == (@gifts.has(id) and @is_in_any(part_ids[..at], id))
+    }
+
+    selection = @select_part(part_id, requested)
+    gifts.extend(selection.gifts)
+    add_by_id(edit folders, selection.folders)
+    prove every id: Text {
+      @is_in_any(part_ids[..at + 1], id)
+        == (@is_in_any(part_ids[..at], id) or @tree.holds(part_id, id))
     }
   }
 
+  proof each_is_listed_once(folders)
   Selection { folders: folders.values(), gifts: gifts.keys() }
+}
+
+fn add_by_id(edit by_id: Map<Text, Folder>, folders: [Folder]) {
+  claim every id: Text {
+    by_id.has(id) == ((old by_id).has(id) or folders.any(folder => folder.id == id))
+  }
+
+  claim every id, folder in by_id {
+    (old by_id).get(id) == folder or (folder.id == id and folders.has(folder))
+  }
+
+  for folder in folders { by_id[folder.id] = folder }
+}
+
+proof fn each_is_listed_once(by_id: Map<Text, Folder>) {
+  require every id, folder in by_id { folder.id == id }
+
+  claim every id: Text {
+    by_id.values().count(folder => folder.id == id) == if by_id.has(id) { 1 } else { 0 }
+  }
+
+  prove by_id.values().all_distinct(folder => folder.id)
+  prove every id: Text { by_id.values().count(folder => folder.id == id) <= 1 }
+}
+
+fn Collection.select_part(self, part_id: Text, requested: Date) -> Selection {
+  claim succeeds == @can_request(part_id, requested)
+  claim if succeeds {
+    every folder in result.folders { @folders.get(folder.id) == folder }
+  }
+
+  claim if succeeds {
+    every id: Text {
+      result.folders.any(folder => folder.id == id)
+        == (@is_on_deposit(id) and @tree.holds(part_id, id))
+    }
+  }
+
+  claim if succeeds {
+    every id: Text {
+      result.gifts.has(id) == (@gifts.has(id) and @tree.holds(part_id, id))
+    }
+  }
+
+  contents = @folders_in(part_id)
+  prove every id: Text {
+    contents.any(folder => folder.id == id) == @has_folder_in(part_id, id)
+  }
+
+  gifts = contents.filter(folder => @gifts.has(folder.id)).map(folder => Text(folder.id))
+  folders = contents.filter(folder => @can_withdraw(folder.id))
+  prove every id: Text {
+    folders.any(folder => folder.id == id) == (@is_on_deposit(id) and @tree.holds(part_id, id))
+  }
+
+  prove every folder in folders { @folders.get(folder.id) == folder }
+  if folders.is_empty() {
+    fail if gifts.is_empty() {
+      Refusal.nothing_held(part_id)
+    } else {
+      Refusal.given_outright(part_id)
+    }
+  }
+
+  if folders.first_where(folder => requested < folder.received) is some(late) {
+    fail Refusal.not_yet_received(late.id, late.received)
+  }
+
+  Selection { folders, gifts }
 }
 
 pub fn Collection.mark_withdrawn(edit self, releases: Map<Text, Release>, requested: Date) {

@@ -38,6 +38,8 @@ pub type Deposit {
         and gone.released == release.date
     }
   }
+  // A folder only leaves on a bill.
+  claim every id, _ in @collection.withdrawn { @bills.any(bill => bill.releases.has(id)) }
   // No folder is released twice.
   claim every id: Text { @bills.count(bill => bill.releases.has(id)) <= 1 }
   // All the bills together charge no more for a piece of work than the withdrawn folders' shares.
@@ -255,11 +257,31 @@ spec fn Deposit.must_repay(
     and every bill in @bills { not bill.repays(id) }
 }
 
+spec fn Deposit.is_valid(self, request: Request) -> Bool {
+  request.parts.size > 0
+    and request.parts.all(part_id => @collection.can_request(part_id, request.date))
+    and not (@bills.last() is some(last) and request.date < last.request.date)
+    and request.date.plus_days(@agreement.notice_days) is not none
+}
+
 // Returns the bill that `withdraw` would issue.
 pub fn Deposit.quote(self, request: Request) -> Bill {
+  claim succeeds == @is_valid(request)
   claim if succeeds { result.request == request }
+
+  // A request takes every folder in its parts that it may, and lists every gift there.
   claim if succeeds {
-    every id, _ in result.releases { @collection.can_withdraw(id) }
+    every id: Text {
+      result.releases.has(id)
+        == (@collection.is_on_deposit(id) and @collection.is_in_any(request.parts, id))
+    }
+  }
+
+  claim if succeeds {
+    every id: Text {
+      result.gifts.has(id)
+        == (@collection.gifts.has(id) and @collection.is_in_any(request.parts, id))
+    }
   }
 
   claim if succeeds {
@@ -365,6 +387,7 @@ pub fn Deposit.is_repaid(self, grant_id: Str) -> Bool { @bills.any(bill => bill.
 
 // Issues the bill for a request. Its folders count as withdrawn from now on.
 pub fn Deposit.withdraw(edit self, request: Request) -> Bill {
+  claim succeeds == (old self).is_valid(request)
   claim if succeeds { identical(@bills, old @bills + [result]) }
   claim if succeeds { identical(result, (old self).quote(request)) }
 

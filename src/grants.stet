@@ -147,9 +147,8 @@ pub fn earliest_releases(
   collection: Collection,
   ready: Date,
 ) -> Map<Text, Release> {
-  claim every id, release in result {
-    release.date >= ready and any folder in folders { folder.id == id }
-  }
+  claim every id: Text { result.has(id) == folders.any(folder => folder.id == id) }
+  claim every _, release in result { release.date >= ready }
 
   var standings = pledges.map(pledge => Standing {
     grant: pledge.grant,
@@ -166,9 +165,17 @@ pub fn earliest_releases(
   }
 
   var releases = Map<Text, Release>()
-  for folder in folders {
+  for done, folder in folders {
+    invariant every id: Text {
+      releases.has(id) == folders[..done].any(earlier => earlier.id == id)
+    }
+
+    invariant every _, release in releases { release.date >= ready }
+
     var release = Release { date: ready }
     for at in covering[folder.id] {
+      invariant release.date >= ready
+
       Standing { grant, covered_pages, kept_pages } = standings[at]
       if release.date < grant.ends
           and not grant.is_satisfied(kept_pages - folder.pages, covered_pages) {
