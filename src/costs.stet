@@ -57,6 +57,54 @@ pub spec fn shares_in<V>(shares: [Share], folders: Map<Text, V>) -> Int {
   shares.sum(share => if folders.has(share.folder) { share.amount.units } else { 0 })
 }
 
+// The number of anniversaries of `from` that have come by `to`.
+spec fn full_years(from: Date, to: Date) -> Int {
+  is_short = to.month < from.month or (to.month == from.month and to.day < from.day)
+  max(Int(to.year) - from.year - if is_short { 1 } else { 0 }, 0)
+}
+
+// Whether a charge has the right amount for its share, and gives the right reason. This calls none
+// of the code that prices a share, so that a slip there can't change the rule too.
+spec fn Work.is_priced(
+  self,
+  charge: Charge,
+  opened: Date?,
+  released: Date,
+  agreement: Agreement,
+) -> Bool {
+  if @paid_by is not none { return charge.basis is :paid_by_grant and charge.amount == 0 }
+  if released >= agreement.term_ends { return charge.basis is :term_ended and charge.amount == 0 }
+
+  years = if opened is some(opening) {
+    min(full_years(opening, released), full_years(@date, released))
+  } else {
+    0
+  }
+
+  left = max(10_000 - years * agreement.percent_off_per_year.units, 0)
+  charge.basis is :years_open(counted)
+    and counted == years
+    and charge.amount.units == charge.share.units * left / 10_000
+}
+
+// Whether `charges` has a line at the right price for each share of a folder that's released, and
+// has no others.
+pub spec fn Cost.is_billed_by(
+  self,
+  charges: [Charge],
+  releases: Map<Text, Release>,
+  opened: Map<Text, Date>,
+  agreement: Agreement,
+) -> Bool {
+  owed = @shares.filter(share => releases.has(share.folder))
+  charges.size == owed.size and every at, charge in charges {
+    charge.folder == owed[at].folder
+      and charge.share == owed[at].amount
+      and releases.get(charge.folder) is some(release)
+      and @work.is_priced(charge, opened.get(charge.folder), release.date, agreement)
+  }
+}
+
 // Returns a charge for the share of each folder that's being released. `opened` has the day on
 // which each folder was opened to the public.
 pub fn Cost.charges(
@@ -65,6 +113,7 @@ pub fn Cost.charges(
   opened: Map<Text, Date>,
   agreement: Agreement,
 ) -> List<Charge> {
+  claim @is_billed_by(result, releases, opened, agreement)
   claim result.sum(charge => charge.share.units) == shares_in(@shares, releases)
   claim result.sum(charge => charge.amount.units) <= shares_in(@shares, releases)
   claim every charge in result {
@@ -75,21 +124,49 @@ pub fn Cost.charges(
     every charge in result { charge.amount == 0 }
   }
 
+  // The archive gets back the whole share of papers that leave early and were never opened.
+  claim every charge in result {
+    if @work.paid_by is none
+        and not opened.has(charge.folder)
+        and releases[charge.folder].date < agreement.term_ends {
+      charge.amount == charge.share
+    }
+  }
+
   var charges = List<Charge>()
   for at, share in @shares {
     invariant charges.sum(charge => charge.amount.units) <= shares_in(@shares[..at], releases)
-
-    release = releases.get(share.folder) else continue
-    basis = @work.basis(opened.get(share.folder), release.date, agreement)
-    amount: Money = match basis {
-      :years_open(years) => agreement.reduce(share.amount, years)
-      :term_ended | :paid_by_grant => 0
+    invariant charges.size == @shares[..at].filter(done => releases.has(done.folder)).size
+    invariant every i, charge in charges {
+      charge.folder == @shares[..at].filter(done => releases.has(done.folder))[i].folder
+        and charge.share == @shares[..at].filter(done => releases.has(done.folder))[i].amount
     }
 
-    charges.push(Charge { folder: share.folder, share: share.amount, basis, amount })
+    invariant every charge in charges {
+      releases.get(charge.folder) is some(release)
+        and @work.is_priced(charge, opened.get(charge.folder), release.date, agreement)
+    }
+
+    release = releases.get(share.folder) else continue
+    charges.push(@work.charge(share, opened.get(share.folder), release.date, agreement))
   }
 
   charges
+}
+
+fn Work.charge(self, share: Share, opened: Date?, released: Date, agreement: Agreement) -> Charge {
+  claim result.folder == share.folder
+    and result.share == share.amount
+    and result.amount <= result.share
+  claim @is_priced(result, opened, released, agreement)
+
+  basis = @basis(opened, released, agreement)
+  amount: Money = match basis {
+    :years_open(years) => agreement.reduce(share.amount, years)
+    :term_ended | :paid_by_grant => 0
+  }
+
+  Charge { folder: share.folder, share: share.amount, basis, amount }
 }
 
 fn Work.basis(self, opened: Date?, released: Date, agreement: Agreement) -> Basis {
@@ -101,6 +178,13 @@ fn Work.basis(self, opened: Date?, released: Date, agreement: Agreement) -> Basi
 
 // Counts the full years for which the public has had the use of this work.
 fn Work.years_open(self, opened: Date?, released: Date) -> Size {
+  claim result
+    == if opened is some(opening) {
+      min(full_years(opening, released), full_years(@date, released))
+    } else {
+      0
+    }
+
   opening = opened else return 0
   since = if opening < @date { @date } else { opening }
   if released < since { 0 } else { since.months_until(released) / 12 }

@@ -257,6 +257,21 @@ spec fn Deposit.must_repay(
     and every bill in @bills { not bill.repays(id) }
 }
 
+// Whether `charges` bills all the work that was done by the day of the request, and nothing else.
+spec fn Deposit.is_itemized_by(
+  self,
+  charges: Map<Text, List<Charge>>,
+  releases: Map<Text, Release>,
+  requested: Date,
+) -> Bool {
+  (every id, _ in charges { @costs.get(id) is some(cost) and cost.work.date <= requested })
+    and every id, cost in @costs {
+      if cost.work.date <= requested {
+        cost.is_billed_by(charges.get(id) else [], releases, @collection.opened, @agreement)
+      }
+    }
+}
+
 spec fn Deposit.is_valid(self, request: Request) -> Bool {
   request.parts.size > 0
     and request.parts.all(part_id => @collection.can_request(part_id, request.date))
@@ -282,6 +297,10 @@ pub fn Deposit.quote(self, request: Request) -> Bill {
       result.gifts.has(id)
         == (@collection.gifts.has(id) and @collection.is_in_any(request.parts, id))
     }
+  }
+
+  claim if succeeds {
+    @is_itemized_by(result.charges, result.releases, request.date)
   }
 
   claim if succeeds {
@@ -335,12 +354,23 @@ fn Deposit.charges_for(
   releases: Map<Text, Release>,
   requested: Date,
 ) -> Map<Text, List<Charge>> {
+  claim @is_itemized_by(result, releases, requested)
   claim every id, lines in result {
     lines.sum(charge => charge.amount.units) <= recoverable(@costs, id, releases)
   }
 
   var charges = Map<Text, List<Charge>>()
   for id, cost in @costs {
+    invariant every key, _ in charges {
+      not _rest.has(key) and @costs.get(key) is some(item) and item.work.date <= requested
+    }
+
+    invariant every key, item in @costs {
+      if not _rest.has(key) and item.work.date <= requested {
+        item.is_billed_by(charges.get(key) else [], releases, @collection.opened, @agreement)
+      }
+    }
+
     if cost.work.date > requested { continue }
     lines = cost.charges(releases, @collection.opened, @agreement)
     if not lines.is_empty() { charges[id] = lines }
