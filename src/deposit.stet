@@ -272,6 +272,30 @@ spec fn Deposit.is_itemized_by(
     }
 }
 
+// Whether `checks` reports truly on every grant that had been awarded by the day of the request.
+spec fn Deposit.is_reported_by(
+  self,
+  checks: Map<Text, GrantCheck>,
+  releases: Map<Text, Release>,
+  requested: Date,
+  ready: Date,
+) -> Bool {
+  every id, pledge in @pledges {
+    if checks.get(id) is some(check) {
+      pledge.grant.awarded <= requested
+        and pledge.is_reported_by(
+          check,
+          releases,
+          @collection.withdrawn,
+          ready,
+          @bills.any(bill => bill.repays(id)),
+        )
+    } else {
+      pledge.grant.awarded > requested
+    }
+  }
+}
+
 spec fn Deposit.is_valid(self, request: Request) -> Bool {
   request.parts.size > 0
     and request.parts.all(part_id => @collection.can_request(part_id, request.date))
@@ -314,6 +338,11 @@ pub fn Deposit.quote(self, request: Request) -> Bill {
     every id, pledge in @pledges {
       result.repays(id) == @must_repay(id, pledge, result.releases, request.date)
     }
+  }
+
+  claim if succeeds {
+    request.date.plus_days(@agreement.notice_days) is some(ready)
+      and @is_reported_by(result.grants, result.releases, request.date, ready)
   }
 
   claim if succeeds {
@@ -392,6 +421,7 @@ fn Deposit.check_grants(
       == @must_repay(id, pledge, releases, requested)
   }
 
+  claim @is_reported_by(result, releases, requested, ready)
   claim every id, check in result { is_whole_or_nothing(@pledges, id, check) }
 
   var checks = Map<Text, GrantCheck>()
@@ -404,6 +434,17 @@ fn Deposit.check_grants(
     invariant every key, check in checks {
       @pledges.get(key) is some(item)
         and (check.outcome is :repaid) == @must_repay(key, item, releases, requested)
+    }
+
+    invariant every key, check in checks {
+      @pledges.get(key) is some(item)
+        and item.is_reported_by(
+          check,
+          releases,
+          @collection.withdrawn,
+          ready,
+          @bills.any(bill => bill.repays(key)),
+        )
     }
 
     if pledge.grant.awarded > requested { continue }

@@ -67,42 +67,81 @@ fn Pledge.would_lose(self, folder: Str, releases: Map<Text, Release>) -> Bool {
 }
 
 fn Pledge.covered_pages(self, collection: Collection) -> Int {
+  claim result == @promised(collection.withdrawn)
+
   @folders.sum(item => if @covers(item.folder, collection) { Int(item.pages) } else { 0 })
 }
 
 // Counts the covered pages that would stay until the grant ends.
 fn Pledge.kept_pages(self, collection: Collection, releases: Map<Text, Release>) -> Int {
+  claim result == @staying(releases, collection.withdrawn)
+
   @folders.sum(item => {
     stays = not @has_lost(item.folder, collection) and not @would_lose(item.folder, releases)
     if stays and @covers(item.folder, collection) { Int(item.pages) } else { 0 }
   })
 }
 
-// Whether `releases` takes any of the grant's papers before it ends, and leaves too few of them.
-// This calls none of the functions above, so that a slip in one can't change the rule too.
-pub spec fn Pledge.is_breached_by(
-  self,
-  releases: Map<Text, Release>,
-  withdrawn: Map<Text, Departure>,
-) -> Bool {
-  covered = @folders.sum(item => {
+// The rule, for claims. These call none of the functions above, so that a slip in one can't change
+// the rule too.
+pub spec fn Pledge.promised(self, withdrawn: Map<Text, Departure>) -> Int {
+  @folders.sum(item => {
     if withdrawn.get(item.folder) is some(gone) and gone.requested < @grant.awarded {
       0
     } else {
       Int(item.pages)
     }
   })
+}
 
-  kept = @folders.sum(item => {
+pub spec fn Pledge.staying(
+  self,
+  releases: Map<Text, Release>,
+  withdrawn: Map<Text, Departure>,
+) -> Int {
+  @folders.sum(item => {
     has_left = withdrawn.get(item.folder) is some(gone)
       and (gone.requested < @grant.awarded or gone.released < @grant.ends)
     leaves = releases.get(item.folder) is some(release) and release.date < @grant.ends
     if has_left or leaves { 0 } else { Int(item.pages) }
   })
+}
 
-  kept * 10_000 < covered * @grant.keep_percent.units and any item in @folders {
+pub spec fn Pledge.is_too_few(self, pages: Int, withdrawn: Map<Text, Departure>) -> Bool {
+  pages * 10_000 < @promised(withdrawn) * @grant.keep_percent.units
+}
+
+// Whether `releases` takes any of the grant's papers before it ends, and leaves too few of them.
+pub spec fn Pledge.is_breached_by(
+  self,
+  releases: Map<Text, Release>,
+  withdrawn: Map<Text, Departure>,
+) -> Bool {
+  @is_too_few(@staying(releases, withdrawn), withdrawn) and any item in @folders {
     releases.get(item.folder) is some(release) and release.date < @grant.ends
   }
+}
+
+// Whether `check` tells the truth about how the grant stands after `releases`.
+pub spec fn Pledge.is_reported_by(
+  self,
+  check: GrantCheck,
+  releases: Map<Text, Release>,
+  withdrawn: Map<Text, Departure>,
+  ready: Date,
+  was_repaid: Bool,
+) -> Bool {
+  is_binding = not was_repaid and ready < @grant.ends
+  is_short = @is_too_few(check.kept_pages, withdrawn)
+  check.covered_pages == @promised(withdrawn)
+    and check.kept_pages == @staying(releases, withdrawn)
+    and match check.outcome {
+      :repaid_before => was_repaid
+      :ended => not was_repaid and @grant.ends <= ready
+      :satisfied => is_binding and not is_short
+      :repaid => is_binding and @is_breached_by(releases, withdrawn)
+      :already_short => is_binding and is_short and not @is_breached_by(releases, withdrawn)
+    }
 }
 
 // Checks the grant against what would remain after `releases`, none of which is before `ready`.
@@ -117,6 +156,7 @@ pub fn Pledge.check(
 
   claim (result.outcome is :repaid)
     == (not was_repaid and @is_breached_by(releases, collection.withdrawn))
+  claim @is_reported_by(result, releases, collection.withdrawn, ready, was_repaid)
   claim result.amount == if result.outcome is :repaid { @grant.amount } else { 0 }
 
   covered_pages = @covered_pages(collection)
