@@ -245,6 +245,11 @@ pub fn Deposit.record_grant(edit self, grant: Grant) {
   @pledges[grant.id] = Pledge.new(grant, folders)
 }
 
+// Whether a grant had been awarded by the day of a request, and hasn't been repaid.
+spec fn Deposit.binds(self, pledge: Pledge, requested: Date) -> Bool {
+  pledge.grant.awarded <= requested and every bill in @bills { not bill.repays(pledge.grant.id) }
+}
+
 spec fn Deposit.must_repay(
   self,
   id: Text,
@@ -333,6 +338,11 @@ pub fn Deposit.quote(self, request: Request) -> Bill {
     }
   }
 
+  // A family that waits never repays a grant.
+  claim if succeeds and request.grants is :wait {
+    every id: Text { not result.repays(id) }
+  }
+
   // A grant is repaid exactly when this request is the first to breach it.
   claim if succeeds {
     every id, pledge in @pledges {
@@ -370,6 +380,16 @@ pub fn Deposit.quote(self, request: Request) -> Bill {
 }
 
 fn Deposit.pledges_to_wait_for(self, request: Request) -> List<Pledge> {
+  claim every pledge in result {
+    request.grants is :wait
+      and @pledges.get(pledge.grant.id) == pledge
+      and @binds(pledge, request.date)
+  }
+
+  claim every _, pledge in @pledges {
+    if request.grants is :wait and @binds(pledge, request.date) { result.has(pledge) }
+  }
+
   match request.grants {
     :repay => []
     :wait => @pledges.values().filter(pledge => {
