@@ -262,6 +262,30 @@ spec fn Deposit.must_repay(
     and every bill in @bills { not bill.repays(id) }
 }
 
+// A folder leaves as soon as the notice is over, unless the family chose to wait for a grant that
+// can't spare it. Then it leaves on the day that the grant ends.
+spec fn Deposit.are_earliest(
+  self,
+  releases: Map<Text, Release>,
+  request: Request,
+  ready: Date,
+) -> Bool {
+  opaque
+
+  every id, release in releases {
+    if release.waits_for is some(grant_id) {
+      request.grants is :wait
+        and @pledges.get(grant_id) is some(pledge)
+        and @binds(pledge, request.date)
+        and pledge.needs(id, releases, @collection)
+        and release.date == pledge.grant.ends
+        and release.date > ready
+    } else {
+      release.date == ready
+    }
+  }
+}
+
 // Whether `charges` bills all the work that was done by the day of the request, and nothing else.
 spec fn Deposit.is_itemized_by(
   self,
@@ -269,6 +293,8 @@ spec fn Deposit.is_itemized_by(
   releases: Map<Text, Release>,
   requested: Date,
 ) -> Bool {
+  opaque
+
   (every id, _ in charges { @costs.get(id) is some(cost) and cost.work.date <= requested })
     and every id, cost in @costs {
       if cost.work.date <= requested {
@@ -285,6 +311,8 @@ spec fn Deposit.is_reported_by(
   requested: Date,
   ready: Date,
 ) -> Bool {
+  opaque
+
   every id, pledge in @pledges {
     if checks.get(id) is some(check) {
       pledge.grant.awarded <= requested
@@ -336,6 +364,11 @@ pub fn Deposit.quote(self, request: Request) -> Bill {
     every id: Text {
       result.charged_for(id) <= recoverable(@costs, id, result.releases)
     }
+  }
+
+  claim if succeeds {
+    request.date.plus_days(@agreement.notice_days) is some(ready)
+      and @are_earliest(result.releases, request, ready)
   }
 
   // A family that waits never repays a grant.
@@ -483,6 +516,14 @@ pub fn Deposit.withdraw(edit self, request: Request) -> Bill {
   claim if succeeds { identical(result, (old self).quote(request)) }
 
   bill = @quote(request)
+
+  // Without this, the proof that no grant is repaid twice needs a long search.
+  prove every id: Text {
+    if bill.repays(id) {
+      @pledges.has(id) and every past in @bills { not past.repays(id) }
+    }
+  }
+
   spec before = @collection.withdrawn
   @collection.mark_withdrawn(bill.releases, request.date)
   prove every _, cost in @costs {

@@ -129,6 +129,20 @@ pub spec fn Pledge.is_breached_by(
   }
 }
 
+// Whether the grant covers a folder, and would be left with too few pages if that one left too.
+pub spec fn Pledge.needs(
+  self,
+  id: Text,
+  releases: Map<Text, Release>,
+  collection: Collection,
+) -> Bool {
+  @entries_for(id) > 0
+    and @is_too_few(
+      @staying(releases, collection.withdrawn) - collection.pages_of(id),
+      collection.withdrawn,
+    )
+}
+
 // Whether `check` tells the truth about how the grant stands after `releases`.
 pub spec fn Pledge.is_reported_by(
   self,
@@ -207,6 +221,23 @@ spec fn are_covering(positions: [Size], pledges: [Pledge], id: Text) -> Bool {
   }
 }
 
+// Whether a folder leaves when it's ready, or else on the day that a grant that needs it ends.
+spec fn is_earliest(
+  id: Text,
+  release: Release,
+  releases: Map<Text, Release>,
+  pledges: [Pledge],
+  collection: Collection,
+  ready: Date,
+) -> Bool {
+  grant_id = release.waits_for else return release.date == ready
+  release.date > ready and any pledge in pledges {
+    pledge.grant.id == grant_id
+      and pledge.grant.ends == release.date
+      and pledge.needs(id, releases, collection)
+  }
+}
+
 // Gives each folder in turn the earliest date, from `ready` on, that breaks none of the pledges.
 pub fn earliest_releases(
   folders: [Folder],
@@ -224,6 +255,7 @@ pub fn earliest_releases(
   claim every id: Text { result.has(id) == folders.any(folder => folder.id == id) }
   claim every _, release in result { release.date >= ready }
   claim every pledge in pledges { not pledge.is_breached_by(result, collection.withdrawn) }
+  claim every id, release in result { is_earliest(id, release, result, pledges, collection, ready) }
 
   var releases = Map<Text, Release>()
   var standings = pledges.map(pledge => Standing {
@@ -240,6 +272,10 @@ pub fn earliest_releases(
 
     invariant every _, release in releases { release.date >= ready }
     invariant standings.size == pledges.size
+    invariant every id, release in releases {
+      is_earliest(id, release, releases, pledges, collection, ready)
+    }
+
     invariant every at, pledge in pledges {
       standings[at].tracks(pledge, releases, collection.withdrawn)
     }
@@ -254,6 +290,11 @@ pub fn earliest_releases(
     spec standings_before = standings
     positions = covering[folder.id]
     release = earliest_release(standings, positions, folder.pages, ready)
+    prove every at in positions { pledges[at].entries_for(folder.id) > 0 } by {
+      prove positions.count(each => each == at) > 0
+    }
+
+    prove is_earliest(folder.id, release, releases, pledges, collection, ready)
     deduct(edit standings, positions, folder.pages, release.date)
     releases[folder.id] = release
     prove every at, pledge in pledges {
@@ -266,6 +307,15 @@ pub fn earliest_releases(
       prove if pledge.entries_for(folder.id) > 0 {
         any each in positions { each == at }
       }
+    }
+
+    prove every pledge in pledges {
+      pledge.staying(releases, collection.withdrawn) <= pledge.staying(before, collection.withdrawn)
+        and (releases[folder.id].date < pledge.grant.ends
+          or pledge.staying(releases, collection.withdrawn)
+            == pledge.staying(before, collection.withdrawn))
+    } by {
+      one_more_release(pledge, folder, releases[folder.id], before, releases, collection)
     }
   }
 
@@ -308,6 +358,22 @@ spec fn Standing.can_spare(self, pages: Int) -> Bool {
   (@kept_pages - pages) * 10_000 >= @covered_pages * @grant.keep_percent.units
 }
 
+spec fn is_forced(
+  release: Release,
+  standings: [Standing],
+  positions: [Size],
+  pages: Int,
+  ready: Date,
+) -> Bool {
+  grant_id = release.waits_for else return release.date == ready
+  release.date > ready and any at in positions {
+    standings.get(at) is some(standing)
+      and standing.grant.id == grant_id
+      and standing.grant.ends == release.date
+      and not standing.can_spare(pages)
+  }
+}
+
 // A folder waits for the last to end of the grants that can't spare it.
 fn earliest_release(
   standings: [Standing],
@@ -318,6 +384,7 @@ fn earliest_release(
   proved require every at in positions { at < standings.size }
 
   claim result.date >= ready
+  claim is_forced(result, standings, positions, pages, ready)
   claim every at in positions {
     standings[at].grant.ends <= result.date or standings[at].can_spare(pages)
   }
@@ -325,6 +392,7 @@ fn earliest_release(
   var release = Release { date: ready }
   for done, at in positions {
     invariant release.date >= ready
+    invariant is_forced(release, standings, positions, pages, ready)
     invariant every seen in positions[..done] {
       standings[seen].grant.ends <= release.date or standings[seen].can_spare(pages)
     }
