@@ -8,7 +8,7 @@ import ./amounts { Money }
 import ./bill { Bill, Charge, GrantCheck, Release, Request }
 import ./collection { Collection, Container, Folder, earlier }
 import ./costs { Cost, Share, Work, is_proportional, shares_in }
-import ./grants { Grant, Pledge, earliest_releases }
+import ./grants { Grant, Pledge, earliest_releases, only_a_breach_leaves_a_grant_short }
 import ./lemmas { sums_match }
 import ./refusal { Refusal }
 
@@ -37,6 +37,10 @@ pub type Deposit {
         and gone.requested == bill.request.date
         and gone.released == release.date
     }
+  }
+  // Requests come in the order of their dates.
+  claim every _, gone in @collection.withdrawn {
+    @bills.last() is some(last) and gone.requested <= last.request.date
   }
   // A folder only leaves on a bill.
   claim every id, _ in @collection.withdrawn { @bills.any(bill => bill.releases.has(id)) }
@@ -404,12 +408,36 @@ pub fn Deposit.quote(self, request: Request) -> Bill {
 
   selection = @collection.select(request.parts, request.date)
   ready = @agreement.end_of_notice(request.date)
-  releases = earliest_releases(selection.folders, @pledges_to_wait_for(request), @collection, ready)
+  releases = @releases_for(selection.folders, request, ready)
   charges = @charges_for(releases, request.date)
   grants = @check_grants(releases, request.date, ready)
+
+  // This steadies the proof that a family that waits repays nothing.
+  prove every id, _ in grants { @pledges.has(id) }
   total = charges.values().sum(lines => lines.sum(charge => charge.amount))
     + grants.values().sum(check => check.amount)
   Bill { request, releases, gifts: selection.gifts, charges, grants, total }
+}
+
+fn Deposit.releases_for(
+  self,
+  folders: [Folder],
+  request: Request,
+  ready: Date,
+) -> Map<Text, Release> {
+  proved require every id: Text { folders.count(folder => folder.id == id) <= 1 }
+  proved require every folder in folders {
+    @collection.folders.get(folder.id) == folder and not @collection.withdrawn.has(folder.id)
+  }
+
+  claim every id: Text { result.has(id) == folders.any(folder => folder.id == id) }
+  claim every _, release in result { release.date >= ready }
+  claim @are_earliest(result, request, ready)
+  claim if request.grants is :wait {
+    every id, pledge in @pledges { not @must_repay(id, pledge, result, request.date) }
+  }
+
+  earliest_releases(folders, @pledges_to_wait_for(request), @collection, ready)
 }
 
 fn Deposit.pledges_to_wait_for(self, request: Request) -> List<Pledge> {
@@ -515,6 +543,13 @@ pub fn Deposit.withdraw(edit self, request: Request) -> Bill {
   claim if succeeds { identical(@bills, old @bills + [result]) }
   claim if succeeds { identical(result, (old self).quote(request)) }
 
+  // A funder is never left with too few papers and no repayment.
+  claim every id, pledge in @pledges {
+    if pledge.is_short(@collection.withdrawn) and not pledge.is_short(old @collection.withdrawn) {
+      @bills.any(bill => bill.repays(id))
+    }
+  }
+
   bill = @quote(request)
 
   // Without this, the proof that no grant is repaid twice needs a long search.
@@ -533,6 +568,18 @@ pub fn Deposit.withdraw(edit self, request: Request) -> Bill {
     shares_add_up(cost.shares, before, bill.releases, @collection.withdrawn)
   }
 
+  prove every _, pledge in @pledges {
+    if pledge.is_short(@collection.withdrawn) and not pledge.is_short(before) {
+      pledge.grant.awarded <= request.date and pledge.is_breached_by(bill.releases, before)
+    }
+  } by {
+    only_a_breach_leaves_a_grant_short(
+      pledge, bill.releases, request.date, before, @collection.withdrawn,
+    )
+  }
+
+  // This steadies the proof that requests come in order.
+  prove every _, gone in @collection.withdrawn { gone.requested <= bill.request.date }
   @bills.push(bill)
   bill
 }

@@ -129,6 +129,19 @@ pub spec fn Pledge.is_breached_by(
   }
 }
 
+// Whether the funder would find too few pages on the grant's last day, going by the archive's own
+// record of what has left.
+pub spec fn Pledge.is_short(self, withdrawn: Map<Text, Departure>) -> Bool {
+  opaque
+
+  @is_too_few(@folders.sum(item => @grant.pages_on_shelf(item, withdrawn)), withdrawn)
+}
+
+spec fn Grant.pages_on_shelf(self, item: Covered, withdrawn: Map<Text, Departure>) -> Int {
+  gone = withdrawn.get(item.folder) else return item.pages
+  if gone.requested >= @awarded and gone.released >= @ends { Int(item.pages) } else { 0 }
+}
+
 // Whether the grant covers a folder, and would be left with too few pages if that one left too.
 pub spec fn Pledge.needs(
   self,
@@ -489,5 +502,44 @@ proof fn staying_drops(
 
   if items.size > 0 {
     staying_drops(grant, items[..items.size - 1], folder, release, before, after, withdrawn)
+  }
+}
+
+// A request that's dated before the award can't make a grant short, because requests come in order:
+// everything that has left so far was never promised.
+pub proof fn only_a_breach_leaves_a_grant_short(
+  pledge: Pledge,
+  releases: Map<Text, Release>,
+  requested: Date,
+  before: Map<Text, Departure>,
+  after: Map<Text, Departure>,
+) {
+  require every id, gone in before { gone.requested <= requested and not releases.has(id) }
+  require every id: Text {
+    if releases.get(id) is some(release) {
+      after.get(id) == Departure { requested, released: release.date }
+    } else {
+      after.get(id) == before.get(id)
+    }
+  }
+
+  spec grant = pledge.grant
+  spec on_shelf = pledge.folders.sum(item => grant.pages_on_shelf(item, after))
+
+  claim if pledge.is_short(after) and not pledge.is_short(before) {
+    grant.awarded <= requested and pledge.is_breached_by(releases, before)
+  }
+
+  if requested < grant.awarded {
+    prove on_shelf == pledge.promised(after)
+    prove on_shelf >= 0
+  } else {
+    prove pledge.promised(after) == pledge.promised(before)
+    prove on_shelf == pledge.staying(releases, before)
+    if every item in pledge.folders {
+      not (releases.get(item.folder) is some(release) and release.date < grant.ends)
+    } {
+      prove on_shelf == pledge.folders.sum(item => grant.pages_on_shelf(item, before))
+    }
   }
 }
