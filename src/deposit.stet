@@ -59,6 +59,18 @@ pub type Deposit {
   claim every id, pledge in @pledges {
     pledge.grant.id == id and pledge.matches(@collection.folders)
   }
+  // The work that a grant paid for never cost more than the grant.
+  claim every id: Text {
+    spent_from(@costs, id)
+      == if @pledges.get(id) is some(pledge) {
+        pledge.grant.amount.units - pledge.unspent.units
+      } else {
+        0
+      }
+  }
+  claim @total_recorded.units
+    == @costs.values().sum(cost => cost.work.cost.units)
+      + @pledges.values().sum(pledge => pledge.grant.amount.units)
   // No bill is ever changed or forgotten, and a gift is a gift for good.
   claim every method {
     @bills.size >= (old @bills).size and identical(@bills[..(old @bills).size], (old @bills)[..])
@@ -100,6 +112,14 @@ spec fn charged_for(bills: [Bill], work_id: Text) -> Int {
 
 spec fn recoverable<V>(costs: Map<Text, Cost>, work_id: Text, folders: Map<Text, V>) -> Int {
   if costs.get(work_id) is some(cost) { shares_in(cost.shares, folders) } else { 0 }
+}
+
+spec fn spent_from(costs: Map<Text, Cost>, grant_id: Text) -> Int {
+  costs.values().sum(cost => if cost.work.paid_by is some(id) and id == grant_id {
+    cost.work.cost.units
+  } else {
+    0
+  })
 }
 
 spec fn is_whole_or_nothing(pledges: Map<Text, Pledge>, grant_id: Text, check: GrantCheck) -> Bool {
@@ -196,8 +216,25 @@ spec fn is_divided_by_pages(cost: Cost, collection: Collection) -> Bool {
   }
 }
 
+// Whether a part held any papers on a day, and there's room to count an amount that's spent on
+// them.
+spec fn Deposit.can_record(self, part_id: Text, date: Date, amount: Money) -> Bool {
+  @total_recorded.units + amount.units <= Int.max_value()
+    and any id, _ in @collection.folders { @collection.was_held_in(part_id, id, date) }
+}
+
+spec fn Deposit.can_fund(self, work: Work) -> Bool {
+  grant_id = work.paid_by else return true
+  @pledges.get(grant_id) is some(pledge)
+    and spent_from(@costs, grant_id) + work.cost.units <= pledge.grant.amount.units
+}
+
 // Divides the work's cost among the folders that its part held on that day.
 pub fn Deposit.record_work(edit self, work: Work) {
+  claim succeeds
+    == (not (old @costs).has(work.id)
+      and (old self).can_record(work.part, work.date, work.cost)
+      and (old self).can_fund(work))
   claim if succeeds { @costs.get(work.id) is some(cost) and cost.work == work }
 
   // Each folder that the part held has one share, and no other folder has any.
@@ -232,6 +269,9 @@ pub fn Deposit.record_work(edit self, work: Work) {
 
 // Pledges the folders that the grant's part held on the day of its award.
 pub fn Deposit.record_grant(edit self, grant: Grant) {
+  claim succeeds
+    == (not (old @pledges).has(grant.id)
+      and (old self).can_record(grant.part, grant.awarded, grant.amount))
   claim if succeeds {
     @pledges.get(grant.id) is some(pledge) and pledge.grant == grant
   }

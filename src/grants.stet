@@ -22,7 +22,11 @@ pub data Grant {
 pub data Covered { folder: Text, pages: Pages }
 
 // A grant, and the folders that its part held when it was awarded.
-pub type Pledge { pub readonly grant: Grant, pub readonly folders: List<Covered>, unspent: Money }
+pub type Pledge {
+  pub readonly grant: Grant,
+  pub readonly folders: List<Covered>,
+  pub readonly unspent: Money,
+}
 
 pub fn Pledge.new(grant: Grant, folders: [Folder]) -> Pledge {
   claim every id: Text {
