@@ -87,6 +87,8 @@ fn replay(edit so_far: Deposit?, entry: Entry) {
 
 // Returns the journal with a line added for a bill that its deposit has just issued.
 pub fn with_bill(journal: Str, bill: Bill) -> Text {
+  claim result.starts_with(journal)
+
   line_break = if journal.ends_with("\n") { "" } else { "\n" }
   "{journal}{line_break}{json.encode(Entry.withdrawal(bill))}\n"
 }

@@ -3,6 +3,7 @@ import ./bill { Request }
 import ./samples { day }
 
 const hale: Str = embed "../examples/hale.jsonl"
+const issued: Str = embed "fixtures/issued.jsonl"
 
 fn withdraw(journal: Str, part: Text) -> Text {
   var deposit = read(journal)
@@ -34,6 +35,28 @@ test "an edit that would change a bill is refused, and other edits aren't" {
   expect problem_in(journal.replace(`"pages":80`, `"pages":800`))
     == "line 21: {Mistake.bill_has_changed}"
   expect problem_in(journal.replace("Tom to Edith", "Thomas to Edith")) == "none"
+}
+
+// Reading prices each bill again, so a change to the rules or the format could lock an archive out
+// of its own journal.
+test "a journal that an earlier release wrote is still read" {
+  expect read(issued).bills.map(bill => bill.total) == [320, 2713.33, 0]
+}
+
+test "a bill that has been tampered with, or repeated, is refused" {
+  (before, after) = each(
+    (`"total":2713.33`, `"total":213.33`),
+    (`"outcome":"repaid",`, `"outcome":"satisfied",`),
+    (`"amount":133.33`, `"amount":133.32`),
+    (`"tom":{"date":"2027-05-02"}`, `"tom":{"date":"2027-05-01"}`),
+    (`"gifts":["mill"]`, `"gifts":[]`),
+  )
+
+  expect problem_in(issued.replace(before, after)) == "line 25: {Mistake.bill_has_changed}"
+  expect problem_in(issued + issued.lines()[22])
+    == "line 27: a request can't be dated before the last one, of 2027-03-01"
+  expect problem_in(issued + issued.lines()[25])
+    == `line 27: "diaries" was given to the archive, and can't be withdrawn`
 }
 
 test "a mistake is reported with its line" {

@@ -1,6 +1,7 @@
 // Runs random histories through the library and through a slow model, and compares the whole of
 // every bill, and the reason for every request that's refused. The model calls nothing of the
 // library's, and counts in plain cents and days.
+import json
 import random
 import time { Date }
 import ./agreement { Agreement }
@@ -353,6 +354,7 @@ fn World.withdraw(edit self) {
 
   bill = @deposit.withdraw(request)
   expect bill == expected
+  expect json.decode_strict<Bill>(json.encode(bill)) == bill
 
   // A Map's order isn't part of `==`, but it's the order of the printed bill.
   expect bill.releases.keys() == expected.releases.keys()

@@ -3,6 +3,7 @@ import ./journal
 import ./samples { day }
 
 const hale: Str = embed "../examples/hale.jsonl"
+const issued: Str = embed "fixtures/issued.jsonl"
 
 fn quoted(text: Str, part: Text, grants: GrantChoice = :repay, date: Str = "2027-01-08") -> Text {
   deposit = journal.read(text)
@@ -42,6 +43,24 @@ test "a bill lists each release, gift, share and grant" {
 test "a repayment is shown and counted" {
   text = quoted(hale, "letters")
   expect text.contains("100 of 300  to be repaid  2,500.00\n\nTotal due: 3,033.33\n")
+}
+
+test "each reason that nothing is due is put in words" {
+  deposit = journal.read(issued)
+  expect bill_text(deposit, deposit.bills[2]).ends_with("""
+    Work                                        Cost   Share  Reduced for       Due
+    survey: cataloging of hale, 2015-06-01  1,400.00
+      diary-1920                                      400.00  end of the term  0.00
+
+    Grant     Has to keep                         Pages kept  Outcome              Due
+    heritage  60% of letters until 2031-04-01     100 of 300  on an earlier bill  0.00
+    century   50.01% of diaries until 2041-01-01  400 of 400  satisfied           0.00
+    early     100% of hale until 2020-01-01       700 of 700  ended               0.00
+    late      100% of edith until 2030-01-01        0 of 120  already short       0.00
+
+    Total due: 0.00
+
+    """)
 }
 
 test "a section with nothing in it is left out" {
