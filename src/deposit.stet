@@ -94,7 +94,12 @@ pub type Deposit {
       @pledges.get(id) is some(now) and now.grant == pledge.grant and now.folders == pledge.folders
     }
   }
-  // Nothing becomes a gift, or is opened, as a side effect of something else.
+  claim every method { @agreement == old @agreement }
+  // Nothing becomes a gift, is opened, is withdrawn or is recorded as a side effect of another
+  // call.
+  claim every method except [withdraw] { identical(@bills, old @bills) }
+  claim every method except [record_work] { identical(@costs, old @costs) }
+  claim every method except [record_grant] { @pledges.size == (old @pledges).size }
   claim every method except [give] {
     every id, _ in old @collection.folders {
       @collection.gifts.has(id) == (old @collection.gifts).has(id)
@@ -146,6 +151,11 @@ proof fn shares_add_up<A, B>(
 }
 
 pub fn Deposit.new(agreement: Agreement) -> Deposit {
+  claim result.agreement == agreement and result.bills.is_empty()
+  claim every id: Text {
+    result.collection.tree.has(id) == (id == agreement.collection)
+  }
+
   Deposit { agreement, collection: Collection.new(agreement.collection) }
 }
 
