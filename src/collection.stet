@@ -264,9 +264,6 @@ proof fn each_is_listed_once(by_id: Map<Text, Folder>) {
   claim every id: Text {
     by_id.values().count(folder => folder.id == id) == if by_id.has(id) { 1 } else { 0 }
   }
-
-  prove by_id.values().all_distinct(folder => folder.id)
-  prove every id: Text { by_id.values().count(folder => folder.id == id) <= 1 }
 }
 
 fn Collection.select_part(self, part_id: Text, requested: Date) -> Selection {

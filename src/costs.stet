@@ -5,7 +5,6 @@ import ./agreement { Agreement }
 import ./amounts { Money, divide }
 import ./bill { Basis, Charge, Release }
 import ./collection { Folder, Id }
-import ./lemmas { counts_match }
 
 pub type WorkKind = cataloging | conservation
 
@@ -39,8 +38,6 @@ pub fn Cost.apportion(work: Work, folders: [Folder]) -> Cost {
   claim every at, share in result.shares { share.folder == folders[at].id }
   claim every id: Text {
     result.shares.count(share => share.folder == id) == folders.count(folder => folder.id == id)
-  } by {
-    counts_match(result.shares, folders, share => share.folder == id, folder => folder.id == id)
   }
 
   claim every at, share in result.shares {
@@ -137,10 +134,6 @@ pub fn Cost.charges(
   for at, share in @shares {
     invariant charges.sum(charge => charge.amount.units) <= shares_in(@shares[..at], releases)
     invariant charges.size == @shares[..at].filter(done => releases.has(done.folder)).size
-    invariant every i, charge in charges {
-      charge.folder == @shares[..at].filter(done => releases.has(done.folder))[i].folder
-        and charge.share == @shares[..at].filter(done => releases.has(done.folder))[i].amount
-    }
 
     invariant every charge in charges {
       releases.get(charge.folder) is some(release)

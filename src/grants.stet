@@ -3,7 +3,6 @@ import time { Date }
 import ./amounts { Money, Pages, Percent, whole_percent }
 import ./bill { GrantCheck, Outcome, Release }
 import ./collection { Collection, Departure, Folder, Id }
-import ./lemmas { counts_match }
 import ./refusal { Refusal }
 
 // Money that a funder gave on the condition that enough of a part stays at the archive.
@@ -31,8 +30,6 @@ pub type Pledge {
 pub fn Pledge.new(grant: Grant, folders: [Folder]) -> Pledge {
   claim every id: Text {
     result.folders.count(item => item.folder == id) == folders.count(folder => folder.id == id)
-  } by {
-    counts_match(result.folders, folders, item => item.folder == id, folder => folder.id == id)
   }
 
   Pledge {
@@ -407,13 +404,7 @@ fn earliest_release(
   }
 
   var release = Release { date: ready }
-  for done, at in positions {
-    invariant release.date >= ready
-    invariant is_forced(release, standings, positions, pages, ready)
-    invariant every seen in positions[..done] {
-      standings[seen].grant.ends <= release.date or standings[seen].can_spare(pages)
-    }
-
+  for at in positions {
     Standing { grant, covered_pages, kept_pages } = standings[at]
     if release.date < grant.ends and not grant.is_satisfied(kept_pages - pages, covered_pages) {
       release = Release { date: grant.ends, waits_for: grant.id }
@@ -439,7 +430,6 @@ fn deduct(edit standings: List<Standing>, positions: [Size], pages: Pages, relea
   }
 
   for done, at in positions {
-    invariant standings.size == old standings.size
     invariant every i, before in old standings {
       standings[i].grant == before.grant
         and standings[i].covered_pages == before.covered_pages

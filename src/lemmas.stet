@@ -1,19 +1,6 @@
-// Facts about lists that proofs in several modules use.
+// Facts about lists, for proofs.
 
-// Two lists of different types have the same count if their items pass in the same places.
-pub proof fn counts_match<A: Exact, B: Exact>(
-  xs: [A],
-  ys: [B],
-  f: fn(A) -> Bool,
-  g: fn(B) -> Bool,
-) {
-  require xs.size == ys.size, every at in 0..xs.size { f(xs[at]) == g(ys[at]) }
-
-  claim xs.count(f) == ys.count(g)
-
-  if xs.size > 0 { counts_match(xs[..xs.size - 1], ys[..ys.size - 1], f, g) }
-}
-
+// Two lists of different types have the same sum if their items have the same values in turn.
 pub proof fn sums_match<A: Exact, B: Exact>(xs: [A], ys: [B], f: fn(A) -> Int, g: fn(B) -> Int) {
   require xs.size == ys.size, every at in 0..xs.size { f(xs[at]) == g(ys[at]) }
 

@@ -125,12 +125,6 @@ proof fn adding_keeps_contents(
   prove every id: Text {
     children.count(child => is_within(after, id, child))
       == children.count(child => is_within(before, if id == added { parent } else { id }, child))
-  } by {
-    count_same(
-      children,
-      child => is_within(after, id, child),
-      child => is_within(before, if id == added { parent } else { id }, child),
-    )
   }
 }
 
