@@ -50,6 +50,7 @@ SPEC.md is a short brief. These are the choices that the owner is most likely to
   bind a request that's dated before that day.
 - When a family waits, its folders get their dates in the order that it named them, and then in the
   order of the tree. Each gets the earliest date that the ones before it leave possible.
+- If a folder waits for several grants that end on the same day, the bill names the first recorded.
 - A release date stands once it's issued, even if a later request repays the grant that it waits for.
 - A grant that's recorded after a withdrawal has already broken it shows as "already short". The next
   request that takes any of its papers early repays it, or waits for it.

@@ -78,31 +78,67 @@ fn main() {
 
 ## What's proved
 
-These hold for a `Deposit`, after any series of calls.
+These hold for a `Deposit`, after any series of calls. A part is *in* its parent, and in whatever
+that parent is in.
 
-- No bill releases a folder that's marked as a gift, and the mark is never removed. No folder is
-  released twice.
-- The shares of a cost add up to it exactly.
-- All the bills together never charge more for a piece of work than the shares of the folders that
-  have been withdrawn, and so never more than it cost.
-- A grant is repaid in full by one bill, or by none. A bill repays it exactly when the grant had been
-  awarded and not yet repaid, and the request takes some of its papers before it ends and leaves too
-  few.
+**Gifts and requests**
+- Giving a series or a box marks every folder in it that hasn't been withdrawn, and no other. A
+  folder is otherwise a gift only if it arrived as one. The mark is never removed, and no bill
+  releases a folder that has it. No folder is released twice.
+- A request takes every deposited folder in its parts and no other, and lists the gifts there.
+- A request is refused only if it names nothing, names a part with nothing that can go, is dated
+  before the last request or before one of its folders arrived, or has a notice that runs past the
+  year 9999. It's always refused then.
+
+**Costs**
+- Each folder that the part held on the day of the work has one share, and no other folder has any.
+  Each share is within a cent of its proportion by pages. They add up to the cost, and never shift.
+- A bill has a line for each of its folders' shares of the work that was done by the day of the
+  request, and no others. Each line has exactly the amount and the reason that the rules give: the
+  full years of access, the end of the term, or a grant's funding. An opening covers the folders that
+  its part holds, and the earliest one counts.
 - The reduction for access never raises a share or takes it below zero, and more years never cost
   more.
+- All the bills together never charge more for a piece of work than the shares of the folders that
+  have been withdrawn, and so never more than it cost.
+
+**Grants**
+- A grant covers the folders that its part held on the day of its award. The work that it paid for
+  never cost more than the grant. A bill gives the right pages and outcome for every grant that had
+  been awarded.
+- A grant is repaid in full by one bill, or by none. A bill repays it exactly when the grant had been
+  awarded and not yet repaid, and the request takes some of its papers before it ends and leaves too
+  few. No withdrawal takes a recorded grant from enough pages to too few, unless it's repaid.
+- A family that waits never repays a grant.
+- A folder leaves on the day that the notice is over, unless the family waits. Then it may leave on
+  the day that the grant named on the bill ends, but only if leaving any sooner would break that
+  grant, given the other folders' dates.
+
+**The record**
+- Work and grants are accepted exactly when the id is new, the part held papers on that day, the
+  amounts can be counted, and any grant that's to pay has enough left.
 - A bill's total is the sum of its lines. `withdraw` issues the bill that `quote` gives, bills are
   never changed or dropped, and a call that's refused changes nothing.
 
+The proofs stop at the `Bill` that the library returns, apart from one that adding a bill keeps the
+journal's text. They cover the calls that return, and don't show that a call ends or can't panic.
+
 ## What's only tested
 
-- Finding the folders that a request, a gift, an opening, a piece of work or a grant covers. Each
-  folder's amount, its years of access, and that no charge is left off a bill. That release dates
-  are the earliest, and that waiting never repays a grant. These are compared with a slow model on
-  random histories.
-- Reading the journal, the bill's text and JSON, and the command, including withdrawals that run at
-  the same time or are cut off by a crash.
+- Everything that depends on order: which folder gets an odd cent, that a whole box or series is
+  within a cent of its proportion, which folders leave first when a grant can spare only some, and
+  the order of a bill's lines. Also which reason a refusal gives. A slow model checks whole bills,
+  and why requests are refused, on random agreements and histories.
+- When a series, a box or a folder can be added.
+- Reading the journal, including one that an earlier release wrote. The bill's text and JSON, and the
+  command, including withdrawals that run at the same time or are cut off by a crash.
 - Size: a quote for 100,000 folders with work at every level takes about 1.5 s and 420 MB. Every
   run replays the journal, so each past withdrawal adds a little.
 
-The ranges of numbers and dates are checked at run time, as they come in. [NOTES.md](NOTES.md) has
-the choices that were made where the spec is silent.
+## What's checked at run time
+
+- The ranges of numbers and dates, as they come in.
+- That each bill in a journal is still what the lines above it give, whenever the journal is read.
+- Overflow and indexes, where the compiler hasn't ruled them out. A failure stops the program.
+
+[NOTES.md](NOTES.md) has the choices that were made where the spec is silent.
