@@ -1,19 +1,7 @@
 # Notes
 
 ## Open questions
-SPEC.md is a short brief. These are the choices that the owner is most likely to want changed.
-
-1. **What is a cost divided by?** By pages. Every folder that the archive held on the day of the
-   work takes a share, gifts included, and the archive bears the gifts' shares.
-2. **How much does public access take off?** A percentage that the agreement sets, for each full
-   year. The years start at the later of the opening and the work, so new work on papers that have
-   long been open isn't free. Papers that have been opened count as open until they're released.
-3. **What does a grant require?** That a percentage of the pages it covers stays until a date. If a
-   request would break that, the owner chooses: repay the whole grant, or wait for it to end.
-4. **Who pays for work that a grant paid for?** It's never billed as work. Otherwise a family that
-   repaid the grant would pay for the same work twice.
-5. **Can a collection have several owners?** No. It has one owner and one agreement, so whichever
-   request breaks a grant repays all of it.
+None.
 
 ## Rules that must always hold
 1. Anything given outright to the archive is never withdrawn.
@@ -26,6 +14,7 @@ SPEC.md is a short brief. These are the choices that the owner is most likely to
 
 ## Other rules
 **Requests**
+- A collection has one owner and one agreement, so whichever request breaks a grant repays all of it.
 - A request for a series or a box takes its deposited folders, and lists the gifts that stay. If any
   part that it names has nothing that can go, the whole request is refused.
 - A request can't be dated before the last one, or before one of its folders was received.
@@ -35,6 +24,13 @@ SPEC.md is a short brief. These are the choices that the owner is most likely to
   A gift takes effect at once, whatever date a later request has.
 
 **Costs**
+- A cost is divided by pages. Every folder that the archive held on the day of the work takes a
+  share, gifts included, and the archive bears the gifts' shares.
+- Public access takes off a percentage that the agreement sets, for each full year. The years start
+  at the later of the opening and the work, so new work on papers that have long been open isn't
+  free. Papers that have been opened count as open until they're released.
+- Work that a grant paid for is never billed as work. Otherwise a family that repaid the grant would
+  pay for the same work twice.
 - Shares are fixed when the work is recorded. Odd cents are carried from folder to folder in the
   order of the tree, so each folder, box and series is within a cent of its exact proportion.
 - Each folder is priced as of its own release date. It owes nothing for work if that's on or after
@@ -46,6 +42,8 @@ SPEC.md is a short brief. These are the choices that the owner is most likely to
 - Work and grants are refused if their part held no papers on their date.
 
 **Grants**
+- A grant requires that a percentage of the pages it covers stays until a date. If a request would
+  break that, the owner chooses: repay the whole grant, or wait for it to end.
 - A grant covers the folders that its part held on the day of its award, gifts included. It doesn't
   bind a request that's dated before that day.
 - When a family waits, its folders get their dates in the order that it named them, and then in the

@@ -141,4 +141,4 @@ journal's text. They cover the calls that return, and don't show that a call end
 - That each bill in a journal is still what the lines above it give, whenever the journal is read.
 - Overflow and indexes, where the compiler hasn't ruled them out. A failure stops the program.
 
-[NOTES.md](NOTES.md) has the choices that were made where the spec is silent.
+[NOTES.md](NOTES.md) has the rules that apply where the spec is silent.
