@@ -52,6 +52,84 @@ test "a failure says why, and leaves the journal alone" with scenarios {
   })
 }
 
+// Tom's letters wait until 2031, Edith's leave in April, and the letters about the mill are a gift.
+fn with_letters_withdrawn(scene: fn()) {
+  with_tool(() => {
+    withdrawal = run_command("withdraw hale letters --date 2027-01-08 --wait")
+    expect withdrawal.stdout.ends_with("Total due: 447.99\n")
+    scene()
+  })
+}
+
+fn add_line(line: Str) {
+  saved = read_file("hale") else panic("the journal is there")
+  write_file("hale", "{saved}{line}\n")
+}
+
+fn expect_refused(parts: Str, date: Str, reason: Str) {
+  before = read_file("hale")
+  for command in ["quote", "withdraw"] {
+    expect run_command("{command} hale {parts} --date {date}") == failure(1, reason)
+    expect read_file("hale") == before
+  }
+}
+
+fn already_requested(part: Str) -> Text {
+  "the deposited papers in \"{part}\" have already been requested"
+}
+
+fn given_outright(part: Str) -> Text {
+  "\"{part}\" was given to the archive, and can't be withdrawn"
+}
+
+test "a part with papers on a bill has been requested, even if it also has gifts" with scenarios {
+  with_letters_withdrawn(() => {
+    expect_refused("letters", "2027-01-09", already_requested("letters"))
+    expect run_command("withdraw hale diaries --date 2027-02-01").stdout.ends_with("due: 400.00\n")
+    expect_refused("hale", "2027-03-01", already_requested("hale"))
+  })
+}
+
+test "papers have been requested whether they still wait or have left" with scenarios {
+  with_letters_withdrawn(() => {
+    expect_refused("tom", "2027-01-09", already_requested("tom"))
+    expect_refused("box-1", "2032-01-01", already_requested("box-1"))
+  })
+}
+
+test "a box of gifts was given, even if a bill lists them as staying" with scenarios {
+  with_letters_withdrawn(() => expect_refused("box-2", "2027-01-09", given_outright("box-2")))
+}
+
+test "the first part that's refused gives the reason" with scenarios {
+  with_letters_withdrawn(() => {
+    expect_refused("mill letters", "2027-01-09", given_outright("mill"))
+    expect_refused("diaries letters mill", "2027-01-09", already_requested("letters"))
+  })
+}
+
+test "an empty box holds no papers, and a later deposit in it can be requested" with scenarios {
+  with_letters_withdrawn(() => {
+    add_line(`{"type":"box","id":"box-3","parent":"letters"}`)
+    expect_refused("box-3", "2027-03-01", `the archive holds no papers in "box-3"`)
+
+    add_line(
+      `{"type":"folder","id":"cards","parent":"box-3","pages":10,"received":"2027-02-01","tenure":"deposit"}`
+    )
+    bill = json.decode<Bill>(run_command("quote hale letters --date 2027-03-01 --json").stdout)
+    expect bill.releases.map((id, release) => "{id} {release.date}") == ["cards 2027-05-30"]
+    expect bill.gifts == ["mill"] and bill.total == 0
+  })
+}
+
+test "papers that have been requested can't be given or opened" with scenarios {
+  line = each(`{"type":"gift","part":"tom"}`, `{"type":"opening","part":"tom","date":"2027-02-01"}`)
+  with_letters_withdrawn(() => {
+    add_line(line)
+    expect run_command("bills hale") == failure(2, "line 22: {already_requested("tom")}")
+  })
+}
+
 test "a bill that couldn't be printed can be printed again" with scenarios {
   with_tool(() => {
     process = start_command("withdraw hale edith --date 2027-01-08")
