@@ -80,6 +80,7 @@ pub spec fn Collection.lists(self, folders: [Folder], is_wanted: fn(Text) -> Boo
 // Returns the folders at or below a part, in shelf order: each series and box is a run of its own.
 pub fn Collection.folders_in(self, part_id: Str) -> List<Folder> {
   claim succeeds == @tree.has(part_id)
+  claim if fails { fails :unknown_part(part_id) }
   claim if succeeds { @lists(result, id => @has_folder_in(part_id, id)) }
 
   ids = @tree.contents(part_id)
@@ -112,6 +113,7 @@ pub spec fn Collection.pages_of(self, id: Text) -> Int {
 // Returns the folders that work or a grant of this date covers. There's always at least one.
 pub fn Collection.held_on(self, part_id: Str, date: Date) -> List<Folder> {
   claim succeeds == any id, _ in @folders { @was_held_in(part_id, id, date) }
+  claim if fails Refusal(refusal) { @bears_out(refusal) }
   claim if succeeds { @lists(result, id => @was_held_in(part_id, id, date)) }
 
   held = @folders_in(part_id).filter(folder => {
@@ -134,6 +136,7 @@ pub spec fn Collection.is_held_in(self, part_id: Text, id: Text) -> Bool {
 
 fn Collection.held_now(self, part_id: Str) -> List<Folder> {
   claim succeeds == any id, _ in @folders { @is_held_in(part_id, id) }
+  claim if fails Refusal(refusal) { @bears_out(refusal) }
   claim if succeeds {
     every id: Text {
       result.any(folder => folder.id == id) == @is_held_in(part_id, id)
@@ -195,6 +198,20 @@ pub spec fn Collection.is_on_deposit(self, id: Text) -> Bool {
   @folders.has(id) and not @gifts.has(id) and not @withdrawn.has(id)
 }
 
+// Whether what a refusal says of a part's folders is true. An archivist passes it on to the family.
+pub spec fn Collection.bears_out(self, refusal: Refusal) -> Bool {
+  match refusal {
+    :already_requested(part_id) => (any id, _ in @withdrawn { @has_folder_in(part_id, id) })
+      and every id, _ in @folders { not (@tree.holds(part_id, id) and @is_on_deposit(id)) }
+    :given_outright(part_id) => (any id, _ in @folders { @tree.holds(part_id, id) })
+      and every id, _ in @folders {
+        if @tree.holds(part_id, id) { @gifts.has(id) }
+      }
+    :nothing_held(part_id) => every id, _ in @folders { not @tree.holds(part_id, id) }
+    else => true
+  }
+}
+
 // Whether a part has something that can go, and all of that had arrived by the day of the request.
 pub spec fn Collection.can_request(self, part_id: Text, requested: Date) -> Bool {
   (any id, _ in @folders { @tree.holds(part_id, id) and @is_on_deposit(id) })
@@ -209,6 +226,7 @@ pub spec fn Collection.can_request(self, part_id: Text, requested: Date) -> Bool
 pub fn Collection.select(self, part_ids: [Text], requested: Date) -> Selection {
   claim succeeds
     == (part_ids.size > 0 and every part_id in part_ids { @can_request(part_id, requested) })
+  claim if fails Refusal(refusal) { @bears_out(refusal) }
   claim if succeeds {
     @lists(result.folders, id => @is_on_deposit(id) and @is_in_any(part_ids, id))
   }
@@ -268,6 +286,7 @@ proof fn each_is_listed_once(by_id: Map<Text, Folder>) {
 
 fn Collection.select_part(self, part_id: Text, requested: Date) -> Selection {
   claim succeeds == @can_request(part_id, requested)
+  claim if fails Refusal(refusal) { @bears_out(refusal) }
   claim if succeeds {
     every folder in result.folders { @folders.get(folder.id) == folder }
   }

@@ -110,6 +110,10 @@ pub type Deposit {
   claim every method {
     if fails { identical(self, old self) }
   }
+  // No refusal misstates what has become of a part's papers.
+  claim every method {
+    if fails Refusal(refusal) { @collection.bears_out(refusal) }
+  }
 
 spec fn charged_for(bills: [Bill], work_id: Text) -> Int {
   bills.sum(bill => bill.charged_for(work_id))
@@ -393,6 +397,7 @@ spec fn Deposit.is_valid(self, request: Request) -> Bool {
 // Returns the bill that `withdraw` would issue.
 pub fn Deposit.quote(self, request: Request) -> Bill {
   claim succeeds == @is_valid(request)
+  claim if fails Refusal(refusal) { @collection.bears_out(refusal) }
   claim if succeeds { result.request == request }
 
   // A request takes every folder in its parts that it may, and lists every gift there.

@@ -1,6 +1,6 @@
 // Runs random histories through the library and through a slow model, and compares the whole of
-// every bill, and the reason for every request that's refused. The model calls nothing of the
-// library's, and counts in plain cents and days.
+// every bill, and the reason for every request, gift or opening that's refused. The model calls
+// nothing of the library's, and counts in plain cents and days.
 import json
 import random
 import time { Date }
@@ -138,17 +138,25 @@ table outcome_of(was_repaid: Bool, is_repaid: Bool, is_over: Bool, is_broken: Bo
   _    | _    | _    | false => :satisfied
 }
 
+// Returns the first reason that fits a part with nothing that can go.
+fn Model.refusal_for(self, part: Str) -> Refusal {
+  papers = @papers.filter(paper => paper.id.starts_with(part))
+  if papers.any(paper => paper.gone is not none) { return :already_requested(part) }
+  if papers.size > 0 and papers.all(paper => paper.is_gift) { return :given_outright(part) }
+  expect papers.is_empty()
+  :nothing_held(part)
+}
+
 // Returns the positions of the papers that a request takes, and the ids of the gifts that stay.
 fn Model.select(self, parts: [Text], today: Int) -> (List<Int>, List<Text>) {
   if @last_request is some(last) and today < last { fail Refusal.before_last_request(date(last)) }
 
   var taken = List<Int>(), gifts = List<Text>()
   for part in parts {
-    var has_gift = false, has_deposit = false
+    var has_deposit = false
     for at, paper in @papers {
       if not paper.id.starts_with(part) or paper.gone is not none { continue }
       if paper.is_gift {
-        has_gift = true
         gifts.push_unique(paper.id)
         continue
       }
@@ -161,8 +169,7 @@ fn Model.select(self, parts: [Text], today: Int) -> (List<Int>, List<Text>) {
       taken.push_unique(at)
     }
 
-    if has_deposit { continue }
-    fail if has_gift { Refusal.given_outright(part) } else { Refusal.nothing_held(part) }
+    if not has_deposit { fail @refusal_for(part) }
   }
 
   (taken, gifts)
@@ -291,8 +298,10 @@ fn World.give_or_open(edit self, is_gift: Bool) {
   }
 
   if count == 0 {
-    expect @deposit.give(part) fails :nothing_held(_)
-    expect @deposit.open(part, date(on)) fails :nothing_held(_)
+    refusal = @model.refusal_for(part)
+    expect @deposit.give(part) fails refusal
+    expect @deposit.open(part, date(on)) fails refusal
+    @seen.add("gift or opening: {refusal.name}")
     return
   }
 
@@ -399,8 +408,21 @@ test "every bill agrees with the model, in many more histories" {
 
   // A change to the dice mustn't stop a kind of answer from being compared.
   expect seen.keys().sorted() == [
-    "already_short", "before_last_request", "ended", "given_outright", "not_yet_received",
-    "nothing_held", "paid_by_grant", "repaid", "repaid_before", "satisfied", "term_ended", "waits",
+    "already_requested",
+    "already_short",
+    "before_last_request",
+    "ended",
+    "gift or opening: already_requested",
+    "gift or opening: nothing_held",
+    "given_outright",
+    "not_yet_received",
+    "nothing_held",
+    "paid_by_grant",
+    "repaid",
+    "repaid_before",
+    "satisfied",
+    "term_ended",
+    "waits",
     "years_open",
   ]
 }

@@ -12,6 +12,7 @@ pub type Refusal =
   | too_many_pages
   | too_much_money
   | empty_request
+  | already_requested(part: Text)
   | given_outright(part: Text)
   | not_yet_received(folder: Text, received: Date)
   | before_last_request(last: Date)
@@ -31,6 +32,7 @@ pub Refusal is Shown {
       :too_much_money => "the amounts add up to more than can be counted"
       :too_many_pages => "the collection has more pages than can be counted"
       :empty_request => "the request names no papers"
+      :already_requested(part) => "the deposited papers in \"{part}\" have already been requested"
       :given_outright(part) => "\"{part}\" was given to the archive, and can't be withdrawn"
       :not_yet_received(folder, received) => "\"{folder}\" wasn't received until {received}"
       :before_last_request(last) => "a request can't be dated before the last one, of {last}"

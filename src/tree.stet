@@ -131,6 +131,7 @@ proof fn adding_keeps_contents(
 // Returns the ids at or below a part, in shelf order: each series and box is a run of its own.
 pub fn Tree.contents(self, part_id: Str) -> List<Str> {
   claim succeeds == @has(part_id)
+  claim if fails { fails :unknown_part(part_id) }
   claim if succeeds {
     every id: Text {
       result.count(each => each == id) == if @holds(part_id, id) { 1 } else { 0 }
