@@ -11,12 +11,20 @@ None.
 5. Papers never leave in breach of a grant, unless that grant is repaid.
 6. Public access never raises a charge, or turns it into a payment to the family.
 7. A request that's refused changes nothing.
+8. A refusal says that a part was given to the archive only if every folder in it was.
 
 ## Other rules
 **Requests**
 - A collection has one owner and one agreement, so whichever request breaks a grant repays all of it.
 - A request for a series or a box takes its deposited folders, and lists the gifts that stay. If any
-  part that it names has nothing that can go, the whole request is refused.
+  part that it names has nothing that can go, the whole request is refused. The first part named
+  that's refused gives the reason.
+- A part with nothing that can go gets the first reason that fits:
+  1. Its deposited papers have already been requested, if an issued bill releases any of its
+     folders, whether that has left or still waits, and whether or not the part also has gifts.
+  2. It was given to the archive, if it has folders and all of them are gifts.
+  3. The archive holds no papers in it, if it has no folders.
+- A gift or an opening of a part whose folders have all been requested is refused with reason 1.
 - A request can't be dated before the last one, or before one of its folders was received.
 - A folder counts as withdrawn from the day of its request. It can't be given while it waits to
   leave, and it takes no share of later work.

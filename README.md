@@ -43,9 +43,10 @@ journal is next read. The journal is the only record, though: deleting a withdra
 
 ## The library
 
-src/deposit.stet is the entry point, and src/bill.stet describes the answer. src/journal.stet and
-src/report.stet read the journal and lay out a bill. Only src/main.stet touches files. This program,
-saved in src/, prints `160.00`.
+src/deposit.stet is the entry point, and src/bill.stet describes the answer. A call that's refused
+fails with a `Refusal` from src/refusal.stet, which has a case for each reason, such as
+`:already_requested(part)`. src/journal.stet and src/report.stet read the journal and lay out a
+bill. Only src/main.stet touches files. This program, saved in src/, prints `160.00`.
 
 ```stet
 import time { Date }
@@ -89,6 +90,10 @@ that parent is in.
 - A request is refused only if it names nothing, names a part with nothing that can go, is dated
   before the last request or before one of its folders arrived, or has a notice that runs past the
   year 9999. It's always refused then.
+- A refusal says that a part was given to the archive only if it has folders and all are gifts. It
+  says that a part's papers have already been requested only if a bill releases one of its folders
+  and none is left on deposit, and that the archive holds no papers in a part only if it has no
+  folders.
 
 **Costs**
 - Each folder that the part held on the day of the work has one share, and no other folder has any.
@@ -120,18 +125,21 @@ that parent is in.
 - A bill's total is the sum of its lines. `withdraw` issues the bill that `quote` gives, bills are
   never changed or dropped, and a call that's refused changes nothing.
 
-The proofs stop at the `Bill` that the library returns, apart from one that adding a bill keeps the
-journal's text. They cover the calls that return, and don't show that a call ends or can't panic.
+The proofs stop at the `Bill` or the `Refusal` that the library gives, apart from one that adding a
+bill keeps the journal's text. They cover the calls that return, and don't show that a call ends or
+can't panic.
 
 ## What's only tested
 
 - Everything that depends on order: which folder gets an odd cent, that a whole box or series is
   within a cent of its proportion, which folders leave first when a grant can spare only some, and
-  the order of a bill's lines. Also which reason a refusal gives. A slow model checks whole bills,
-  and why requests are refused, on random agreements and histories.
+  the order of a bill's lines. Also which part a refusal names, and the reasons for refusal beyond
+  what's said above. A slow model checks whole bills, and why requests, gifts and openings are
+  refused, on random agreements and histories.
 - When a series, a box or a folder can be added.
-- Reading the journal, including one that an earlier release wrote. The bill's text and JSON, and the
-  command, including withdrawals that run at the same time or are cut off by a crash.
+- Reading the journal, including one that an earlier release wrote. The bill's text and JSON, a
+  refusal's words, and the command, including withdrawals that run at the same time or are cut off
+  by a crash.
 - Size: a quote for 100,000 folders with work at every level takes about 1.5 s and 420 MB. Every
   run replays the journal, so each past withdrawal adds a little.
 

@@ -143,10 +143,17 @@ fn Collection.held_now(self, part_id: Str) -> List<Folder> {
     }
   }
 
-  held = @folders_in(part_id).filter(folder => not @withdrawn.has(folder.id))
-  if held.is_empty() { fail Refusal.nothing_held(part_id) }
+  contents = @folders_in(part_id)
+  held = contents.filter(folder => not @withdrawn.has(folder.id))
+  if held.is_empty() { fail @why_nothing_is_on_deposit(part_id, contents) }
 
   held
+}
+
+// `contents` is all of the part's folders, each of which has been requested or given.
+fn Collection.why_nothing_is_on_deposit(self, part_id: Str, contents: [Folder]) -> Refusal {
+  if contents.any(folder => @withdrawn.has(folder.id)) { return :already_requested(part_id) }
+  if contents.is_empty() { :nothing_held(part_id) } else { :given_outright(part_id) }
 }
 
 // Gives the archive every folder that it now holds in a part.
@@ -316,13 +323,7 @@ fn Collection.select_part(self, part_id: Text, requested: Date) -> Selection {
   }
 
   prove every folder in folders { @folders.get(folder.id) == folder }
-  if folders.is_empty() {
-    fail if gifts.is_empty() {
-      Refusal.nothing_held(part_id)
-    } else {
-      Refusal.given_outright(part_id)
-    }
-  }
+  if folders.is_empty() { fail @why_nothing_is_on_deposit(part_id, contents) }
 
   if folders.first_where(folder => requested < folder.received) is some(late) {
     fail Refusal.not_yet_received(late.id, late.received)

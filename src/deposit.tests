@@ -48,8 +48,8 @@ test "a gift can't be withdrawn, whenever it was given" {
 test "a folder that has been withdrawn can't be withdrawn again, or given" {
   var deposit = hale()
   _ = deposit.withdraw(ask(["a"]))
-  expect deposit.withdraw(ask(["a"])) fails :nothing_held("a")
-  expect deposit.give("a") fails :nothing_held("a")
+  expect deposit.withdraw(ask(["a"])) fails :already_requested("a")
+  expect deposit.give("a") fails :already_requested("a")
   expect deposit.withdraw(ask(["box"])).releases.keys() == ["b"]
 }
 

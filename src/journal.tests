@@ -56,7 +56,7 @@ test "a bill that has been tampered with, or repeated, is refused" {
   expect problem_in(issued + issued.lines()[22])
     == "line 27: a request can't be dated before the last one, of 2027-03-01"
   expect problem_in(issued + issued.lines()[25])
-    == `line 27: "diaries" was given to the archive, and can't be withdrawn`
+    == `line 27: the deposited papers in "diaries" have already been requested`
 }
 
 test "a mistake is reported with its line" {
