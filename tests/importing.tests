@@ -1,0 +1,54 @@
+// These tests import the library by its name, and so see only what another project would.
+import json
+import papers { Agreement, BadJournal, Bill, Container, Deposit, Folder, Grant, Request, Work }
+import time { Date }
+
+const hale: Str = embed "../examples/hale.jsonl"
+
+fn new_year(year: Int) -> Date { Date.of(year, 1, 1) else panic("that's a date") }
+
+test "another project can record a deposit, have it priced, and tell why it's refused" {
+  var deposit = Deposit.new(Agreement {
+    collection: "hale",
+    term_ends: new_year(2040),
+    notice_days: 90,
+    percent_off_per_year: 5,
+  })
+
+  date = new_year(2020)
+  deposit.add_series(Container { id: "travel", parent: "hale" })
+  deposit.add_box(Container { id: "box", parent: "travel" })
+  for (id, pages) in [("diary", 200), ("maps", 100)] {
+    deposit.add_folder(Folder { id, parent: "box", pages, received: date, tenure: :deposit })
+  }
+
+  deposit.give("maps")
+  deposit.record_work(Work { id: "list", part: "box", kind: :cataloging, date, cost: 300 })
+  deposit.open("diary", new_year(2023))
+  deposit.record_grant(Grant {
+    id: "fund",
+    part: "box",
+    amount: 500,
+    awarded: date,
+    ends: new_year(2030),
+    keep_percent: 50,
+  })
+
+  request = Request { date: new_year(2027), parts: ["hale"] }
+  expect deposit.quote(Request { ..request, grants: :wait }).total == 130
+
+  bill = deposit.withdraw(request)
+  expect bill.total == 660 and bill.gifts == ["maps"] and deposit.is_repaid("fund")
+  expect json.decode<Bill>(json.encode(bill)) == bill
+  expect deposit.collection.withdrawn["diary"].released == bill.releases["diary"].date
+  expect deposit.costs["list"].shares.map(share => share.amount) == [200, 100]
+  expect deposit.quote(request) fails :already_requested("hale")
+}
+
+test "another project can keep a journal, and lay a bill out" {
+  var deposit = papers.read_journal(hale)
+  bill = deposit.withdraw(Request { date: new_year(2027), parts: ["edith"] })
+  expect papers.bill_text(deposit, bill).ends_with("Total due: 320.00\n")
+  expect papers.read_journal(papers.journal_with_bill(hale, bill)).bills == [bill]
+  expect papers.read_journal("") fails BadJournal { line: 1, .. }
+}
