@@ -43,18 +43,15 @@ journal is next read. The journal is the only record, though: deleting a withdra
 
 ## The library
 
-src/deposit.stet is the entry point, and src/bill.stet describes the answer. A call that's refused
-fails with a `Refusal` from src/refusal.stet, which has a case for each reason, such as
-`:already_requested(part)`. src/journal.stet and src/report.stet read the journal and lay out a
-bill. Only src/main.stet touches files. This program, saved in src/, prints `160.00`.
+Add it to a Stet project with `stet add DIR local/papers`, where DIR is this folder.
+[papers.stet](papers.stet) lists what it offers, which includes reading a journal and laying out a
+bill. src/deposit.stet has a `Deposit`'s methods, and src/bill.stet describes the answer. A call
+that's refused fails with a `Refusal` from src/refusal.stet, which has a case for each reason, such
+as `:already_requested(part)`. The library touches no files. This program prints `160.00`.
 
 ```stet
 import time { Date }
-import ./agreement { Agreement }
-import ./bill { Request }
-import ./collection { Folder }
-import ./costs { Work }
-import ./deposit { Deposit }
+import local/papers { Agreement, Deposit, Folder, Request, Work }
 
 fn new_year(year: Int) -> Date { Date.of(year, 1, 1) else panic("that's a date") }
 

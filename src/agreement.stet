@@ -19,7 +19,7 @@ pub data Agreement {
   percent_off_per_year: Percent,
 }
 
-pub fn Agreement.end_of_notice(self, requested: Date) -> Date {
+internal fn Agreement.end_of_notice(self, requested: Date) -> Date {
   requested.plus_days(@notice_days) else fail Refusal.past_the_calendar
 }
 

@@ -29,7 +29,7 @@ pub data Departure { requested: Date, released: Date }
 pub data Selection { folders: List<Folder>, gifts: List<Text> }
 
 pub type Collection {
-  pub readonly tree: Tree,
+  internal readonly tree: Tree,
   pub readonly folders: Map<Text, Folder> = Map(),
   pub readonly gifts: Set<Text> = Set(),
   // The day on which each folder was first opened to the public.
@@ -47,15 +47,15 @@ pub type Collection {
   }
 
 // `id` names the whole collection, which is the parent of its outermost parts.
-pub fn Collection.new(id: Id) -> Collection { Collection { tree: Tree.new(id) } }
+internal fn Collection.new(id: Id) -> Collection { Collection { tree: Tree.new(id) } }
 
-pub fn Collection.add_series(edit self, series: Container) {
+internal fn Collection.add_series(edit self, series: Container) {
   @tree.add(series.id, series.parent, :series)
 }
 
-pub fn Collection.add_box(edit self, box: Container) { @tree.add(box.id, box.parent, :box) }
+internal fn Collection.add_box(edit self, box: Container) { @tree.add(box.id, box.parent, :box) }
 
-pub fn Collection.add_folder(edit self, folder: Folder) {
+internal fn Collection.add_folder(edit self, folder: Folder) {
   claim if succeeds and folder.tenure is :gift { @gifts.has(folder.id) }
 
   total_pages = @total_pages.checked_add(folder.pages) else fail Refusal.too_many_pages
@@ -66,19 +66,19 @@ pub fn Collection.add_folder(edit self, folder: Folder) {
 }
 
 // Whether `id` is a folder at or below a part.
-pub spec fn Collection.has_folder_in(self, part_id: Text, id: Text) -> Bool {
+internal spec fn Collection.has_folder_in(self, part_id: Text, id: Text) -> Bool {
   @folders.has(id) and @tree.holds(part_id, id)
 }
 
 // Whether `folders` has each folder that's wanted once, as it was recorded, and has no others.
-pub spec fn Collection.lists(self, folders: [Folder], is_wanted: fn(Text) -> Bool) -> Bool {
+internal spec fn Collection.lists(self, folders: [Folder], is_wanted: fn(Text) -> Bool) -> Bool {
   folders.all(folder => @folders.get(folder.id) == folder) and every id: Text {
     folders.count(folder => folder.id == id) == if is_wanted(id) { 1 } else { 0 }
   }
 }
 
 // Returns the folders at or below a part, in shelf order: each series and box is a run of its own.
-pub fn Collection.folders_in(self, part_id: Str) -> List<Folder> {
+internal fn Collection.folders_in(self, part_id: Str) -> List<Folder> {
   claim succeeds == @tree.has(part_id)
   claim if fails { fails :unknown_part(part_id) }
   claim if succeeds { @lists(result, id => @has_folder_in(part_id, id)) }
@@ -99,19 +99,19 @@ pub fn Collection.folders_in(self, part_id: Str) -> List<Folder> {
 }
 
 // Whether `id` is a folder in a part that had been received by a day, and not requested before it.
-pub spec fn Collection.was_held_in(self, part_id: Text, id: Text, date: Date) -> Bool {
+internal spec fn Collection.was_held_in(self, part_id: Text, id: Text, date: Date) -> Bool {
   @tree.holds(part_id, id)
     and @folders.get(id) is some(folder)
     and folder.received <= date
     and not (@withdrawn.get(id) is some(gone) and gone.requested < date)
 }
 
-pub spec fn Collection.pages_of(self, id: Text) -> Int {
+internal spec fn Collection.pages_of(self, id: Text) -> Int {
   if @folders.get(id) is some(folder) { Int(folder.pages) } else { 0 }
 }
 
 // Returns the folders that work or a grant of this date covers. There's always at least one.
-pub fn Collection.held_on(self, part_id: Str, date: Date) -> List<Folder> {
+internal fn Collection.held_on(self, part_id: Str, date: Date) -> List<Folder> {
   claim succeeds == any id, _ in @folders { @was_held_in(part_id, id, date) }
   claim if fails Refusal(refusal) { @bears_out(refusal) }
   claim if succeeds { @lists(result, id => @was_held_in(part_id, id, date)) }
@@ -125,12 +125,12 @@ pub fn Collection.held_on(self, part_id: Str, date: Date) -> List<Folder> {
   held
 }
 
-pub fn Collection.was_withdrawn_before(self, id: Str, date: Date) -> Bool {
+internal fn Collection.was_withdrawn_before(self, id: Str, date: Date) -> Bool {
   @withdrawn.get(id) is some(departure) and departure.requested < date
 }
 
 // Whether `id` is a folder in a part, and hasn't been withdrawn.
-pub spec fn Collection.is_held_in(self, part_id: Text, id: Text) -> Bool {
+internal spec fn Collection.is_held_in(self, part_id: Text, id: Text) -> Bool {
   @has_folder_in(part_id, id) and not @withdrawn.has(id)
 }
 
@@ -157,7 +157,7 @@ fn Collection.why_nothing_is_on_deposit(self, part_id: Str, contents: [Folder]) 
 }
 
 // Gives the archive every folder that it now holds in a part.
-pub fn Collection.give(edit self, part_id: Str) {
+internal fn Collection.give(edit self, part_id: Str) {
   held = @held_now(part_id)
   for at, folder in held {
     invariant every id: Text {
@@ -173,7 +173,7 @@ pub spec fn earlier(first: Date?, second: Date) -> Date? {
 }
 
 // Opens every folder that the archive now holds in a part. A folder's earliest opening counts.
-pub fn Collection.open(edit self, part_id: Str, date: Date) {
+internal fn Collection.open(edit self, part_id: Str, date: Date) {
   held = @held_now(part_id)
   for at, folder in held {
     invariant every id: Text {
@@ -190,23 +190,23 @@ pub fn Collection.open(edit self, part_id: Str, date: Date) {
   }
 }
 
-pub fn Collection.can_withdraw(self, id: Str) -> Bool {
+internal fn Collection.can_withdraw(self, id: Str) -> Bool {
   @folders.has(id) and not @gifts.has(id) and not @withdrawn.has(id)
 }
 
 // Whether `id` is in one of the parts.
-pub spec fn Collection.is_in_any(self, part_ids: [Text], id: Text) -> Bool {
+internal spec fn Collection.is_in_any(self, part_ids: [Text], id: Text) -> Bool {
   any part_id in part_ids { @tree.holds(part_id, id) }
 }
 
 // Whether a folder is still the family's to take. This doesn't call `can_withdraw`, so that a slip
 // there can't change the rule too.
-pub spec fn Collection.is_on_deposit(self, id: Text) -> Bool {
+internal spec fn Collection.is_on_deposit(self, id: Text) -> Bool {
   @folders.has(id) and not @gifts.has(id) and not @withdrawn.has(id)
 }
 
 // Whether what a refusal says of a part's folders is true. An archivist passes it on to the family.
-pub spec fn Collection.bears_out(self, refusal: Refusal) -> Bool {
+internal spec fn Collection.bears_out(self, refusal: Refusal) -> Bool {
   match refusal {
     :already_requested(part_id) => (any id, _ in @withdrawn { @has_folder_in(part_id, id) })
       and every id, _ in @folders { not (@tree.holds(part_id, id) and @is_on_deposit(id)) }
@@ -220,7 +220,7 @@ pub spec fn Collection.bears_out(self, refusal: Refusal) -> Bool {
 }
 
 // Whether a part has something that can go, and all of that had arrived by the day of the request.
-pub spec fn Collection.can_request(self, part_id: Text, requested: Date) -> Bool {
+internal spec fn Collection.can_request(self, part_id: Text, requested: Date) -> Bool {
   (any id, _ in @folders { @tree.holds(part_id, id) and @is_on_deposit(id) })
     and every id, folder in @folders {
       if @tree.holds(part_id, id) and @is_on_deposit(id) { folder.received <= requested }
@@ -230,7 +230,7 @@ pub spec fn Collection.can_request(self, part_id: Text, requested: Date) -> Bool
 // Finds the folders that a request takes, each once and in the order asked for. Every part that's
 // named has to hold something that can go, so that a family is never left to think that it has
 // asked for papers that won't come.
-pub fn Collection.select(self, part_ids: [Text], requested: Date) -> Selection {
+internal fn Collection.select(self, part_ids: [Text], requested: Date) -> Selection {
   claim succeeds
     == (part_ids.size > 0 and every part_id in part_ids { @can_request(part_id, requested) })
   claim if fails Refusal(refusal) { @bears_out(refusal) }
@@ -332,7 +332,7 @@ fn Collection.select_part(self, part_id: Text, requested: Date) -> Selection {
   Selection { folders, gifts }
 }
 
-pub fn Collection.mark_withdrawn(edit self, releases: Map<Text, Release>, requested: Date) {
+internal fn Collection.mark_withdrawn(edit self, releases: Map<Text, Release>, requested: Date) {
   proved require every id, _ in releases { @can_withdraw(id) }
 
   claim every id: Text {

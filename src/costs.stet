@@ -31,7 +31,7 @@ pub spec fn is_proportional(share: Money, cost: Money, pages: Int, all_pages: In
   (share.units * all_pages - cost.units * pages).abs() < all_pages
 }
 
-pub fn Cost.apportion(work: Work, folders: [Folder]) -> Cost {
+internal fn Cost.apportion(work: Work, folders: [Folder]) -> Cost {
   require not folders.is_empty()
 
   claim result.work == work and result.shares.size == folders.size
@@ -86,7 +86,7 @@ spec fn Work.is_priced(
 
 // Whether `charges` has a line at the right price for each share of a folder that's released, and
 // has no others.
-pub spec fn Cost.is_billed_by(
+internal spec fn Cost.is_billed_by(
   self,
   charges: [Charge],
   releases: Map<Text, Release>,
@@ -104,7 +104,7 @@ pub spec fn Cost.is_billed_by(
 
 // Returns a charge for the share of each folder that's being released. `opened` has the day on
 // which each folder was opened to the public.
-pub fn Cost.charges(
+internal fn Cost.charges(
   self,
   releases: Map<Text, Release>,
   opened: Map<Text, Date>,

@@ -1,4 +1,4 @@
-// The library's entry point: one family's papers at an archive, and the requests to take them back.
+// The library's main type: one family's papers at an archive, and the requests to take them back.
 //
 // Record things in the order in which the archive learns of them. Every method that can be refused
 // fails with a `Refusal`, and then changes nothing.
@@ -163,7 +163,7 @@ pub fn Deposit.new(agreement: Agreement) -> Deposit {
   Deposit { agreement, collection: Collection.new(agreement.collection) }
 }
 
-pub fn Deposit.add_series(edit self, series: Container) {
+pub fn Deposit.add_series(edit self, series: Container) fails Refusal {
   claim if succeeds {
     @collection.tree.extends(old @collection.tree, series.id, series.parent)
   }
@@ -171,7 +171,7 @@ pub fn Deposit.add_series(edit self, series: Container) {
   @collection.add_series(series)
 }
 
-pub fn Deposit.add_box(edit self, box: Container) {
+pub fn Deposit.add_box(edit self, box: Container) fails Refusal {
   claim if succeeds {
     @collection.tree.extends(old @collection.tree, box.id, box.parent)
   }
@@ -179,7 +179,7 @@ pub fn Deposit.add_box(edit self, box: Container) {
   @collection.add_box(box)
 }
 
-pub fn Deposit.add_folder(edit self, folder: Folder) {
+pub fn Deposit.add_folder(edit self, folder: Folder) fails Refusal {
   claim if succeeds {
     @collection.tree.extends(old @collection.tree, folder.id, folder.parent)
   }
@@ -191,7 +191,7 @@ pub fn Deposit.add_folder(edit self, folder: Folder) {
 }
 
 // Records that the family has given the archive every folder that it now holds in a part.
-pub fn Deposit.give(edit self, part_id: Str) {
+pub fn Deposit.give(edit self, part_id: Str) fails Refusal {
   spec before = old @collection
 
   claim succeeds == any id, _ in before.folders { before.is_held_in(part_id, id) }
@@ -205,7 +205,7 @@ pub fn Deposit.give(edit self, part_id: Str) {
 }
 
 // Records that every folder that the archive now holds in a part is open to the public from `date`.
-pub fn Deposit.open(edit self, part_id: Str, date: Date) {
+pub fn Deposit.open(edit self, part_id: Str, date: Date) fails Refusal {
   spec before = old @collection
 
   claim succeeds == any id, _ in before.folders { before.is_held_in(part_id, id) }
@@ -244,7 +244,7 @@ spec fn Deposit.can_fund(self, work: Work) -> Bool {
 }
 
 // Divides the work's cost among the folders that its part held on that day.
-pub fn Deposit.record_work(edit self, work: Work) {
+pub fn Deposit.record_work(edit self, work: Work) fails Refusal {
   claim succeeds
     == (not (old @costs).has(work.id)
       and (old self).can_record(work.part, work.date, work.cost)
@@ -282,7 +282,7 @@ pub fn Deposit.record_work(edit self, work: Work) {
 }
 
 // Pledges the folders that the grant's part held on the day of its award.
-pub fn Deposit.record_grant(edit self, grant: Grant) {
+pub fn Deposit.record_grant(edit self, grant: Grant) fails Refusal {
   claim succeeds
     == (not (old @pledges).has(grant.id)
       and (old self).can_record(grant.part, grant.awarded, grant.amount))
@@ -395,7 +395,7 @@ spec fn Deposit.is_valid(self, request: Request) -> Bool {
 }
 
 // Returns the bill that `withdraw` would issue.
-pub fn Deposit.quote(self, request: Request) -> Bill {
+pub fn Deposit.quote(self, request: Request) -> Bill fails Refusal {
   claim succeeds == @is_valid(request)
   claim if fails Refusal(refusal) { @collection.bears_out(refusal) }
   claim if succeeds { result.request == request }
@@ -593,7 +593,7 @@ fn Deposit.check_grants(
 pub fn Deposit.is_repaid(self, grant_id: Str) -> Bool { @bills.any(bill => bill.repays(grant_id)) }
 
 // Issues the bill for a request. Its folders count as withdrawn from now on.
-pub fn Deposit.withdraw(edit self, request: Request) -> Bill {
+pub fn Deposit.withdraw(edit self, request: Request) -> Bill fails Refusal {
   claim succeeds == (old self).is_valid(request)
   claim if succeeds { identical(@bills, old @bills + [result]) }
   claim if succeeds { identical(result, (old self).quote(request)) }

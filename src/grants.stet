@@ -29,7 +29,7 @@ pub type Pledge {
   pub readonly unspent: Money,
 }
 
-pub fn Pledge.new(grant: Grant, folders: [Folder]) -> Pledge {
+internal fn Pledge.new(grant: Grant, folders: [Folder]) -> Pledge {
   claim every id: Text {
     result.folders.count(item => item.folder == id) == folders.count(folder => folder.id == id)
   }
@@ -42,12 +42,12 @@ pub fn Pledge.new(grant: Grant, folders: [Folder]) -> Pledge {
 }
 
 // Whether this lists no folder twice, and has the pages that `folders` has for each.
-pub spec fn Pledge.matches(self, folders: Map<Text, Folder>) -> Bool {
+internal spec fn Pledge.matches(self, folders: Map<Text, Folder>) -> Bool {
   @folders.all(item => folders.get(item.folder) is some(folder) and folder.pages == item.pages)
     and every id: Text { @folders.count(item => item.folder == id) <= 1 }
 }
 
-pub fn Pledge.spend(edit self, cost: Money) {
+internal fn Pledge.spend(edit self, cost: Money) {
   if cost > @unspent { fail Refusal.grant_overspent(@grant.id) }
   @unspent -= cost
 }
@@ -87,7 +87,7 @@ fn Pledge.kept_pages(self, collection: Collection, releases: Map<Text, Release>)
 
 // The rule, for claims. These call none of the functions above, so that a slip in one can't change
 // the rule too.
-pub spec fn Pledge.promised(self, withdrawn: Map<Text, Departure>) -> Int {
+internal spec fn Pledge.promised(self, withdrawn: Map<Text, Departure>) -> Int {
   @folders.sum(item => {
     if withdrawn.get(item.folder) is some(gone) and gone.requested < @grant.awarded {
       0
@@ -97,7 +97,7 @@ pub spec fn Pledge.promised(self, withdrawn: Map<Text, Departure>) -> Int {
   })
 }
 
-pub spec fn Pledge.staying(
+internal spec fn Pledge.staying(
   self,
   releases: Map<Text, Release>,
   withdrawn: Map<Text, Departure>,
@@ -117,12 +117,12 @@ spec fn Grant.pages_staying(
   if has_left or leaves { 0 } else { Int(item.pages) }
 }
 
-pub spec fn Pledge.is_too_few(self, pages: Int, withdrawn: Map<Text, Departure>) -> Bool {
+internal spec fn Pledge.is_too_few(self, pages: Int, withdrawn: Map<Text, Departure>) -> Bool {
   pages * 10_000 < @promised(withdrawn) * @grant.keep_percent.units
 }
 
 // Whether `releases` takes any of the grant's papers before it ends, and leaves too few of them.
-pub spec fn Pledge.is_breached_by(
+internal spec fn Pledge.is_breached_by(
   self,
   releases: Map<Text, Release>,
   withdrawn: Map<Text, Departure>,
@@ -134,7 +134,7 @@ pub spec fn Pledge.is_breached_by(
 
 // Whether the funder would find too few pages on the grant's last day, going by the archive's own
 // record of what has left.
-pub spec fn Pledge.is_short(self, withdrawn: Map<Text, Departure>) -> Bool {
+internal spec fn Pledge.is_short(self, withdrawn: Map<Text, Departure>) -> Bool {
   opaque
 
   @is_too_few(@folders.sum(item => @grant.pages_on_shelf(item, withdrawn)), withdrawn)
@@ -148,7 +148,7 @@ spec fn Grant.pages_on_shelf(self, item: Covered, withdrawn: Map<Text, Departure
 spec fn Pledge.entries_for(self, id: Text) -> Int { @folders.count(item => item.folder == id) }
 
 // Whether the grant covers a folder, and would be left with too few pages if that one left too.
-pub spec fn Pledge.needs(
+internal spec fn Pledge.needs(
   self,
   id: Text,
   releases: Map<Text, Release>,
@@ -162,7 +162,7 @@ pub spec fn Pledge.needs(
 }
 
 // Whether `check` tells the truth about how the grant stands after `releases`.
-pub spec fn Pledge.is_reported_by(
+internal spec fn Pledge.is_reported_by(
   self,
   check: GrantCheck,
   releases: Map<Text, Release>,
@@ -184,7 +184,7 @@ pub spec fn Pledge.is_reported_by(
 }
 
 // Checks the grant against what would remain after `releases`, none of which is before `ready`.
-pub fn Pledge.check(
+internal fn Pledge.check(
   self,
   collection: Collection,
   releases: Map<Text, Release>,
