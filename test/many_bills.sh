@@ -1,6 +1,6 @@
 #!/bin/sh
-# Reads a journal of 40,000 bills, each for one folder. That takes under a second of CPU, and over a
-# minute if each bill costs more than the one before it. It starts in an empty folder.
+# Runs each command on a journal of 40,000 bills, of both kinds. Each takes under a second of CPU,
+# and over a minute if a bill costs more than the one before it. It starts in an empty folder.
 set -eu
 ulimit -t 15
 
@@ -22,9 +22,13 @@ BEGIN {
   for (f = 0; f < 40000; f++) {
     folder("f" f)
     printf "{\"type\":\"withdrawal\",\"request\":{\"date\":\"2027-01-08\",\"parts\":[\"f%d\"],", f
-    printf "\"grants\":\"repay\"},\"releases\":{\"f%d\":{\"date\":\"2027-01-08\"}},", f
+    printf "\"grants\":\"%s\"},", f % 2 ? "wait" : "repay"
+    printf "\"releases\":{\"f%d\":{\"date\":\"2027-01-08\"}},", f
     printf "\"gifts\":[],\"charges\":{},\"grants\":{%s},\"total\":0}\n", checks
   }
 }' > journal
 
 [ "$("$PROGRAM" quote journal all --date 2027-01-08 | tail -n 1)" = "Total due: 500.00" ]
+[ "$("$PROGRAM" withdraw journal all --date 2027-01-08 --wait | tail -n 1)" = "Total due: 0.00" ]
+[ "$("$PROGRAM" bills journal | grep -c '^Total due: 0.00$')" = 40001 ]
+[ "$("$PROGRAM" bills journal --json | grep -c '"total":0.00}$')" = 40001 ]
