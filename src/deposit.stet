@@ -21,6 +21,8 @@ pub type Deposit {
   pub readonly pledges: Map<Text, Pledge> = Map(),
   // Every bill that has been issued, oldest first.
   pub readonly bills: List<Bill> = [],
+  // The grants that those bills repay. This is kept so that a request needn't search them all.
+  repaid: Set<Text> = Set(),
   // This is kept so that no bill's total can overflow.
   total_recorded: Money = 0,
 }
@@ -55,6 +57,7 @@ pub type Deposit {
   claim every bill in @bills {
     every id, check in bill.grants { is_whole_or_nothing(@pledges, id, check) }
   }
+  claim every id: Text { @repaid.has(id) == @bills.any(bill => bill.repays(id)) }
   // A grant counts each of its folders once, at its real size.
   claim every id, pledge in @pledges {
     pledge.grant.id == id and pledge.matches(@collection.folders)
@@ -590,7 +593,11 @@ fn Deposit.check_grants(
   checks
 }
 
-pub fn Deposit.is_repaid(self, grant_id: Str) -> Bool { @bills.any(bill => bill.repays(grant_id)) }
+pub fn Deposit.is_repaid(self, grant_id: Str) -> Bool {
+  claim result == @bills.any(bill => bill.repays(grant_id))
+
+  @repaid.has(grant_id)
+}
 
 // Issues the bill for a request. Its folders count as withdrawn from now on.
 pub fn Deposit.withdraw(edit self, request: Request) -> Bill fails Refusal {
@@ -635,6 +642,7 @@ pub fn Deposit.withdraw(edit self, request: Request) -> Bill fails Refusal {
 
   // This steadies the proof that requests come in order.
   prove every _, gone in @collection.withdrawn { gone.requested <= bill.request.date }
+  @repaid.extend(bill.grants.keys().filter(id => bill.repays(id)))
   @bills.push(bill)
   bill
 }
