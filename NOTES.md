@@ -1,7 +1,15 @@
 # Notes
 
 ## Open questions
-None.
+1. **Should a folder that's recorded late fall under earlier work and grants?** Today it doesn't,
+   whenever it was received. Add a 900-page folder, received in 2015, to `box-1` at the end of the
+   Hale example, and it leaves for 0.00 with the grant "satisfied". With its line beside the other
+   folders it costs 3,268.75, and repays the grant. The alternatives are to refuse such a line, or to
+   let the grant cover it. Either would stop some journals that are read today from being read.
+2. **Who repays a grant that's recorded after the withdrawal that broke it?** Today it's the next
+   request that takes any of its papers early, and so nobody if none are left. That's so even while
+   the papers still wait at the archive, and it's an exception to rule 5. The alternative is to repay
+   it on the next bill, whatever that takes.
 
 ## Rules that must always hold
 1. Anything given outright to the archive is never withdrawn.
@@ -39,8 +47,9 @@ None.
   free. Papers that have been opened count as open until they're released.
 - Work that a grant paid for is never billed as work. Otherwise a family that repaid the grant would
   pay for the same work twice.
-- Shares are fixed when the work is recorded. Odd cents are carried from folder to folder in the
-  order of the tree, so each folder, box and series is within a cent of its exact proportion.
+- Shares are fixed when the work is recorded, so a folder that's recorded afterward has none. Odd
+  cents are carried from folder to folder in the order of the tree, so each folder, box and series is
+  within a cent of its exact proportion.
 - Each folder is priced as of its own release date. It owes nothing for work if that's on or after
   the end of the term, though a grant can still be broken then.
 - A reduced share is rounded down. A year from 29 February is full on 1 March.
@@ -52,8 +61,8 @@ None.
 **Grants**
 - A grant requires that a percentage of the pages it covers stays until a date. If a request would
   break that, the owner chooses: repay the whole grant, or wait for it to end.
-- A grant covers the folders that its part held on the day of its award, gifts included. It doesn't
-  bind a request that's dated before that day.
+- A grant covers the folders that its part held on the day of its award, gifts included, but none
+  that's recorded after the grant. It doesn't bind a request that's dated before that day.
 - When a family waits, its folders get their dates in the order that it named them, and then in the
   order of the tree. Each gets the earliest date that the ones before it leave possible.
 - If a folder waits for several grants that end on the same day, the bill names the first recorded.

@@ -77,7 +77,9 @@ fn main() {
 ## What's proved
 
 These hold for a `Deposit`, after any series of calls. A part is *in* its parent, and in whatever
-that parent is in.
+that parent is in. For work or a grant, a part *held* a folder on a day if the folder had been
+received by then and not requested before, going by what had been recorded when the work or the grant
+was. So a folder that's recorded afterward has no share and isn't covered, whenever it was received.
 
 **Gifts and requests**
 - Giving a series or a box marks every folder in it that hasn't been withdrawn, and no other. A
@@ -95,8 +97,8 @@ that parent is in.
 **Costs**
 - Each folder that the part held on the day of the work has one share, and no other folder has any.
   Each share is within a cent of its proportion by pages. They add up to the cost, and never shift.
-- A bill has a line for each of its folders' shares of the work that was done by the day of the
-  request, and no others. Each line has exactly the amount and the reason that the rules give: the
+- A bill has a line for each of its folders' shares of the recorded work that was done by the day of
+  the request, and no others. Each line has exactly the amount and the reason that the rules give: the
   full years of access, the end of the term, or a grant's funding. An opening covers the folders that
   its part holds, and the earliest one counts.
 - The reduction for access never raises a share or takes it below zero, and more years never cost
@@ -110,7 +112,8 @@ that parent is in.
   been awarded.
 - A grant is repaid in full by one bill, or by none. A bill repays it exactly when the grant had been
   awarded and not yet repaid, and the request takes some of its papers before it ends and leaves too
-  few. No withdrawal takes a recorded grant from enough pages to too few, unless it's repaid.
+  few. No withdrawal takes a recorded grant from enough pages to too few, unless it's repaid. A grant
+  that's recorded after the withdrawal can be left short and unpaid.
 - A family that waits never repays a grant.
 - A folder leaves on the day that the notice is over, unless the family waits. Then it may leave on
   the day that the grant named on the bill ends, but only if leaving any sooner would break that

@@ -206,6 +206,17 @@ test "papers that arrived after a grant neither help nor break it" {
   expect deposit.quote(ask(["a"])).grants["fund"].outcome == :repaid
 }
 
+test "a folder that's recorded after work and a grant is under neither, whenever it arrived" {
+  var deposit = hale()
+  deposit.record_work(work("listing", "box", 90))
+  deposit.record_grant(grant("fund", "box", 90))
+  deposit.add_folder(Folder { ..folder("e", "box", 1000), received: day("2010-01-01") })
+  bill = deposit.quote(ask(["e"]))
+  expect bill.charges.is_empty()
+  expect bill.grants["fund"]
+    == GrantCheck { covered_pages: 30, kept_pages: 30, outcome: :satisfied, amount: 0 }
+}
+
 test "papers are free to leave on the day that a grant ends" {
   var deposit = hale()
   deposit.record_grant(grant("fund", "a", 100, "2020-07-01"))
