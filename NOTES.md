@@ -10,6 +10,21 @@
    request that takes any of its papers early, and so nobody if none are left. That's so even while
    the papers still wait at the archive, and it's an exception to rule 5. The alternative is to repay
    it on the next bill, whatever that takes.
+3. **Should `withdraw` check its date against today's?** Today it takes any date. On the Hale example,
+   `letters` with 2017 typed for 2027 costs 1,066.66 and not 3,033.33, because it misses the grant.
+   With 2072 it costs 0.00, and every request before 2072 is then refused. The alternative is for the
+   command to refuse a date that's far from today, unless it's told to accept it.
+4. **Can a grant pay for work on other papers, or from before its award?** Today it can. Those papers
+   then leave with no charge for the work, and don't break the grant. The alternative is to refuse
+   such work.
+5. **Can work be recorded on papers that wait to leave?** Today it's refused, as a grant is, with `the
+   archive held no papers in "tom" on 2028-06-01`, though tom stays until 2031. Those words mislead,
+   but the last ticket kept them. The alternatives are to say that the papers had been requested by
+   then, or to accept the work and have the archive bear it.
+6. **Is it enough that the journal is the only record?** If a withdrawal's line is deleted, the same
+   costs and grants can be billed again. An edit to a grant's terms can also change how an old bill
+   is printed, though not what's due. The alternative is a second record that the journal is checked
+   against.
 
 ## Rules that must always hold
 1. Anything given outright to the archive is never withdrawn.
@@ -33,7 +48,8 @@
   2. It was given to the archive, if it has folders and all of them are gifts.
   3. The archive holds no papers in it, if it has no folders.
 - A gift or an opening of a part whose folders have all been requested is refused with reason 1.
-- A request can't be dated before the last one, or before one of its folders was received.
+- A request can't be dated before the last one, or before one of its folders was received. Its date
+  isn't checked against today's.
 - A folder counts as withdrawn from the day of its request. It can't be given while it waits to
   leave, and it takes no share of later work.
 - A gift or an opening covers the folders that its part holds when it's recorded, and no later ones.
@@ -55,7 +71,8 @@
 - A reduced share is rounded down. A year from 29 February is full on 1 March.
 - The archive bears a folder's share of work that's dated after its request, or recorded after its
   bill.
-- Work that names a grant can't cost more than that grant has left.
+- Work that names a grant can't cost more than that grant has left. It can be on any part, and of any
+  date.
 - Work and grants are refused if their part held no papers on their date.
 
 **Grants**

@@ -38,8 +38,10 @@ those that start with `#` are skipped. Amounts and percentages have up to two de
 | `grant` | `id`, `part`, `amount`, `awarded`, `ends`, `keep_percent` | That much of the part's pages has to stay until `ends`. |
 | `withdrawal` | the bill | `withdraw` writes this. |
 
-Add new lines at the end. An edit that would change a bill that has been issued is refused when the
-journal is next read. The journal is the only record, though: deleting a withdrawal's line undoes it.
+Add new lines at the end. An edit that would change an issued bill's release dates, gifts, charges or
+grant checks is refused when the journal is next read. Other edits aren't, and `bills` prints titles,
+each piece of work's details and each grant's terms as the journal has them now. The journal is the
+only record: deleting a withdrawal's line undoes it.
 
 ## The library
 
@@ -141,7 +143,8 @@ can't panic.
   refusal's words, and the command, including withdrawals that run at the same time or are cut off
   by a crash.
 - Size: a quote for 100,000 folders with work at every level takes about 1.5 s and 420 MB. Every
-  run replays the journal, so each past withdrawal adds a little.
+  run replays the journal, and each past withdrawal takes time in proportion to all the work and
+  grants that were recorded before it. At that size it's about 8 ms each, or 8 s for 1,000.
 
 ## What's checked at run time
 
