@@ -6,32 +6,21 @@
    Hale example, and it leaves for 0.00 with the grant "satisfied". With its line beside the other
    folders it costs 3,268.75, and repays the grant. The alternatives are to refuse such a line, or to
    let the grant cover it. Either would stop some journals that are read today from being read.
-2. **Who repays a grant that's recorded after the withdrawal that broke it?** Today it's the next
-   request that takes any of its papers early, and so nobody if none are left. That's so even while
-   the papers still wait at the archive, and it's an exception to rule 5. The alternative is to repay
-   it on the next bill, whatever that takes.
-3. **Should `withdraw` check its date against today's?** Today it takes any date. On the Hale example,
-   `letters` with 2017 typed for 2027 costs 1,066.66 and not 3,033.33, because it misses the grant.
-   With 2072 it costs 0.00, and every request before 2072 is then refused. The alternative is for the
-   command to refuse a date that's far from today, unless it's told to accept it.
-4. **Can a grant pay for work on other papers, or from before its award?** Today it can. Those papers
+2. **Can a grant pay for work on other papers, or from before its award?** Today it can. Those papers
    then leave with no charge for the work, and don't break the grant. The alternative is to refuse
    such work.
-5. **Can work be recorded on papers that wait to leave?** Today it's refused, as a grant is, with `the
+3. **Can work be recorded on papers that wait to leave?** Today it's refused, as a grant is, with `the
    archive held no papers in "tom" on 2028-06-01`, though tom stays until 2031. Those words mislead,
    but the last ticket kept them. The alternatives are to say that the papers had been requested by
    then, or to accept the work and have the archive bear it.
-6. **Is it enough that the journal is the only record?** If a withdrawal's line is deleted, the same
-   costs and grants can be billed again. An edit to a grant's terms can also change how an old bill
-   is printed, though not what's due. The alternative is a second record that the journal is checked
-   against.
 
 ## Rules that must always hold
 1. Anything given outright to the archive is never withdrawn.
 2. A cost is divided exactly among the contents of what it's recorded on. No cent is lost or made up.
 3. However many requests a family makes, no cost is recovered twice.
 4. However many requests a family makes, no grant is repaid twice.
-5. Papers never leave in breach of a grant, unless that grant is repaid.
+5. Papers never leave in breach of a grant that was recorded before their request, unless that grant
+   is repaid.
 6. Public access never raises a charge, or turns it into a payment to the family.
 7. A request that's refused changes nothing.
 8. A refusal says that a part was given to the archive only if every folder in it was.
@@ -85,4 +74,5 @@
 - If a folder waits for several grants that end on the same day, the bill names the first recorded.
 - A release date stands once it's issued, even if a later request repays the grant that it waits for.
 - A grant that's recorded after a withdrawal has already broken it shows as "already short". The next
-  request that takes any of its papers early repays it, or waits for it.
+  request that takes any of its papers early repays it, or waits for it. An issued bill stands, even
+  while its papers wait, so the archive bears the loss if no such request comes.
