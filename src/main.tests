@@ -130,6 +130,98 @@ test "papers that have been requested can't be given or opened" with scenarios {
   })
 }
 
+// The journal's last line has to be the one that's refused.
+fn expect_line_refused(reason: Str) {
+  before = read_file("hale") else panic("the journal is there")
+  refused = failure(2, "line {before.lines().size}: {reason}")
+  expect run_command("bills hale") == refused
+  for command in ["quote", "withdraw"] {
+    expect run_command("{command} hale diaries --date 2027-01-08") == refused
+  }
+
+  expect read_file("hale") == before
+}
+
+fn expect_accepted() { expect run_command("bills hale").exit_code == 0 }
+
+fn quote_for(part: Str) -> Bill {
+  json.decode<Bill>(run_command("quote hale {part} --date 2027-01-08 --json").stdout)
+}
+
+fn found_in(parent: Str, received: Str, tenure: Str = "deposit") -> Text {
+  `{"type":"folder","id":"found","parent":"PARENT","pages":900,"received":"DATE","tenure":"TENURE"}`
+    .replace("PARENT", parent)
+    .replace("DATE", received)
+    .replace("TENURE", tenure)
+}
+
+fn recorded_late(kind: Str, id: Str) -> Text {
+  "\"found\" has to be recorded before the {kind} \"{id}\", since it had been received by then"
+}
+
+test "a folder that's recorded late is refused for the first work that it missed" with scenarios {
+  (received, work) = each(
+    ("2015-01-12", "survey"),
+    ("2015-06-01", "survey"),
+    ("2015-06-02", "listing"),
+    ("2021-04-01", "repairs"),
+    ("2022-02-01", "repairs"),
+  )
+
+  with_tool(() => {
+    add_line(found_in("box-1", received))
+    expect_line_refused(recorded_late("work", work))
+  })
+}
+
+test "a late folder pays its share once its line is moved up" with scenarios {
+  with_tool(() => {
+    tom = hale.lines()[7]
+    write_file("hale", hale.replace(tom, "{tom}\n{found_in("box-1", "2015-01-12")}"))
+    expect quote_for("found").total == 3268.75
+  })
+}
+
+test "a folder that's received after all the work and grants owes nothing" with scenarios {
+  with_tool(() => {
+    add_line(found_in("box-1", "2022-02-02"))
+    expect quote_for("found").total == 0
+  })
+}
+
+test "a late gift that missed no work is refused for the grant" with scenarios {
+  with_tool(() => {
+    add_line(found_in("box-2", "2021-04-01", "gift"))
+    expect_line_refused(recorded_late("grant", "heritage"))
+    write_file("hale", hale + found_in("box-2", "2021-04-02", "gift"))
+    expect_accepted()
+  })
+}
+
+test "a new box doesn't hide a late folder from the work around it" with scenarios {
+  with_tool(() => {
+    with_box = hale + `{"type":"box","id":"box-3","parent":"diaries"}` + "\n"
+    write_file("hale", with_box + found_in("box-3", "2015-06-01"))
+    expect_line_refused(recorded_late("work", "survey"))
+    write_file("hale", with_box + found_in("box-3", "2015-06-02"))
+    expect_accepted()
+  })
+}
+
+test "a late folder is refused after a bill too" with scenarios {
+  with_letters_withdrawn(() => {
+    add_line(found_in("box-1", "2015-01-12"))
+    expect_line_refused(recorded_late("work", "survey"))
+  })
+}
+
+test "a folder that's received on the day it was found leaves an issued bill alone" with scenarios {
+  with_letters_withdrawn(() => {
+    add_line(found_in("box-1", "2027-02-01"))
+    expect run_command("bills hale").stdout.ends_with("Total due: 447.99\n")
+  })
+}
+
 test "a bill that couldn't be printed can be printed again" with scenarios {
   with_tool(() => {
     process = start_command("withdraw hale edith --date 2027-01-08")
