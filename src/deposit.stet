@@ -62,6 +62,9 @@ pub type Deposit {
   claim every id, pledge in @pledges {
     pledge.grant.id == id and pledge.matches(@collection.folders)
   }
+  // No folder escapes a share of work, or a grant's cover, whichever was recorded first.
+  claim every _, cost in @costs { is_shared_by_all(cost, @collection) }
+  claim every _, pledge in @pledges { covers_all(pledge, @collection) }
   // The work that a grant paid for never cost more than the grant.
   claim every id: Text {
     spent_from(@costs, id)
@@ -124,6 +127,22 @@ spec fn charged_for(bills: [Bill], work_id: Text) -> Int {
 
 spec fn recoverable<V>(costs: Map<Text, Cost>, work_id: Text, folders: Map<Text, V>) -> Int {
   if costs.get(work_id) is some(cost) { shares_in(cost.shares, folders) } else { 0 }
+}
+
+spec fn is_shared_by_all(cost: Cost, collection: Collection) -> Bool {
+  every id: Text {
+    if collection.was_held_in(cost.work.part, id, cost.work.date) {
+      cost.shares.count(share => share.folder == id) == 1
+    }
+  }
+}
+
+spec fn covers_all(pledge: Pledge, collection: Collection) -> Bool {
+  every id: Text {
+    if collection.was_held_in(pledge.grant.part, id, pledge.grant.awarded) {
+      pledge.folders.count(item => item.folder == id) == 1
+    }
+  }
 }
 
 spec fn spent_from(costs: Map<Text, Cost>, grant_id: Text) -> Int {
