@@ -22,6 +22,12 @@ test "a part's folders are listed in shelf order" {
   expect collection.folders_in("x") fails :unknown_part("x")
 }
 
+test "a part is in itself and in each part above it" {
+  tree = letters().tree
+  expect tree.around("b").keys() == ["b", "box", "war", "letters", "hale"]
+  expect tree.around("hale").keys() == ["hale"]
+}
+
 test "a part that doesn't fit is refused, and changes nothing" {
   var collection = letters()
   expect collection.add_box(Container { id: "a", parent: "war" }) fails :duplicate_id("a")
@@ -54,4 +60,5 @@ test "series can be nested very deeply" {
 
   collection.add_folder(folder("a", "20000", 1))
   expect ids(collection.folders_in("0")) == ["a"]
+  expect collection.tree.around("a").size == 20_002
 }

@@ -10,7 +10,7 @@ table can_hold(outer: Level, inner: Level) -> Bool {
 }
 
 // The collection itself, or a series, a box or a folder in it.
-type Part { level: Level, children: List<Text> = [] }
+type Part { level: Level, parent: Text? = none, children: List<Text> = [] }
 
 // For each part, its own id and those of all the parts around it.
 type Ancestry = SpecMap<Text, SpecSet<Text>>
@@ -26,6 +26,7 @@ pub type Tree { parts: Map<Text, Part>, ancestry: ProofOnly<Ancestry> }
     every child in part.children { @parts.has(child) }
   }
   claim every outer, part in @parts { leads_to_contents(@ancestry, outer, part.children) }
+  claim every id, part in @parts { leads_outward(@ancestry, id, part.parent) }
 
 // The ancestry follows from the parts, and code can't compare it.
 pub Tree is Equal {
@@ -41,6 +42,17 @@ spec fn leads_to_contents(ancestry: Ancestry, outer: Text, children: [Text]) -> 
   every id: Text {
     children.count(child => is_within(ancestry, id, child))
       == if id != outer and is_within(ancestry, id, outer) { 1 } else { 0 }
+  }
+}
+
+// A part is in itself and in whatever its parent is in, and in nothing else.
+spec fn leads_outward(ancestry: Ancestry, id: Text, parent: Text?) -> Bool {
+  if parent is some(parent_id) {
+    is_within(ancestry, parent_id, parent_id) and every outer: Text {
+      is_within(ancestry, id, outer) == (outer == id or is_within(ancestry, parent_id, outer))
+    }
+  } else {
+    every outer: Text { is_within(ancestry, id, outer) == (outer == id) }
   }
 }
 
@@ -83,7 +95,7 @@ pub fn Tree.add(edit self, id: Text, parent_id: Text, level: Level) {
   if not can_hold(parent.level, level) { fail Refusal.misplaced(id, parent_id) }
 
   parent.children.push(id)
-  @parts[id] = Part { level }
+  @parts[id] = Part { level, parent: parent_id }
   @ancestry = proof_only(@ancestry.with_entry(id, @ancestry[parent_id].with_key(id)))
   prove every outer, part in old @parts {
     leads_to_contents(
@@ -162,4 +174,22 @@ pub fn Tree.contents(self, part_id: Str) -> List<Str> {
   }
 
   found
+}
+
+// Returns the ids of a part and of all the parts that it's in.
+pub fn Tree.around(self, part_id: Str) -> Set<Text> {
+  require @has(part_id)
+
+  claim every outer: Text { result.has(outer) == @holds(outer, part_id) }
+
+  var found = Set<Text>(), id: Str = part_id
+  loop {
+    invariant @has(id)
+    invariant every outer: Text {
+      @holds(outer, part_id) == (found.has(outer) or @holds(outer, id))
+    }
+
+    found.add(id)
+    id = @parts[id].parent else return found
+  }
 }
