@@ -1,15 +1,10 @@
 # Notes
 
 ## Open questions
-1. **Should a folder that's recorded late fall under earlier work and grants?** Today it doesn't,
-   whenever it was received. Add a 900-page folder, received in 2015, to `box-1` at the end of the
-   Hale example, and it leaves for 0.00 with the grant "satisfied". With its line beside the other
-   folders it costs 3,268.75, and repays the grant. The alternatives are to refuse such a line, or to
-   let the grant cover it. Either would stop some journals that are read today from being read.
-2. **Can a grant pay for work on other papers, or from before its award?** Today it can. Those papers
+1. **Can a grant pay for work on other papers, or from before its award?** Today it can. Those papers
    then leave with no charge for the work, and don't break the grant. The alternative is to refuse
    such work.
-3. **Can work be recorded on papers that wait to leave?** Today it's refused, as a grant is, with `the
+2. **Can work be recorded on papers that wait to leave?** Today it's refused, as a grant is, with `the
    archive held no papers in "tom" on 2028-06-01`, though tom stays until 2031. Those words mislead,
    but the last ticket kept them. The alternatives are to say that the papers had been requested by
    then, or to accept the work and have the archive bear it.
@@ -24,8 +19,14 @@
 6. Public access never raises a charge, or turns it into a payment to the family.
 7. A request that's refused changes nothing.
 8. A refusal says that a part was given to the archive only if every folder in it was.
+9. No folder escapes a share of work, or a grant's cover, by being recorded after it.
 
 ## Other rules
+**Folders**
+- A folder that has missed work is refused for the first recorded such work, whatever its date, and
+  even if a grant paid for it. Only if there's none is the first recorded such grant named, even one
+  that has ended or been repaid. Any other reason to refuse the folder comes before these.
+
 **Requests**
 - A collection has one owner and one agreement, so whichever request breaks a grant repays all of it.
 - A request for a series or a box takes its deposited folders, and lists the gifts that stay. If any
@@ -52,9 +53,8 @@
   free. Papers that have been opened count as open until they're released.
 - Work that a grant paid for is never billed as work. Otherwise a family that repaid the grant would
   pay for the same work twice.
-- Shares are fixed when the work is recorded, so a folder that's recorded afterward has none. Odd
-  cents are carried from folder to folder in the order of the tree, so each folder, box and series is
-  within a cent of its exact proportion.
+- Shares are fixed when the work is recorded. Odd cents are carried from folder to folder in the order
+  of the tree, so each folder, box and series is within a cent of its exact proportion.
 - Each folder is priced as of its own release date. It owes nothing for work if that's on or after
   the end of the term, though a grant can still be broken then.
 - A reduced share is rounded down. A year from 29 February is full on 1 March.
@@ -67,8 +67,8 @@
 **Grants**
 - A grant requires that a percentage of the pages it covers stays until a date. If a request would
   break that, the owner chooses: repay the whole grant, or wait for it to end.
-- A grant covers the folders that its part held on the day of its award, gifts included, but none
-  that's recorded after the grant. It doesn't bind a request that's dated before that day.
+- A grant covers the folders that its part held on the day of its award, gifts included. It doesn't
+  bind a request that's dated before that day.
 - When a family waits, its folders get their dates in the order that it named them, and then in the
   order of the tree. Each gets the earliest date that the ones before it leave possible.
 - If a folder waits for several grants that end on the same day, the bill names the first recorded.

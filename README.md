@@ -43,6 +43,16 @@ grant checks is refused when the journal is next read. Other edits aren't, and `
 each piece of work's details and each grant's terms as the journal has them now. The journal is the
 only record: deleting a withdrawal's line undoes it.
 
+A folder, deposit or gift, is refused if a line above has work or a grant on a part that it would be
+in, and it was received on or before the date of that work or award:
+
+    line 21: "found" has to be recorded before the work "survey", since it had been received by then
+
+The cure is to move its line up, above all such work and grants, along with any new series or box that
+it's in. A `gift` or an `opening` that's then below it covers it too, if it's in that part. Where the
+move would change an issued bill, record the folder as received on the day it was found, and it falls
+under no earlier work or grant.
+
 ## The library
 
 Add it to a Stet project with `stet add DIR local/papers`, where DIR is this folder.
@@ -80,8 +90,8 @@ fn main() {
 
 These hold for a `Deposit`, after any series of calls. A part is *in* its parent, and in whatever
 that parent is in. For work or a grant, a part *held* a folder on a day if the folder had been
-received by then and not requested before, going by what had been recorded when the work or the grant
-was. So a folder that's recorded afterward has no share and isn't covered, whenever it was received.
+received by then and not requested before, going by the requests that had been recorded when the work
+or the grant was.
 
 **Gifts and requests**
 - Giving a series or a box marks every folder in it that hasn't been withdrawn, and no other. A
@@ -122,6 +132,9 @@ was. So a folder that's recorded afterward has no share and isn't covered, whene
   grant, given the other folders' dates.
 
 **The record**
+- No folder escapes a share of work, or a grant's cover, by being recorded after it. A folder that's
+  refused as late did miss the work or the grant that's named, and a grant is named only if it missed
+  no work.
 - Work and grants are accepted exactly when the id is new, the part held papers on that day, the
   amounts can be counted, and any grant that's to pay has enough left.
 - A bill's total is the sum of its lines. `withdraw` issues the bill that `quote` gives, bills are
@@ -136,9 +149,10 @@ can't panic.
 - Everything that depends on order: which folder gets an odd cent, that a whole box or series is
   within a cent of its proportion, which folders leave first when a grant can spare only some, and
   the order of a bill's lines. Also which part a refusal names, and the reasons for refusal beyond
-  what's said above. A slow model checks whole bills, and why requests, gifts and openings are
-  refused, on random agreements and histories.
-- When a series, a box or a folder can be added.
+  what's said above. A slow model checks whole bills, and why calls are refused, on random agreements
+  and histories.
+- That a late folder is refused for the first recorded of the work or grants that it missed, and when
+  a series, a box or a folder can otherwise be added.
 - Reading the journal, including one that an earlier release wrote. The bill's text and JSON, a
   refusal's words, and the command, including withdrawals that run at the same time or are cut off
   by a crash.

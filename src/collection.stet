@@ -55,10 +55,20 @@ internal fn Collection.add_series(edit self, series: Container) {
 
 internal fn Collection.add_box(edit self, box: Container) { @tree.add(box.id, box.parent, :box) }
 
+fn Collection.total_pages_with(self, folder: Folder) -> Int {
+  @total_pages.checked_add(folder.pages) else fail Refusal.too_many_pages
+}
+
+// Fails if `add_folder` would.
+internal fn Collection.check_fit(self, folder: Folder) {
+  _ = @total_pages_with(folder)
+  @tree.check_fit(folder.id, folder.parent, :folder)
+}
+
 internal fn Collection.add_folder(edit self, folder: Folder) {
   claim if succeeds and folder.tenure is :gift { @gifts.has(folder.id) }
 
-  total_pages = @total_pages.checked_add(folder.pages) else fail Refusal.too_many_pages
+  total_pages = @total_pages_with(folder)
   @tree.add(folder.id, folder.parent, :folder)
   @total_pages = total_pages
   @folders[folder.id] = folder

@@ -8,6 +8,7 @@ import ./amounts { Money }
 import ./bill { Bill, Charge, GrantCheck, Release, Request }
 import ./collection { Collection, Container, Folder, earlier }
 import ./costs { Cost, Share, Work, is_proportional, shares_in }
+import ./cutoffs { Cutoffs }
 import ./grants { Grant, Pledge, earliest_releases, only_a_breach_leaves_a_grant_short }
 import ./lemmas { sums_match }
 import ./refusal { Refusal }
@@ -23,6 +24,8 @@ pub type Deposit {
   pub readonly bills: List<Bill> = [],
   // The grants that those bills repay. This is kept so that a request needn't search them all.
   repaid: Set<Text> = Set(),
+  // These are kept so that adding a folder needn't search all the work and grants.
+  cutoffs: Cutoffs,
   // This is kept so that no bill's total can overflow.
   total_recorded: Money = 0,
 }
@@ -65,6 +68,14 @@ pub type Deposit {
   // No folder escapes a share of work, or a grant's cover, whichever was recorded first.
   claim every _, cost in @costs { is_shared_by_all(cost, @collection) }
   claim every _, pledge in @pledges { covers_all(pledge, @collection) }
+  // The cutoffs are for the collection's parts, and leave out no work and no grant.
+  claim @cutoffs.are_for(@collection.tree)
+  claim every _, cost in @costs {
+    @cutoffs.allow_for(@collection.tree, cost.work.part, cost.work.date)
+  }
+  claim every _, pledge in @pledges {
+    @cutoffs.allow_for(@collection.tree, pledge.grant.part, pledge.grant.awarded)
+  }
   // The work that a grant paid for never cost more than the grant.
   claim every id: Text {
     spent_from(@costs, id)
@@ -182,7 +193,11 @@ pub fn Deposit.new(agreement: Agreement) -> Deposit {
     result.collection.tree.has(id) == (id == agreement.collection)
   }
 
-  Deposit { agreement, collection: Collection.new(agreement.collection) }
+  Deposit {
+    agreement,
+    collection: Collection.new(agreement.collection),
+    cutoffs: Cutoffs.new(agreement.collection),
+  }
 }
 
 pub fn Deposit.add_series(edit self, series: Container) fails Refusal {
@@ -191,6 +206,7 @@ pub fn Deposit.add_series(edit self, series: Container) fails Refusal {
   }
 
   @collection.add_series(series)
+  @cutoffs.inherit(series.id, series.parent)
 }
 
 pub fn Deposit.add_box(edit self, box: Container) fails Refusal {
@@ -199,8 +215,66 @@ pub fn Deposit.add_box(edit self, box: Container) fails Refusal {
   }
 
   @collection.add_box(box)
+  @cutoffs.inherit(box.id, box.parent)
 }
 
+// Whether a new folder would have come under work or a grant of this date on a part.
+spec fn Deposit.would_cover(self, part_id: Text, date: Date, folder: Folder) -> Bool {
+  @collection.tree.holds(part_id, folder.parent) and folder.received <= date
+}
+
+spec fn Deposit.has_missed_work(self, folder: Folder) -> Bool {
+  any _, cost in @costs { @would_cover(cost.work.part, cost.work.date, folder) }
+}
+
+spec fn Deposit.has_missed_a_grant(self, folder: Folder) -> Bool {
+  any _, pledge in @pledges {
+    @would_cover(pledge.grant.part, pledge.grant.awarded, folder)
+  }
+}
+
+// A folder is only called late for work that it missed, or if there's none, a grant that it missed.
+spec fn Deposit.names_what_was_missed(self, refusal: Refusal, folder: Folder) -> Bool {
+  match refusal {
+    :late_for_work(id, work_id) => id == folder.id
+      and @costs.get(work_id) is some(cost)
+      and @would_cover(cost.work.part, cost.work.date, folder)
+    :late_for_grant(id, grant_id) => id == folder.id
+      and not @has_missed_work(folder)
+      and @pledges.get(grant_id) is some(pledge)
+      and @would_cover(pledge.grant.part, pledge.grant.awarded, folder)
+    else => true
+  }
+}
+
+// Refuses a folder that recorded work or a recorded grant should have covered, since their folders
+// are fixed.
+fn Deposit.check_in_time(self, folder: Folder) {
+  proved require @collection.tree.has(folder.parent)
+
+  claim succeeds == not (@has_missed_work(folder) or @has_missed_a_grant(folder))
+  claim if fails Refusal(refusal) {
+    refusal is :late_for_work(_, _) | :late_for_grant(_, _)
+      and @names_what_was_missed(refusal, folder)
+  }
+
+  if @cutoffs.is_clear(folder.parent, folder.received) { return }
+
+  around = @collection.tree.around(folder.parent)
+  for id, cost in @costs {
+    if around.has(cost.work.part) and folder.received <= cost.work.date {
+      fail Refusal.late_for_work(folder.id, id)
+    }
+  }
+
+  for id, pledge in @pledges {
+    if around.has(pledge.grant.part) and folder.received <= pledge.grant.awarded {
+      fail Refusal.late_for_grant(folder.id, id)
+    }
+  }
+}
+
+// Add a folder before any work or grant on a part that it's in, if it had been received by then.
 pub fn Deposit.add_folder(edit self, folder: Folder) fails Refusal {
   claim if succeeds {
     @collection.tree.extends(old @collection.tree, folder.id, folder.parent)
@@ -209,6 +283,10 @@ pub fn Deposit.add_folder(edit self, folder: Folder) fails Refusal {
   claim if succeeds { @collection.folders.get(folder.id) == folder }
   claim if succeeds { @collection.gifts.has(folder.id) == (folder.tenure is :gift) }
 
+  claim if fails Refusal(refusal) { @names_what_was_missed(refusal, folder) }
+
+  @collection.check_fit(folder)
+  @check_in_time(folder)
   @collection.add_folder(folder)
 }
 
@@ -301,6 +379,7 @@ pub fn Deposit.record_work(edit self, work: Work) fails Refusal {
   )
   prove is_divided_by_pages(cost, @collection)
   @costs[work.id] = cost
+  @cutoffs.raise(@collection.tree, work.part, work.date)
 }
 
 // Pledges the folders that the grant's part held on the day of its award.
@@ -323,6 +402,7 @@ pub fn Deposit.record_grant(edit self, grant: Grant) fails Refusal {
   folders = @collection.held_on(grant.part, grant.awarded)
   @total_recorded = @total_recorded.checked_add(grant.amount) else fail Refusal.too_much_money
   @pledges[grant.id] = Pledge.new(grant, folders)
+  @cutoffs.raise(@collection.tree, grant.part, grant.awarded)
 }
 
 // Whether a grant had been awarded by the day of a request, and hasn't been repaid.

@@ -94,7 +94,7 @@ test "a folder that arrives between two requests doesn't shift a cost" {
   var deposit = hale()
   deposit.record_work(work("listing", "box", 90))
   expect deposit.withdraw(ask(["a"])).total == 30
-  deposit.add_folder(folder("e", "box", 1000))
+  deposit.add_folder(Folder { ..folder("e", "box", 1000), received: day("2020-06-01") })
   expect deposit.withdraw(ask(["box"])).total == 60
 }
 
@@ -206,15 +206,39 @@ test "papers that arrived after a grant neither help nor break it" {
   expect deposit.quote(ask(["a"])).grants["fund"].outcome == :repaid
 }
 
-test "a folder that's recorded after work and a grant is under neither, whenever it arrived" {
+test "a folder that's recorded after work and a grant is refused, unless it arrived after both" {
   var deposit = hale()
-  deposit.record_work(work("listing", "box", 90))
   deposit.record_grant(grant("fund", "box", 90))
-  deposit.add_folder(Folder { ..folder("e", "box", 1000), received: day("2010-01-01") })
+  late = folder("e", "box", 1000)
+  expect deposit.add_folder(late) fails :late_for_grant("e", "fund")
+  deposit.record_work(work("listing", "box", 90))
+  expect deposit.add_folder(late) fails :late_for_work("e", "listing")
+  expect deposit.collection == hale().collection
+
+  deposit.add_folder(Folder { ..late, received: day("2015-01-02") })
   bill = deposit.quote(ask(["e"]))
   expect bill.charges.is_empty()
   expect bill.grants["fund"]
     == GrantCheck { covered_pages: 30, kept_pages: 30, outcome: :satisfied, amount: 0 }
+}
+
+test "a late folder is refused in parts that are newer than the work, however deep" {
+  var deposit = hale()
+  deposit.record_work(work("listing", "letters", 90))
+  deposit.add_series(Container { id: "attic", parent: "letters" })
+  deposit.add_box(Container { id: "trunk", parent: "attic" })
+  late = folder("e", each("attic", "trunk"), 1)
+  expect deposit.add_folder(late) fails :late_for_work("e", "listing")
+  deposit.add_folder(Folder { ..late, parent: "hale" })
+}
+
+test "a late folder that doesn't fit is refused for that" {
+  var deposit = hale()
+  deposit.record_work(work("survey", "hale", 90))
+  expect deposit.add_folder(folder("a", "box", 1)) fails :duplicate_id("a")
+  expect deposit.add_folder(folder("e", "x", 1)) fails :unknown_part("x")
+  expect deposit.add_folder(folder("e", "a", 1)) fails :misplaced("e", "a")
+  expect deposit.add_folder(folder(each("a", "e"), "box", Int.max_value())) fails :too_many_pages
 }
 
 test "papers are free to leave on the day that a grant ends" {

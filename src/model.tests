@@ -1,6 +1,6 @@
 // Runs random histories through the library and through a slow model, and compares the whole of
-// every bill, and the reason for every request, gift or opening that's refused. The model calls
-// nothing of the library's, and counts in plain cents and days.
+// every bill, and the reason for every call that's refused. The model calls nothing of the
+// library's, and counts in plain cents and days.
 import json
 import random
 import time { Date }
@@ -21,8 +21,8 @@ const containers: List<Text> = ["h", "h/1", "h/1/1", "h/1/2", "h/2"]
 data Terms { notice_days: Int, ends: Int, off_per_year: Int }
 data Paper { id: Text, pages: Int, received: Int, is_gift: Bool, opened: Int?, gone: Gone? }
 data Gone { requested: Int, released: Int }
-data Job { id: Text, on: Int, is_funded: Bool, shares: Map<Text, Int> }
-data Award { id: Text, cents: Int, from: Int, ends: Int, keep: Int, papers: List<Text> }
+data Job { id: Text, part: Text, on: Int, is_funded: Bool, shares: Map<Text, Int> }
+data Award { id: Text, part: Text, cents: Int, from: Int, ends: Int, keep: Int, papers: List<Text> }
 
 data Model {
   terms: Terms,
@@ -49,6 +49,16 @@ fn Paper.is_held_on(self, on: Int) -> Bool {
 
 fn Model.held(self, part: Str, on: Int) -> List<Paper> {
   @papers.filter(paper => paper.id.starts_with(part) and paper.is_held_on(on))
+}
+
+// Returns the refusal for a new paper, if it has missed a job or an award.
+fn Model.missed_by(self, id: Str, received: Int) -> Refusal? {
+  if @jobs.first_where(job => id.starts_with(job.part) and received <= job.on) is some(first) {
+    return :late_for_work(id, first.id)
+  }
+
+  first = try @awards.first_where(award => id.starts_with(award.part) and received <= award.from)
+  :late_for_grant(id, first.id)
 }
 
 // The folders up to and including each one pay their proportion together, rounded down.
@@ -268,21 +278,30 @@ fn World.any_part(edit self) -> Text {
 // This is usually in the past, but can be a little in the future.
 fn World.any_day(edit self) -> Int { @today + @dice.grain - @dice.days(1000) }
 
-// Each folder comes after its container's other contents, so sorting by id gives shelf order.
+// Each folder comes after its container's other contents, so sorting by id gives shelf order. One
+// that's refused is tried again with later dates, until it has missed nothing.
 fn World.add_folder(edit self, number: Int) {
   parent = containers[@dice.below(containers.size)]
   id = "{parent}/f{number.zero_pad(2)}"
   pages = 1 + @dice.below(9)
-  received = @any_day() - @dice.days(1000)
+  var received = @any_day() - @dice.days(1000)
   is_gift = @dice.below(5) == 0
-  @deposit.add_folder(Folder {
+  var folder = Folder {
     id,
     parent,
     pages,
     received: date(received),
     tenure: if is_gift { :gift } else { :deposit },
-  })
+  }
 
+  while @model.missed_by(id, received) is some(refusal) {
+    expect @deposit.add_folder(folder) fails refusal
+    @seen.add(refusal.name)
+    received += max(@dice.days(300), 1)
+    folder.received = date(received)
+  }
+
+  @deposit.add_folder(folder)
   @model.papers.push(Paper { id, pages, received, is_gift, opened: none, gone: none })
   @model.papers.sort_by(paper => paper.id[..])
 }
@@ -320,7 +339,13 @@ fn World.record_work(edit self, id: Str, cents: Int, paid_by: Text?) {
   }
 
   @deposit.record_work(work)
-  @model.jobs.push(Job { id, on, is_funded: paid_by is not none, shares: shares_of(cents, held) })
+  @model.jobs.push(Job {
+    id,
+    part,
+    on,
+    is_funded: paid_by is not none,
+    shares: shares_of(cents, held),
+  })
 }
 
 // Most grants are on a container, so that they overlap.
@@ -329,7 +354,16 @@ fn World.record_grant(edit self, id: Str) {
   from = @any_day()
   papers = @model.held(part, from).map(paper => paper.id)
   ends = from + max(@dice.days(2600), 1)
-  award = Award { id, cents: @dice.below(9999), from, ends, keep: @dice.percent(10_000), papers }
+  award = Award {
+    id,
+    part,
+    cents: @dice.below(9999),
+    from,
+    ends,
+    keep: @dice.percent(10_000),
+    papers,
+  }
+
   grant = Grant {
     id,
     part,
@@ -415,6 +449,8 @@ test "every bill agrees with the model, in many more histories" {
     "gift or opening: already_requested",
     "gift or opening: nothing_held",
     "given_outright",
+    "late_for_grant",
+    "late_for_work",
     "not_yet_received",
     "nothing_held",
     "paid_by_grant",

@@ -5,6 +5,8 @@ pub type Refusal =
   | unknown_part(Text)
   | duplicate_id(Text)
   | misplaced(part: Text, parent: Text)
+  | late_for_work(folder: Text, work: Text)
+  | late_for_grant(folder: Text, grant: Text)
   | nothing_held(part: Text)
   | nothing_held_on(part: Text, date: Date)
   | unknown_grant(Text)
@@ -25,6 +27,8 @@ pub Refusal is Shown {
       :duplicate_id(id) => "the id \"{id}\" is already in use"
       :misplaced(part, parent) =>
         "\"{part}\" can't go in \"{parent}\": a box holds only folders, and a folder only pages"
+      :late_for_work(folder, work) => recorded_late(folder, "work", work)
+      :late_for_grant(folder, grant) => recorded_late(folder, "grant", grant)
       :nothing_held(part) => "the archive holds no papers in \"{part}\""
       :nothing_held_on(part, date) => "the archive held no papers in \"{part}\" on {date}"
       :unknown_grant(id) => "there's no grant \"{id}\""
@@ -39,4 +43,8 @@ pub Refusal is Shown {
       :past_the_calendar => "the notice would end after the year 9999"
     }
   }
+}
+
+fn recorded_late(folder: Str, kind: Str, id: Str) -> Text {
+  "\"{folder}\" has to be recorded before the {kind} \"{id}\", since it had been received by then"
 }

@@ -87,14 +87,18 @@ pub spec fn Tree.extends(self, before: Tree, added: Text, parent: Text) -> Bool 
   }
 }
 
+// Fails if `add` would.
+pub fn Tree.check_fit(self, id: Str, parent_id: Str, level: Level) {
+  if @parts.has(id) { fail Refusal.duplicate_id(id) }
+  parent = @parts.get(parent_id) else fail Refusal.unknown_part(parent_id)
+  if not can_hold(parent.level, level) { fail Refusal.misplaced(id, parent_id) }
+}
+
 pub fn Tree.add(edit self, id: Text, parent_id: Text, level: Level) {
   claim if succeeds { @extends(old self, id, parent_id) } else { identical(self, old self) }
 
-  if @parts.has(id) { fail Refusal.duplicate_id(id) }
-  edit parent = @parts.get(parent_id) else fail Refusal.unknown_part(parent_id)
-  if not can_hold(parent.level, level) { fail Refusal.misplaced(id, parent_id) }
-
-  parent.children.push(id)
+  @check_fit(id, parent_id, level)
+  @parts[parent_id].children.push(id)
   @parts[id] = Part { level, parent: parent_id }
   @ancestry = proof_only(@ancestry.with_entry(id, @ancestry[parent_id].with_key(id)))
   prove every outer, part in old @parts {

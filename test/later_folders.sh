@@ -36,3 +36,9 @@ BEGIN {
 }' > journal
 
 [ "$("$PROGRAM" quote journal b0 deep0 --date 2027-01-08 | tail -n 1)" = "Total due: 60.00" ]
+
+echo '{"type":"folder","id":"late","parent":"s20000","pages":1,"received":"2016-01-01","tenure":"gift"}' >> journal
+code=0
+"$PROGRAM" bills journal 2> error || code=$?
+[ $code = 2 ]
+grep -q '"late" has to be recorded before the work "all"' error
