@@ -222,6 +222,55 @@ test "a folder that's received on the day it was found leaves an issued bill alo
   })
 }
 
+fn county_on(part: Str, awarded: Str = "2025-01-01") -> Text {
+  (
+    `{"type":"grant","id":"county","part":"PART","amount":800,`
+      + `"awarded":"DATE","ends":"2033-01-01","keep_percent":75}`
+  )
+    .replace("PART", part)
+    .replace("DATE", awarded)
+}
+
+fn rebind(part: Str, date: Str, funding: Str = `"cost":800`) -> Text {
+  `{"type":"work","id":"rebind","part":"PART","kind":"conservation","date":"DATE",FUNDING}`
+    .replace("PART", part)
+    .replace("DATE", date)
+    .replace("FUNDING", funding)
+}
+
+// The work is from before the award.
+fn add_work_paid_by_county(grant_part: Str, work_part: Str, cost: Str = "800") {
+  add_line(county_on(grant_part))
+  add_line(rebind(work_part, "2024-02-01", `"paid_by":"county","cost":` + cost))
+}
+
+test "a grant can't pay for work beside its part, or around it" with scenarios {
+  (grant_part, work_part) = each(("mill", "diary-1920"), ("diaries", "hale"))
+  with_tool(() => {
+    add_work_paid_by_county(grant_part, work_part)
+    expect_line_refused(
+      "the grant \"county\" is for \"{grant_part}\", and can't pay for work on \"{work_part}\""
+    )
+  })
+}
+
+test "work that also costs more than the grant has left is refused for that" with scenarios {
+  with_tool(() => {
+    add_work_paid_by_county("mill", "diary-1920", cost: "800.01")
+    expect_line_refused(`the grant "county" hasn't enough left to pay for this work`)
+  })
+}
+
+test "a grant can pay for earlier work on its part, or within it" with scenarios {
+  work_part = each("diary-1920", "diaries")
+  with_tool(() => {
+    add_work_paid_by_county("diaries", work_part)
+    bill = quote_for("diaries")
+    expect bill.charges["survey"].map(charge => charge.amount) == [400]
+    expect bill.grants["county"].amount == 800 and bill.total == 1200
+  })
+}
+
 test "a bill that couldn't be printed can be printed again" with scenarios {
   with_tool(() => {
     process = start_command("withdraw hale edith --date 2027-01-08")
