@@ -76,6 +76,12 @@ pub type Deposit {
   claim every _, pledge in @pledges {
     @cutoffs.allow_for(@collection.tree, pledge.grant.part, pledge.grant.awarded)
   }
+  // A grant pays only for work on its own part or within it.
+  claim every _, cost in @costs {
+    if cost.work.paid_by is some(id) {
+      @pledges.get(id) is some(pledge) and @collection.tree.holds(pledge.grant.part, cost.work.part)
+    }
+  }
   // The work that a grant paid for never cost more than the grant.
   claim every id: Text {
     spent_from(@costs, id)
