@@ -1,10 +1,7 @@
 # Notes
 
 ## Open questions
-1. **Can a grant pay for work on other papers, or from before its award?** Today it can. Those papers
-   then leave with no charge for the work, and don't break the grant. The alternative is to refuse
-   such work.
-2. **Can work be recorded on papers that wait to leave?** Today it's refused, as a grant is, with `the
+1. **Can work be recorded on papers that wait to leave?** Today it's refused, as a grant is, with `the
    archive held no papers in "tom" on 2028-06-01`, though tom stays until 2031. Those words mislead,
    but the last ticket kept them. The alternatives are to say that the papers had been requested by
    then, or to accept the work and have the archive bear it.
@@ -20,6 +17,7 @@
 7. A request that's refused changes nothing.
 8. A refusal says that a part was given to the archive only if every folder in it was.
 9. No folder escapes a share of work, or a grant's cover, by being recorded after it.
+10. A grant pays only for work on its own part or within it.
 
 ## Other rules
 **Folders**
@@ -60,8 +58,9 @@
 - A reduced share is rounded down. A year from 29 February is full on 1 March.
 - The archive bears a folder's share of work that's dated after its request, or recorded after its
   bill.
-- Work that names a grant can't cost more than that grant has left. It can be on any part, and of any
-  date.
+- Work that names a grant can't cost more than that grant has left. It can be of any date, and on
+  papers that came to the grant's part after the award. Work that's outside that part is refused for
+  any other reason first.
 - Work and grants are refused if their part held no papers on their date.
 
 **Grants**

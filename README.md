@@ -34,7 +34,7 @@ those that start with `#` are skipped. Amounts and percentages have up to two de
 | `folder` | `id`, `parent`, `title?`, `pages`, `received`, `tenure` | `tenure` is `deposit` or `gift`. |
 | `gift` | `part` | The family gives the part's folders outright. |
 | `opening` | `part`, `date` | The part's folders are open to the public from that day. |
-| `work` | `id`, `part`, `kind`, `date`, `cost`, `paid_by?` | `kind` is `cataloging` or `conservation`. `paid_by` is a grant's id. |
+| `work` | `id`, `part`, `kind`, `date`, `cost`, `paid_by?` | `kind` is `cataloging` or `conservation`. `paid_by` is the id of a grant on that part, or on one that it's in. |
 | `grant` | `id`, `part`, `amount`, `awarded`, `ends`, `keep_percent` | That much of the part's pages has to stay until `ends`. |
 | `withdrawal` | the bill | `withdraw` writes this. |
 
@@ -119,9 +119,9 @@ or the grant was.
   have been withdrawn, and so never more than it cost.
 
 **Grants**
-- A grant covers the folders that its part held on the day of its award. The work that it paid for
-  never cost more than the grant. A bill gives the right pages and outcome for every grant that had
-  been awarded.
+- A grant covers the folders that its part held on the day of its award. It pays only for work on its
+  own part or within it, and that work never cost more than the grant. A bill gives the right pages
+  and outcome for every grant that had been awarded.
 - A grant is repaid in full by one bill, or by none. A bill repays it exactly when the grant had been
   awarded and not yet repaid, and the request takes some of its papers before it ends and leaves too
   few. No withdrawal takes a recorded grant from enough pages to too few, unless it's repaid. A grant
@@ -136,7 +136,8 @@ or the grant was.
   refused as late did miss the work or the grant that's named, and a grant is named only if it missed
   no work.
 - Work and grants are accepted exactly when the id is new, the part held papers on that day, the
-  amounts can be counted, and any grant that's to pay has enough left.
+  amounts can be counted, and any grant that's to pay has enough left and is on the work's part or on
+  one that it's in.
 - A bill's total is the sum of its lines. `withdraw` issues the bill that `quote` gives, bills are
   never changed or dropped, and a call that's refused changes nothing.
 

@@ -347,6 +347,7 @@ spec fn Deposit.can_fund(self, work: Work) -> Bool {
   grant_id = work.paid_by else return true
   @pledges.get(grant_id) is some(pledge)
     and spent_from(@costs, grant_id) + work.cost.units <= pledge.grant.amount.units
+    and @collection.tree.holds(pledge.grant.part, work.part)
 }
 
 // Divides the work's cost among the folders that its part held on that day.
@@ -372,7 +373,7 @@ pub fn Deposit.record_work(edit self, work: Work) fails Refusal {
   total_recorded = @total_recorded.checked_add(work.cost) else fail Refusal.too_much_money
   if work.paid_by is some(grant_id) {
     edit pledge = @pledges.get(grant_id) else fail Refusal.unknown_grant(grant_id)
-    pledge.spend(work.cost)
+    pledge.pay_for(work, @collection.tree)
   }
 
   @total_recorded = total_recorded

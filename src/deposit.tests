@@ -294,6 +294,29 @@ test "a grant can't pay for more than its amount" {
   deposit.record_work(Work { ..funded, id: "second", cost: 200 })
 }
 
+test "a grant pays for work at any depth in its part, and spends nothing on work that's refused" {
+  var deposit = hale()
+  deposit.record_grant(grant("fund", "letters", 100))
+  deposit.add_folder(Folder { ..folder("e", "box", 1), received: day("2016-01-01") })
+  outside = each("d", "hale")
+  funded = Work { ..work("repair", outside, 500, "2016-01-01"), paid_by: "fund" }
+  expect deposit.record_work(funded) fails :outside_grant("fund", "letters", outside)
+  deposit.record_work(Work { ..funded, part: each("letters", "box", "a", "e") })
+}
+
+test "work outside its grant's part is refused for any other reason first" {
+  var deposit = repaired_in_2015()
+  deposit.record_grant(grant("fund", "box", 100))
+  funded = Work { ..work("new", "d", 1), paid_by: "fund" }
+  most = Hundredths.units(Int.max_value())
+  expect deposit.record_work(Work { ..funded, id: "repair" }) fails :duplicate_id("repair")
+  expect deposit.record_work(Work { ..funded, part: "x" }) fails :unknown_part("x")
+  expect deposit.record_work(Work { ..funded, cost: most }) fails :too_much_money
+  expect deposit.record_work(Work { ..funded, cost: 500.01 }) fails :grant_overspent("fund")
+  early = Work { ..funded, date: day("2009-12-31") }
+  expect deposit.record_work(early) fails :nothing_held_on("d", _)
+}
+
 fn ask_to_wait(parts: [Text]) -> Request { Request { ..ask(parts), grants: :wait } }
 
 fn dates(bill: Bill) -> List<Text> {

@@ -5,7 +5,9 @@ import time { Date }
 import ./amounts { Money, Pages, Percent, whole_percent }
 import ./bill { GrantCheck, Outcome, Release }
 import ./collection { Collection, Departure, Folder, Id }
+import ./costs { Work }
 import ./refusal { Refusal }
+import ./tree { Tree }
 
 // Money that a funder gave on the condition that enough of a part stays at the archive.
 pub data Grant {
@@ -47,9 +49,13 @@ internal spec fn Pledge.matches(self, folders: Map<Text, Folder>) -> Bool {
     and every id: Text { @folders.count(item => item.folder == id) <= 1 }
 }
 
-internal fn Pledge.spend(edit self, cost: Money) {
-  if cost > @unspent { fail Refusal.grant_overspent(@grant.id) }
-  @unspent -= cost
+internal fn Pledge.pay_for(edit self, work: Work, tree: Tree) {
+  if work.cost > @unspent { fail Refusal.grant_overspent(@grant.id) }
+  if not tree.is_in(work.part, @grant.part) {
+    fail Refusal.outside_grant(@grant.id, @grant.part, work.part)
+  }
+
+  @unspent -= work.cost
 }
 
 fn Grant.is_satisfied(self, kept_pages: Int, covered_pages: Int) -> Bool {

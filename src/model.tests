@@ -327,14 +327,20 @@ fn World.give_or_open(edit self, is_gift: Bool) {
   if is_gift { @deposit.give(part) } else { @deposit.open(part, date(on)) }
 }
 
-fn World.record_work(edit self, id: Str, cents: Int, paid_by: Text?) {
-  part = @any_part()
+fn World.record_work(edit self, id: Str, part: Str, cents: Int, funder: Award?) {
   on = @any_day()
   held = @model.held(part, on)
   cost = Hundredths.units(cents)
-  work = Work { id, part, kind: :conservation, date: date(on), cost, paid_by }
+  work = Work { id, part, kind: :conservation, date: date(on), cost, paid_by: funder?.id }
   if held.is_empty() {
     expect @deposit.record_work(work) fails :nothing_held_on(_, _)
+    return
+  }
+
+  if funder is some(award) and not part.starts_with(award.part) {
+    expect @deposit.record_work(work) fails :outside_grant(award.id, award.part, part)
+    @seen.add("outside_grant")
+    @record_work(id, award.part, cents, funder)
     return
   }
 
@@ -343,7 +349,7 @@ fn World.record_work(edit self, id: Str, cents: Int, paid_by: Text?) {
     id,
     part,
     on,
-    is_funded: paid_by is not none,
+    is_funded: funder is not none,
     shares: shares_of(cents, held),
   })
 }
@@ -380,7 +386,9 @@ fn World.record_grant(edit self, id: Str) {
 
   @deposit.record_grant(grant)
   @model.awards.push(award)
-  if @dice.below(3) == 0 { @record_work("funded by {id}", award.cents, id) }
+  if @dice.below(3) == 0 {
+    @record_work("funded by {id}", @any_part(), award.cents, award)
+  }
 }
 
 // A few requests are dated before today, and so perhaps before the last one.
@@ -422,7 +430,7 @@ fn run_history(seed: Int) -> Set<Text> {
       0 | 1 => world.add_folder(number)
       2 => if world.dice.below(3) == 0 { world.give_or_open(is_gift: true) }
       3 | 4 => world.give_or_open(is_gift: false)
-      5..=7 => world.record_work("work {number}", world.dice.below(9999), none)
+      5..=7 => world.record_work("work {number}", world.any_part(), world.dice.below(9999), none)
       8 | 9 => world.record_grant("grant {number}")
       10 | 11 => world.today += world.dice.days(900)
       else => world.withdraw()
@@ -453,6 +461,7 @@ test "every bill agrees with the model, in many more histories" {
     "late_for_work",
     "not_yet_received",
     "nothing_held",
+    "outside_grant",
     "paid_by_grant",
     "repaid",
     "repaid_before",

@@ -11,6 +11,7 @@ pub type Refusal =
   | nothing_held_on(part: Text, date: Date)
   | unknown_grant(Text)
   | grant_overspent(Text)
+  | outside_grant(grant: Text, grant_part: Text, work_part: Text)
   | too_many_pages
   | too_much_money
   | empty_request
@@ -33,6 +34,8 @@ pub Refusal is Shown {
       :nothing_held_on(part, date) => "the archive held no papers in \"{part}\" on {date}"
       :unknown_grant(id) => "there's no grant \"{id}\""
       :grant_overspent(id) => "the grant \"{id}\" hasn't enough left to pay for this work"
+      :outside_grant(id, grant_part, work_part) =>
+        "the grant \"{id}\" is for \"{grant_part}\", and can't pay for work on \"{work_part}\""
       :too_much_money => "the amounts add up to more than can be counted"
       :too_many_pages => "the collection has more pages than can be counted"
       :empty_request => "the request names no papers"

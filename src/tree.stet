@@ -180,6 +180,21 @@ pub fn Tree.contents(self, part_id: Str) -> List<Str> {
   found
 }
 
+pub fn Tree.is_in(self, part_id: Str, outer: Str) -> Bool {
+  require @has(part_id)
+
+  claim result == @holds(outer, part_id)
+
+  var id: Str = part_id
+  while id != outer {
+    invariant @has(id) and @holds(outer, id) == @holds(outer, part_id)
+
+    id = @parts[id].parent else return false
+  }
+
+  true
+}
+
 // Returns the ids of a part and of all the parts that it's in.
 pub fn Tree.around(self, part_id: Str) -> Set<Text> {
   require @has(part_id)
