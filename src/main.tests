@@ -271,6 +271,34 @@ test "a grant can pay for earlier work on its part, or within it" with scenarios
   })
 }
 
+fn work_or_grant(part: Str, date: Str) -> Text { each(rebind(part, date), county_on(part, date)) }
+
+test "work or a grant on papers that wait, or have left, is refused as requested" with scenarios {
+  part = each("tom", "edith", "box-1")
+  line = work_or_grant(part, "2028-02-01")
+  with_letters_withdrawn(() => {
+    add_line(line)
+    expect_line_refused("the papers in \"{part}\" had already been requested by 2028-02-01")
+  })
+}
+
+test "work or a grant is accepted where a gift stays, or on the request's day" with scenarios {
+  (part, date) = each(("letters", "2028-02-01"), ("tom", "2027-01-08"))
+  line = work_or_grant(part, date)
+  with_letters_withdrawn(() => {
+    add_line(line)
+    expect_accepted()
+  })
+}
+
+test "the archive held no papers in a part before the first was received" with scenarios {
+  line = work_or_grant("tom", "2015-01-11")
+  with_letters_withdrawn(() => {
+    add_line(line)
+    expect_line_refused(`the archive held no papers in "tom" on 2015-01-11`)
+  })
+}
+
 test "a bill that couldn't be printed can be printed again" with scenarios {
   with_tool(() => {
     process = start_command("withdraw hale edith --date 2027-01-08")
