@@ -225,6 +225,9 @@ internal spec fn Collection.bears_out(self, refusal: Refusal) -> Bool {
         if @tree.holds(part_id, id) { @gifts.has(id) }
       }
     :nothing_held(part_id) => every id, _ in @folders { not @tree.holds(part_id, id) }
+    :nothing_held_on(part_id, date) => every id, folder in @folders {
+      if @tree.holds(part_id, id) { date < folder.received }
+    }
     else => true
   }
 }
