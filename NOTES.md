@@ -1,10 +1,7 @@
 # Notes
 
 ## Open questions
-1. **Can work be recorded on papers that wait to leave?** Today it's refused, as a grant is, with `the
-   archive held no papers in "tom" on 2028-06-01`, though tom stays until 2031. Those words mislead,
-   but the last ticket kept them. The alternatives are to say that the papers had been requested by
-   then, or to accept the work and have the archive bear it.
+None.
 
 ## Rules that must always hold
 1. Anything given outright to the archive is never withdrawn.
@@ -18,6 +15,8 @@
 8. A refusal says that a part was given to the archive only if every folder in it was.
 9. No folder escapes a share of work, or a grant's cover, by being recorded after it.
 10. A grant pays only for work on its own part or within it.
+11. A refusal says that the archive held no papers in a part on a day only if none had been received
+    by then.
 
 ## Other rules
 **Folders**
@@ -61,7 +60,10 @@
 - Work that names a grant can't cost more than that grant has left. It can be of any date, and on
   papers that came to the grant's part after the award. Work that's outside that part is refused for
   any other reason first.
-- Work and grants are refused if their part held no papers on their date.
+- Work and grants are refused if no folder in their part had been received by their date, with the
+  reason that the archive held no papers. They're also refused if all that had been received were
+  requested before that date, whether they've left or still wait, with the reason that the papers had
+  already been requested.
 
 **Grants**
 - A grant requires that a percentage of the pages it covers stays until a date. If a request would

@@ -105,6 +105,9 @@ or the grant was.
   says that a part's papers have already been requested only if a bill releases one of its folders
   and none is left on deposit, and that the archive holds no papers in a part only if it has no
   folders.
+- A refusal says that the archive held no papers in a part on a day only if none had been received by
+  then. It says that they had already been requested by a day only if some had been received by then,
+  and all of those were requested before it.
 
 **Costs**
 - Each folder that the part held on the day of the work has one share, and no other folder has any.

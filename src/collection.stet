@@ -126,11 +126,13 @@ internal fn Collection.held_on(self, part_id: Str, date: Date) -> List<Folder> {
   claim if fails Refusal(refusal) { @bears_out(refusal) }
   claim if succeeds { @lists(result, id => @was_held_in(part_id, id, date)) }
 
-  held = @folders_in(part_id).filter(folder => {
+  contents = @folders_in(part_id)
+  held = contents.filter(folder => {
     folder.received <= date and not @was_withdrawn_before(folder.id, date)
   })
 
-  if held.is_empty() { fail Refusal.nothing_held_on(part_id, date) }
+  if contents.all(folder => date < folder.received) { fail Refusal.nothing_held_on(part_id, date) }
+  if held.is_empty() { fail Refusal.already_requested_by(part_id, date) }
 
   held
 }
@@ -228,6 +230,9 @@ internal spec fn Collection.bears_out(self, refusal: Refusal) -> Bool {
     :nothing_held_on(part_id, date) => every id, folder in @folders {
       if @tree.holds(part_id, id) { date < folder.received }
     }
+    :already_requested_by(part_id, date) => (any id, folder in @folders {
+      @tree.holds(part_id, id) and folder.received <= date
+    }) and every id, _ in @folders { not @was_held_in(part_id, id, date) }
     else => true
   }
 }

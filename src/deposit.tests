@@ -110,6 +110,14 @@ test "work is shared only by the folders that were held on its day" {
   expect shares(deposit, "next year") == ["b 30.00", "e 30.00"]
 }
 
+test "a part's papers had been requested, even if more of them arrived later" {
+  var deposit = hale()
+  _ = deposit.withdraw(ask(["box"], "2020-06-01"))
+  deposit.add_folder(Folder { ..folder("e", "box", 20), received: day("2021-01-01") })
+  repair = work("repair", "box", 60, each("2020-06-02", "2020-12-31"))
+  expect deposit.record_work(repair) fails :already_requested_by("box", repair.date)
+}
+
 test "work that's dated after a request isn't billed to it" {
   var deposit = hale()
   deposit.record_work(work("repair", "a", 5, "2020-06-02"))

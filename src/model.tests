@@ -51,6 +51,15 @@ fn Model.held(self, part: Str, on: Int) -> List<Paper> {
   @papers.filter(paper => paper.id.starts_with(part) and paper.is_held_on(on))
 }
 
+// Returns the refusal for a job or an award on a part that held nothing on its day.
+fn Model.why_none_held(self, part: Str, on: Int) -> Refusal {
+  if @papers.any(paper => paper.id.starts_with(part) and paper.received <= on) {
+    :already_requested_by(part, date(on))
+  } else {
+    :nothing_held_on(part, date(on))
+  }
+}
+
 // Returns the refusal for a new paper, if it has missed a job or an award.
 fn Model.missed_by(self, id: Str, received: Int) -> Refusal? {
   if @jobs.first_where(job => id.starts_with(job.part) and received <= job.on) is some(first) {
@@ -333,7 +342,9 @@ fn World.record_work(edit self, id: Str, part: Str, cents: Int, funder: Award?) 
   cost = Hundredths.units(cents)
   work = Work { id, part, kind: :conservation, date: date(on), cost, paid_by: funder?.id }
   if held.is_empty() {
-    expect @deposit.record_work(work) fails :nothing_held_on(_, _)
+    refusal = @model.why_none_held(part, on)
+    expect @deposit.record_work(work) fails refusal
+    @seen.add("work: {refusal.name}")
     return
   }
 
@@ -380,7 +391,9 @@ fn World.record_grant(edit self, id: Str) {
   }
 
   if papers.is_empty() {
-    expect @deposit.record_grant(grant) fails :nothing_held_on(_, _)
+    refusal = @model.why_none_held(part, from)
+    expect @deposit.record_grant(grant) fails refusal
+    @seen.add("grant: {refusal.name}")
     return
   }
 
@@ -457,6 +470,8 @@ test "every bill agrees with the model, in many more histories" {
     "gift or opening: already_requested",
     "gift or opening: nothing_held",
     "given_outright",
+    "grant: already_requested_by",
+    "grant: nothing_held_on",
     "late_for_grant",
     "late_for_work",
     "not_yet_received",
@@ -468,6 +483,8 @@ test "every bill agrees with the model, in many more histories" {
     "satisfied",
     "term_ended",
     "waits",
+    "work: already_requested_by",
+    "work: nothing_held_on",
     "years_open",
   ]
 }

@@ -9,6 +9,7 @@ pub type Refusal =
   | late_for_grant(folder: Text, grant: Text)
   | nothing_held(part: Text)
   | nothing_held_on(part: Text, date: Date)
+  | already_requested_by(part: Text, date: Date)
   | unknown_grant(Text)
   | grant_overspent(Text)
   | outside_grant(grant: Text, grant_part: Text, work_part: Text)
@@ -32,6 +33,8 @@ pub Refusal is Shown {
       :late_for_grant(folder, grant) => recorded_late(folder, "grant", grant)
       :nothing_held(part) => "the archive holds no papers in \"{part}\""
       :nothing_held_on(part, date) => "the archive held no papers in \"{part}\" on {date}"
+      :already_requested_by(part, date) =>
+        "the papers in \"{part}\" had already been requested by {date}"
       :unknown_grant(id) => "there's no grant \"{id}\""
       :grant_overspent(id) => "the grant \"{id}\" hasn't enough left to pay for this work"
       :outside_grant(id, grant_part, work_part) =>

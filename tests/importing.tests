@@ -52,3 +52,20 @@ test "another project can keep a journal, and lay a bill out" {
   expect papers.read_journal(papers.journal_with_bill(hale, bill)).bills == [bill]
   expect papers.read_journal("") fails BadJournal { line: 1, .. }
 }
+
+test "another project can tell why a folder or a piece of work is refused" {
+  var deposit = papers.read_journal(hale)
+  found = Folder { id: "found", parent: "box-2", pages: 9, received: new_year(2015), tenure: :gift }
+  expect deposit.add_folder(found) fails :late_for_work("found", "survey")
+  later = Folder { ..found, received: new_year(2020) }
+  expect deposit.add_folder(later) fails :late_for_grant("found", "heritage")
+
+  work = Work { id: "rebind", part: "tom", kind: :conservation, date: new_year(2028), cost: 0 }
+  funded = Work { ..work, part: "diaries", paid_by: "heritage" }
+  expect deposit.record_work(funded) fails :outside_grant("heritage", "letters", "diaries")
+
+  _ = deposit.withdraw(Request { date: new_year(2027), parts: ["tom"] })
+  expect deposit.record_work(work) fails :already_requested_by("tom", work.date)
+  early = Work { ..work, date: new_year(2015) }
+  expect deposit.record_work(early) fails :nothing_held_on("tom", early.date)
+}
