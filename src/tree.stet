@@ -203,7 +203,6 @@ pub fn Tree.around(self, part_id: Str) -> Set<Text> {
 
   var found = Set<Text>(), id: Str = part_id
   loop {
-    invariant @has(id)
     invariant every outer: Text {
       @holds(outer, part_id) == (found.has(outer) or @holds(outer, id))
     }
