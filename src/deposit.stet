@@ -264,8 +264,6 @@ fn Deposit.check_in_time(self, folder: Folder) {
       and @names_what_was_missed(refusal, folder)
   }
 
-  if @cutoffs.is_clear(folder.parent, folder.received) { return }
-
   around = @collection.tree.around(folder.parent)
   for id, cost in @costs {
     if around.has(cost.work.part) and folder.received <= cost.work.date {
@@ -291,8 +289,12 @@ pub fn Deposit.add_folder(edit self, folder: Folder) fails Refusal {
 
   claim if fails Refusal(refusal) { @names_what_was_missed(refusal, folder) }
 
-  @collection.check_fit(folder)
-  @check_in_time(folder)
+  if not @cutoffs.is_clear(folder.parent, folder.received) {
+    // Any other reason to refuse the folder comes first.
+    @collection.check_fit(folder)
+    @check_in_time(folder)
+  }
+
   @collection.add_folder(folder)
 }
 
