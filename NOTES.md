@@ -1,7 +1,11 @@
 # Notes
 
 ## Open questions
-None.
+1. **Should a late folder that's moved above a `gift` line become a gift?** Today it does, since a gift
+   covers the folders that are recorded above it. So if a box was given before the work on it was
+   recorded, the cure for a late deposit in that box gives it away, with no warning but README.md's.
+   The archivist can avoid that by giving the box's other folders one by one. The alternative is for
+   a gift to name its folders.
 
 ## Rules that must always hold
 1. Anything given outright to the archive is never withdrawn.

@@ -48,10 +48,13 @@ in, and it was received on or before the date of that work or award:
 
     line 21: "found" has to be recorded before the work "survey", since it had been received by then
 
-The cure is to move its line up, above all such work and grants, along with any new series or box that
-it's in. A `gift` or an `opening` that's then below it covers it too, if it's in that part. Where the
-move would change an issued bill, record the folder as received on the day it was found, and it falls
-under no earlier work or grant.
+The cure is to move its line up, above all such work and grants, along with any new series or box
+that it's in. Take care if that puts it above a `gift` or an `opening` of a part that it's in, since
+the folder is then given or opened too.
+
+Where the move would change an issued bill, record the folder as received on the day it was found,
+and it falls under no earlier work or grant. Work or a grant that's dated that day or later still
+has to come after it, so move that line down.
 
 ## The library
 
@@ -162,7 +165,9 @@ can't panic.
   by a crash.
 - Size: a quote for 100,000 folders with work at every level takes about 1.5 s and 420 MB. Every
   run replays the journal, and each past withdrawal takes time in proportion to all the work and
-  grants that were recorded before it. At that size it's about 8 ms each, or 8 s for 1,000.
+  grants that were recorded before it. At that size it's about 8 ms each, or 8 s for 1,000. Adding
+  a folder takes no longer for the work that's recorded, or for its depth in the tree. Work that a
+  grant pays for takes a step for each level between its part and the grant's.
 
 ## What's checked at run time
 
