@@ -1,26 +1,27 @@
 # Notes
 
 ## Open questions
-1. **Should a late folder that's moved above a `gift` line become a gift?** Today it does, since a gift
-   covers the folders that are recorded above it. So if a box was given before the work on it was
-   recorded, the cure for a late deposit in that box gives it away, with no warning but README.md's.
-   The archivist can avoid that by giving the box's other folders one by one. The alternative is for
-   a gift to name its folders.
+None.
 
 ## Rules that must always hold
 1. Anything given outright to the archive is never withdrawn.
 2. A cost is divided exactly among the contents of what it's recorded on. No cent is lost or made up.
-3. However many requests a family makes, no cost is recovered twice.
-4. However many requests a family makes, no grant is repaid twice.
+3. However many requests a family makes or calls off, bills less credits recover no cost twice.
+4. However many requests a family makes or calls off, bills less credits repay no grant twice.
 5. Papers never leave in breach of a grant that was recorded before their request, unless that grant
    is repaid.
 6. Public access never raises a charge, or turns it into a payment to the family.
-7. A request that's refused changes nothing.
+7. A request or a cancellation that's refused changes nothing.
 8. A refusal says that a part was given to the archive only if every folder in it was.
 9. No folder escapes a share of work, or a grant's cover, by being recorded after it.
 10. A grant pays only for work on its own part or within it.
 11. A refusal says that the archive held no papers in a part on a day only if none had been received
     by then.
+12. Nothing is credited that wasn't billed, or credited twice.
+13. No cancellation leaves a grant broken and unpaid by a request that was recorded after the grant.
+14. Calling off just the folders of the latest bill, with nothing recorded in between, credits its
+    total and leaves every quote as it was before that bill.
+15. An issued bill never changes, and a folder is released again only after it's been called off.
 
 ## Other rules
 **Folders**
@@ -35,16 +36,18 @@
   that's refused gives the reason.
 - A part with nothing that can go gets the first reason that fits:
   1. Its deposited papers have already been requested, if an issued bill releases any of its
-     folders, whether that has left or still waits, and whether or not the part also has gifts.
+     folders and that hasn't been called off, whether it has left or still waits, and whether or not
+     the part also has gifts.
   2. It was given to the archive, if it has folders and all of them are gifts.
   3. The archive holds no papers in it, if it has no folders.
 - A gift or an opening of a part whose folders have all been requested is refused with reason 1.
 - A request can't be dated before the last one, or before one of its folders was received. Its date
-  isn't checked against today's.
-- A folder counts as withdrawn from the day of its request. It can't be given while it waits to
-  leave, and it takes no share of later work.
+  isn't checked against today's. A request that's wholly called off doesn't count as the last.
+- A folder counts as withdrawn from the day of its request, unless that's called off. It can't be
+  given while it waits to leave, and it takes no share of later work.
 - A gift or an opening covers the folders that its part holds when it's recorded, and no later ones.
-  A gift takes effect at once, whatever date a later request has.
+  That includes a late folder whose line is moved above it. A gift takes effect at once, whatever
+  date a later request has.
 
 **Costs**
 - A cost is divided by pages. Every folder that the archive held on the day of the work takes a
@@ -77,7 +80,27 @@
 - When a family waits, its folders get their dates in the order that it named them, and then in the
   order of the tree. Each gets the earliest date that the ones before it leave possible.
 - If a folder waits for several grants that end on the same day, the bill names the first recorded.
-- A release date stands once it's issued, even if a later request repays the grant that it waits for.
+- A release date stands once it's issued, even if a later request repays the grant that it waits for,
+  or other folders are called off.
 - A grant that's recorded after a withdrawal has already broken it shows as "already short". The next
   request that takes any of its papers early repays it, or waits for it. An issued bill stands, even
   while its papers wait, so the archive bears the loss if no such request comes.
+
+**Cancellations**
+- A cancellation calls off each requested folder in its parts whose release date is after its own
+  date, whichever bill it's on. The other requested folders have been released. Its date is checked
+  against nothing else, so it can be before the request's, or before an earlier cancellation's.
+- If any part that it names has nothing to call off, all of it is refused, for the first such part.
+  The reason is that the part is unknown, or else that its requested papers had been released if it
+  has any, or else that none are waiting to leave. Parts may overlap.
+- Each folder is credited exactly what its bill charged it, line by line. Nothing is priced again.
+- A grant is checked if it stands repaid and covers a called-off folder. That includes a folder that
+  it covers only now, because the request that's called off was dated before the award.
+- A checked grant is credited in full, whichever bill repaid it, if enough of its pages now stay, or
+  if none of its folders still leaves before it ends, on the bill that repaid it or a later one.
+  Otherwise the repayment stands, and a later cancellation may credit it. A credited grant binds again.
+- A called-off folder is on deposit again, with its shares, its grants and its opening. Refusals, and
+  whatever is recorded from then on, of any date, treat it as never requested. Work, grants, gifts and
+  openings that were recorded meanwhile keep just the folders that they had.
+- A note is in a bill's order: folders as they were named and then as in the tree, work and grants as
+  they were recorded, and each piece of work's credits as in the tree.
