@@ -22,8 +22,9 @@ pub data Folder {
   tenure: Tenure,
 }
 
-// A folder counts as withdrawn from the day of its request, even while it waits to be released.
-pub data Departure { requested: Date, released: Date }
+// A folder counts as withdrawn from the day of its request, even while it waits to be released,
+// unless the request is called off. `bill` is the position of its bill among the deposit's.
+pub data Departure { requested: Date, released: Date, bill: Size }
 
 // What a request's parts hold: the folders that can go, and the gifts that have to stay.
 pub data Selection { folders: List<Folder>, gifts: List<Text> }
@@ -350,7 +351,12 @@ fn Collection.select_part(self, part_id: Text, requested: Date) -> Selection {
   Selection { folders, gifts }
 }
 
-internal fn Collection.mark_withdrawn(edit self, releases: Map<Text, Release>, requested: Date) {
+internal fn Collection.mark_withdrawn(
+  edit self,
+  releases: Map<Text, Release>,
+  requested: Date,
+  bill: Size,
+) {
   proved require every id, _ in releases { @can_withdraw(id) }
 
   claim every id: Text {
@@ -359,12 +365,52 @@ internal fn Collection.mark_withdrawn(edit self, releases: Map<Text, Release>, r
 
   claim every id, departure in old @withdrawn { @withdrawn.get(id) == departure }
   claim every id, release in releases {
-    @withdrawn.get(id) == Departure { requested, released: release.date }
+    @withdrawn.get(id) == Departure { requested, released: release.date, bill }
   }
 
   claim identical(self, Collection { ..old self, withdrawn: @withdrawn })
 
   for id, release in releases {
-    @withdrawn[id] = Departure { requested, released: release.date }
+    @withdrawn[id] = Departure { requested, released: release.date, bill }
   }
+}
+
+// Finds the requested folders in a cancellation's parts, each once and in the order asked for.
+// Every part that's named has to hold one that's released after `date`.
+internal fn Collection.requested_in(self, part_ids: [Text], date: Date) -> Map<Text, Departure> {
+  if part_ids.is_empty() { fail Refusal.empty_request }
+
+  var requested = Map<Text, Departure>()
+  for part_id in part_ids {
+    contents = @folders_in(part_id)
+    if not contents.any(folder => @leaves_after(folder.id, date)) {
+      fail @why_nothing_is_waiting(part_id, contents, date)
+    }
+
+    for folder in contents {
+      if @withdrawn.get(folder.id) is some(gone) { requested[folder.id] = gone }
+    }
+  }
+
+  requested
+}
+
+fn Collection.leaves_after(self, id: Str, date: Date) -> Bool {
+  @withdrawn.get(id) is some(departure) and date < departure.released
+}
+
+// `contents` is all of the part's folders, none of which is released after `date`.
+fn Collection.why_nothing_is_waiting(
+  self,
+  part_id: Str,
+  contents: [Folder],
+  date: Date,
+) -> Refusal {
+  has_released = contents.any(folder => @withdrawn.has(folder.id))
+  if has_released { :already_released_by(part_id, date) } else { :nothing_waiting(part_id) }
+}
+
+// Puts folders back on deposit, as if they had never been requested.
+internal fn Collection.put_back(edit self, called_off: Map<Text, Date>) {
+  for id, _ in called_off { _ = @withdrawn.swap_remove(id) }
 }

@@ -1,4 +1,4 @@
-import ./samples { folder }
+import ./samples { day, folder }
 
 // The folders aren't added in shelf order.
 fn letters() -> Collection {
@@ -61,4 +61,41 @@ test "series can be nested very deeply" {
   collection.add_folder(folder("a", "20000", 1))
   expect ids(collection.folders_in("0")) == ["a"]
   expect collection.tree.around("a").size == 20_002
+}
+
+// "a" leaves in 2021 and "b" in 2025.
+fn with_box_requested() -> Collection {
+  var collection = letters()
+  for bill, (id, released) in [("a", "2021-01-01"), ("b", "2025-01-01")] {
+    releases = Map.of_pairs([(Text(id), Release { date: day(released) })])
+    collection.mark_withdrawn(releases, day("2020-01-01"), bill)
+  }
+
+  collection
+}
+
+test "a cancellation finds each requested folder once, in the order asked for" {
+  requested = with_box_requested().requested_in(["b", "hale", "box"], day("2024-12-31"))
+  expect requested.map((id, gone) => "{id} {gone.released} {gone.bill}")
+    == ["b 2025-01-01 1", "a 2021-01-01 0"]
+}
+
+test "a cancellation is refused for the first part that has nothing waiting" {
+  collection = with_box_requested()
+  date = day("2021-01-01")
+  expect collection.requested_in([], date) fails :empty_request
+  expect collection.requested_in(["b", "x", "a"], date) fails :unknown_part("x")
+  expect collection.requested_in(["b", "a", "c"], date) fails :already_released_by("a", date)
+  expect collection.requested_in(["b", "c", "a"], date) fails :nothing_waiting("c")
+
+  later = day("2025-01-01")
+  expect collection.requested_in(["letters"], later) fails :already_released_by("letters", later)
+}
+
+test "a folder that's put back is as if it had never been requested" {
+  var collection = with_box_requested()
+  collection.put_back(Map.of_pairs([("a", day("2020-01-01"))]))
+  expect collection.can_withdraw("a") and not collection.can_withdraw("b")
+  collection.put_back(Map.of_pairs([("b", day("2020-01-01"))]))
+  expect collection == letters()
 }

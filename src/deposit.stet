@@ -730,7 +730,7 @@ pub fn Deposit.withdraw(edit self, request: Request) -> Bill fails Refusal {
   }
 
   spec before = @collection.withdrawn
-  @collection.mark_withdrawn(bill.releases, request.date)
+  @collection.mark_withdrawn(bill.releases, request.date, @bills.size)
   prove every _, cost in @costs {
     shares_in(cost.shares, @collection.withdrawn)
       == shares_in(cost.shares, before) + shares_in(cost.shares, bill.releases)
@@ -744,7 +744,7 @@ pub fn Deposit.withdraw(edit self, request: Request) -> Bill fails Refusal {
     }
   } by {
     only_a_breach_leaves_a_grant_short(
-      pledge, bill.releases, request.date, before, @collection.withdrawn,
+      pledge, bill.releases, request.date, @bills.size, before, @collection.withdrawn,
     )
   }
 

@@ -228,13 +228,14 @@ pub proof fn only_a_breach_leaves_a_grant_short(
   pledge: Pledge,
   releases: Map<Text, Release>,
   requested: Date,
+  bill: Size,
   before: Map<Text, Departure>,
   after: Map<Text, Departure>,
 ) {
   require every id, gone in before { gone.requested <= requested and not releases.has(id) }
   require every id: Text {
     if releases.get(id) is some(release) {
-      after.get(id) == Departure { requested, released: release.date }
+      after.get(id) == Departure { requested, released: release.date, bill }
     } else {
       after.get(id) == before.get(id)
     }

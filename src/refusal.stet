@@ -21,6 +21,8 @@ pub type Refusal =
   | not_yet_received(folder: Text, received: Date)
   | before_last_request(last: Date)
   | past_the_calendar
+  | already_released_by(part: Text, date: Date)
+  | nothing_waiting(part: Text)
 
 pub Refusal is Shown {
   fn text(self) -> Text {
@@ -47,6 +49,9 @@ pub Refusal is Shown {
       :not_yet_received(folder, received) => "\"{folder}\" wasn't received until {received}"
       :before_last_request(last) => "a request can't be dated before the last one, of {last}"
       :past_the_calendar => "the notice would end after the year 9999"
+      :already_released_by(part, date) =>
+        "the requested papers in \"{part}\" had been released by {date}"
+      :nothing_waiting(part) => "no papers in \"{part}\" are waiting to leave"
     }
   }
 }
