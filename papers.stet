@@ -7,6 +7,7 @@ import ./src/amounts
 import ./src/bill
 import ./src/collection
 import ./src/costs
+import ./src/credit
 import ./src/deposit
 import ./src/grants
 import ./src/journal
@@ -34,6 +35,10 @@ pub type Charge = bill.Charge
 pub type Basis = bill.Basis
 pub type GrantCheck = bill.GrantCheck
 pub type Outcome = bill.Outcome
+
+// A cancellation, and its answer.
+pub type Cancellation = credit.Cancellation
+pub type CreditNote = credit.CreditNote
 
 // What a Deposit shows of its record.
 pub type Collection = collection.Collection

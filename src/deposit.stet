@@ -8,9 +8,11 @@ import ./amounts { Money }
 import ./bill { Bill, Charge, GrantCheck, Release, Request }
 import ./collection { Collection, Container, Folder, earlier }
 import ./costs { Cost, Share, Work, is_proportional, shares_in }
+import ./credit { Cancellation, CreditNote }
 import ./cutoffs { Cutoffs }
 import ./grants { Grant, Pledge, earliest_releases, only_a_breach_leaves_a_grant_short }
 import ./lemmas { sums_match }
+import ./refunds { refunds }
 import ./refusal { Refusal }
 
 pub type Deposit {
@@ -22,6 +24,10 @@ pub type Deposit {
   pub readonly pledges: Map<Text, Pledge> = Map(),
   // Every bill that has been issued, oldest first.
   pub readonly bills: List<Bill> = [],
+  // Every credit note that has been issued, oldest first.
+  pub readonly notes: List<CreditNote> = [],
+  // The bills' totals, less the notes'.
+  pub readonly balance: Money = 0,
   // The grants that those bills repay. This is kept so that a request needn't search them all.
   repaid: Set<Text> = Set(),
   // These are kept so that adding a folder needn't search all the work and grants.
@@ -751,6 +757,33 @@ pub fn Deposit.withdraw(edit self, request: Request) -> Bill fails Refusal {
   // This steadies the proof that requests come in order.
   prove every _, gone in @collection.withdrawn { gone.requested <= bill.request.date }
   @repaid.extend(bill.grants.keys().filter(id => bill.repays(id)))
+  @balance += bill.total
   @bills.push(bill)
   bill
+}
+
+// Returns the credit note that `cancel` would issue.
+pub fn Deposit.preview(self, cancellation: Cancellation) -> CreditNote fails Refusal {
+  var called_off = Map<Text, Date>(), released = Map<Text, Date>()
+  for id, gone in @collection.requested_in(cancellation.parts, cancellation.date) {
+    if cancellation.date < gone.released {
+      called_off[id] = gone.requested
+    } else {
+      released[id] = gone.released
+    }
+  }
+
+  credits = refunds(called_off, @collection.withdrawn, @bills, @costs)
+  total = credits.values().sum(lines => lines.sum(charge => charge.amount))
+  CreditNote { cancellation, called_off, released, credits, total, balance: @balance - total }
+}
+
+// Calls off the folders that haven't been released by the day of the cancellation, and issues the
+// credit note. They're on deposit again from now on.
+pub fn Deposit.cancel(edit self, cancellation: Cancellation) -> CreditNote fails Refusal {
+  note = @preview(cancellation)
+  @collection.put_back(note.called_off)
+  @balance = note.balance
+  @notes.push(note)
+  note
 }

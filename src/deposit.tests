@@ -362,3 +362,91 @@ test "the years of waiting count as access" {
   deposit.record_grant(grant("fund", "a", 100))
   expect deposit.quote(ask_to_wait(["a"])).charges["repair"][0].basis == :years_open(10)
 }
+
+// The notice on a request of 2020-06-01 is over on 2020-07-01.
+fn call_off(parts: [Text], date: Str = "2020-06-30") -> Cancellation {
+  Cancellation { date: day(date), parts }
+}
+
+fn credits(note: CreditNote) -> List<Text> {
+  note.credits.map((id, lines) => {
+    "{id}: {lines.map(line => "{line.folder} {line.amount}").join(", ")}"
+  })
+}
+
+test "a cancellation credits its folders' lines from every bill, in a bill's order" {
+  var deposit = hale()
+  deposit.record_work(work("repair", "a", 7))
+  deposit.record_work(work("survey", "hale", 1000))
+  for part in ["d", "b", "a"] { _ = deposit.withdraw(ask([part])) }
+
+  note = deposit.cancel(call_off(["b", "letters"]))
+  expect note.called_off.keys() == ["b", "a"]
+  expect credits(note) == ["repair: a 7.00", "survey: a 100.00, b 200.00"]
+  expect note.total == 307 and note.balance == 400
+  expect deposit.notes == [note] and deposit.balance == 400 and deposit.bills.size == 3
+}
+
+test "a folder is credited what its latest bill charged, and only once" {
+  var deposit = repaired_in_2015()
+  deposit.record_work(work("listing", "box", 90))
+  _ = deposit.withdraw(ask(["box"]))
+  expect deposit.cancel(call_off(["a"])).total == 130.01
+  expect deposit.cancel(call_off(["a"])) fails :nothing_waiting("a")
+
+  deposit.open("a", day("2019-01-01"))
+  _ = deposit.withdraw(ask(["a"]))
+  note = deposit.cancel(call_off(["box"]))
+  expect credits(note) == ["repair: a 92.50", "listing: a 27.75, b 60.00"] and note.balance == 0
+}
+
+test "a share that wasn't billed isn't credited, and is billed when it's next requested" {
+  var deposit = hale()
+  deposit.record_work(work("dated later", "a", 5, "2020-06-02"))
+  _ = deposit.withdraw(ask(["a"]))
+  deposit.record_work(work("recorded later", "a", 7))
+  expect deposit.cancel(call_off(["a"])).credits.is_empty()
+  expect deposit.quote(ask(["a"], "2020-06-02")).total == 12
+}
+
+test "a folder can be called off until the day before its release, even before its request" {
+  var deposit = hale()
+  _ = deposit.withdraw(ask(["a"], "2020-06-01"))
+  _ = deposit.withdraw(ask(["b"], "2020-06-02"))
+  expect deposit.preview(call_off(["box"], each("1900-01-01", "2020-06-30"))).called_off.size == 2
+
+  note = deposit.preview(call_off(["box"], "2020-07-01"))
+  expect note.called_off == Map.of_pairs([("b", day("2020-06-02"))])
+  expect note.released == Map.of_pairs([("a", day("2020-07-01"))])
+}
+
+test "a cancellation that's refused changes nothing" {
+  var deposit = repaired_in_2015()
+  _ = deposit.withdraw(ask(["a"]))
+  before = deposit.collection
+  expect deposit.cancel(call_off(["a", "b"])) fails :nothing_waiting("b")
+  expect deposit.collection == before and deposit.notes.is_empty() and deposit.balance == 100.01
+}
+
+test "what was recorded while a folder was requested keeps just the folders that it had" {
+  var deposit = hale()
+  _ = deposit.withdraw(ask(["a"]))
+  deposit.record_work(work("meanwhile", "box", 60, "2020-06-02"))
+  deposit.open("box", day("2016-01-01"))
+  deposit.give("box")
+  _ = deposit.cancel(call_off(["a"]))
+  deposit.record_work(work("afterwards", "box", 60, "2020-06-02"))
+  expect shares(deposit, "meanwhile") == ["b 60.00"]
+  expect shares(deposit, "afterwards") == ["a 20.00", "b 40.00"]
+  expect deposit.collection.opened.keys() == ["b"] and deposit.collection.gifts.keys() == ["c", "b"]
+}
+
+test "bills that are credited can add up to more than can be counted" {
+  var deposit = hale()
+  most = Hundredths.units(Int.max_value())
+  deposit.record_work(work("all", "box", most))
+  for _ in 0..3 {
+    expect deposit.withdraw(ask(["box"])).total == most
+    expect deposit.cancel(call_off(["box"])).balance == 0
+  }
+}

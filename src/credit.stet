@@ -1,0 +1,27 @@
+// Calling off a withdrawal, and the answer to that.
+import json { Json }
+import time { Date }
+import ./amounts { Money }
+import ./bill { Charge }
+
+pub data Cancellation {
+  // Folders that are released on this day or earlier are past calling off.
+  date: Date,
+  // The ids of series, boxes or folders, or of the whole collection.
+  parts: List<Text>,
+}
+
+pub data CreditNote {
+  cancellation: Cancellation,
+  // The folders that stay, each with the day of its request.
+  called_off: Map<Text, Date>,
+  // The other requested folders in the cancellation's parts, each with the day of its release.
+  released: Map<Text, Date>,
+  // By work, the lines that the called-off folders had on their bills.
+  credits: Map<Text, List<Charge>>,
+  total: Money,
+  // All the bills so far, less all the credit notes, including this one.
+  balance: Money,
+}
+
+pub CreditNote is Json
