@@ -14,6 +14,7 @@ import ./grants { Grant, Pledge, earliest_releases, only_a_breach_leaves_a_grant
 import ./lemmas { sums_match }
 import ./refunds { refunds }
 import ./refusal { Refusal }
+import ./requests { Requests }
 
 pub type Deposit {
   pub readonly agreement: Agreement,
@@ -30,6 +31,7 @@ pub type Deposit {
   pub readonly balance: Money = 0,
   // The grants that those bills repay. This is kept so that a request needn't search them all.
   repaid: Set<Text> = Set(),
+  requests: Requests = Requests.new(),
   // These are kept so that adding a folder needn't search all the work and grants.
   cutoffs: Cutoffs,
   // This is kept so that no bill's total can overflow.
@@ -574,8 +576,8 @@ pub fn Deposit.quote(self, request: Request) -> Bill fails Refusal {
         + result.grants.values().sum(check => check.amount.units)
   }
 
-  if @bills.last() is some(last) and request.date < last.request.date {
-    fail Refusal.before_last_request(last.request.date)
+  if @requests.last() is some(last) and request.date < last {
+    fail Refusal.before_last_request(last)
   }
 
   selection = @collection.select(request.parts, request.date)
@@ -757,6 +759,7 @@ pub fn Deposit.withdraw(edit self, request: Request) -> Bill fails Refusal {
   // This steadies the proof that requests come in order.
   prove every _, gone in @collection.withdrawn { gone.requested <= bill.request.date }
   @repaid.extend(bill.grants.keys().filter(id => bill.repays(id)))
+  @requests.add(bill.releases, request.date)
   @balance += bill.total
   @bills.push(bill)
   bill
@@ -783,6 +786,7 @@ pub fn Deposit.preview(self, cancellation: Cancellation) -> CreditNote fails Ref
 pub fn Deposit.cancel(edit self, cancellation: Cancellation) -> CreditNote fails Refusal {
   note = @preview(cancellation)
   @collection.put_back(note.called_off)
+  @requests.rewind(@collection.withdrawn)
   @balance = note.balance
   @notes.push(note)
   note

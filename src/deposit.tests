@@ -450,3 +450,29 @@ test "bills that are credited can add up to more than can be counted" {
     expect deposit.cancel(call_off(["box"])).balance == 0
   }
 }
+
+test "a request counts as the last until all of it is called off" {
+  var deposit = hale()
+  _ = deposit.withdraw(ask(["d"], "2020-06-01"))
+  _ = deposit.withdraw(ask(["box"], "2072-06-01"))
+  (first, second) = each(("a", "b"), ("b", "a"))
+  _ = deposit.cancel(call_off([first]))
+  expect deposit.quote(ask([first])) fails :before_last_request(day("2072-06-01"))
+  _ = deposit.cancel(call_off([second]))
+  expect deposit.quote(ask(["a"], "2020-05-31")) fails :before_last_request(day("2020-06-01"))
+  _ = deposit.cancel(call_off(["d"]))
+  expect deposit.quote(ask(["a"], "2010-01-01")).releases.has("a")
+}
+
+test "the last request that stands can be several bills back" {
+  var deposit = hale()
+  for (part, date) in [("a", "2020-06-01"), ("b", "2021-06-01"), ("d", "2022-06-01")] {
+    _ = deposit.withdraw(ask([part], date))
+  }
+
+  _ = deposit.cancel(call_off(["b"]))
+  expect deposit.quote(ask(["b"])) fails :before_last_request(day("2022-06-01"))
+  _ = deposit.withdraw(ask(["b"], "2023-06-01"))
+  _ = deposit.cancel(call_off(["d", "b"]))
+  expect deposit.quote(ask(["b"], "2020-05-31")) fails :before_last_request(day("2020-06-01"))
+}
