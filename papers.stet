@@ -39,6 +39,7 @@ pub type Outcome = bill.Outcome
 // A cancellation, and its answer.
 pub type Cancellation = credit.Cancellation
 pub type CreditNote = credit.CreditNote
+pub type RepaymentCheck = credit.RepaymentCheck
 
 // What a Deposit shows of its record.
 pub type Collection = collection.Collection

@@ -11,6 +11,9 @@ pub data Cancellation {
   parts: List<Text>,
 }
 
+// How a repaid grant stands after a cancellation. `kept_pages` are those that stay until it ends.
+pub data RepaymentCheck { covered_pages: Int, kept_pages: Int, is_credited: Bool, amount: Money }
+
 pub data CreditNote {
   cancellation: Cancellation,
   // The folders that stay, each with the day of its request.
@@ -19,9 +22,15 @@ pub data CreditNote {
   released: Map<Text, Date>,
   // By work, the lines that the called-off folders had on their bills.
   credits: Map<Text, List<Charge>>,
+  // By grant, for every grant that stood repaid and covers a called-off folder.
+  grants: Map<Text, RepaymentCheck>,
   total: Money,
   // All the bills so far, less all the credit notes, including this one.
   balance: Money,
 }
 
 pub CreditNote is Json
+
+pub fn CreditNote.credits_grant(self, grant_id: Str) -> Bool {
+  @grants.get(grant_id) is some(check) and check.is_credited
+}

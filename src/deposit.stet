@@ -8,7 +8,7 @@ import ./amounts { Money }
 import ./bill { Bill, Charge, GrantCheck, Release, Request }
 import ./collection { Collection, Container, Folder, earlier }
 import ./costs { Cost, Share, Work, is_proportional, shares_in }
-import ./credit { Cancellation, CreditNote }
+import ./credit { Cancellation, CreditNote, RepaymentCheck }
 import ./cutoffs { Cutoffs }
 import ./grants { Grant, Pledge, earliest_releases, only_a_breach_leaves_a_grant_short }
 import ./lemmas { sums_match }
@@ -29,8 +29,9 @@ pub type Deposit {
   pub readonly notes: List<CreditNote> = [],
   // The bills' totals, less the notes'.
   pub readonly balance: Money = 0,
-  // The grants that those bills repay. This is kept so that a request needn't search them all.
-  repaid: Set<Text> = Set(),
+  // The grants that stand repaid, each with the position of the bill that repaid it. This is kept
+  // so that a request needn't search all the bills and notes.
+  repaid: Map<Text, Size> = Map(),
   requests: Requests = Requests.new(),
   // These are kept so that adding a folder needn't search all the work and grants.
   cutoffs: Cutoffs,
@@ -709,6 +710,7 @@ fn Deposit.check_grants(
   checks
 }
 
+// Whether a bill has repaid a grant, and that hasn't been credited.
 pub fn Deposit.is_repaid(self, grant_id: Str) -> Bool {
   claim result == @bills.any(bill => bill.repays(grant_id))
 
@@ -758,7 +760,10 @@ pub fn Deposit.withdraw(edit self, request: Request) -> Bill fails Refusal {
 
   // This steadies the proof that requests come in order.
   prove every _, gone in @collection.withdrawn { gone.requested <= bill.request.date }
-  @repaid.extend(bill.grants.keys().filter(id => bill.repays(id)))
+  for id, check in bill.grants {
+    if check.outcome is :repaid { @repaid[id] = @bills.size }
+  }
+
   @requests.add(bill.releases, request.date)
   @balance += bill.total
   @bills.push(bill)
@@ -777,8 +782,22 @@ pub fn Deposit.preview(self, cancellation: Cancellation) -> CreditNote fails Ref
   }
 
   credits = refunds(called_off, @collection.withdrawn, @bills, @costs)
+  grants = @check_repayments(called_off)
   total = credits.values().sum(lines => lines.sum(charge => charge.amount))
-  CreditNote { cancellation, called_off, released, credits, total, balance: @balance - total }
+    + grants.values().sum(check => check.amount)
+  balance = @balance - total
+  CreditNote { cancellation, called_off, released, credits, grants, total, balance }
+}
+
+fn Deposit.check_repayments(self, called_off: Map<Text, Date>) -> Map<Text, RepaymentCheck> {
+  var checks = Map<Text, RepaymentCheck>()
+  for id, pledge in @pledges {
+    if @repaid.get(id) is some(repaid_on) and pledge.covers_any(called_off) {
+      checks[id] = pledge.check_repayment(repaid_on, called_off, @collection.withdrawn)
+    }
+  }
+
+  checks
 }
 
 // Calls off the folders that haven't been released by the day of the cancellation, and issues the
@@ -787,6 +806,10 @@ pub fn Deposit.cancel(edit self, cancellation: Cancellation) -> CreditNote fails
   note = @preview(cancellation)
   @collection.put_back(note.called_off)
   @requests.rewind(@collection.withdrawn)
+  for id, check in note.grants {
+    if check.is_credited { _ = @repaid.swap_remove(id) }
+  }
+
   @balance = note.balance
   @notes.push(note)
   note

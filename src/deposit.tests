@@ -476,3 +476,63 @@ test "the last request that stands can be several bills back" {
   _ = deposit.cancel(call_off(["d", "b"]))
   expect deposit.quote(ask(["b"], "2020-05-31")) fails :before_last_request(day("2020-06-01"))
 }
+
+fn repayments(note: CreditNote) -> List<Text> {
+  note.grants.map((id, check) => {
+    "{id} {check.kept_pages}/{check.covered_pages} {check.is_credited} {check.amount}"
+  })
+}
+
+test "a grant is credited once just enough stays, whichever bill repaid it, and binds again" {
+  var deposit = hale()
+  deposit.record_grant(grant("fund", "hale", 80))
+  deposit.record_grant(grant("more", "hale", 80.01))
+  _ = deposit.withdraw(ask(["a"]))
+  expect deposit.withdraw(ask(["b"])).total == 1000
+
+  note = deposit.cancel(call_off(["a"]))
+  expect repayments(note) == ["fund 80/100 true 500.00", "more 80/100 false 0.00"]
+  expect note.total == 500 and note.balance == 500
+  expect deposit.is_repaid("more") and not deposit.is_repaid("fund")
+  expect deposit.quote(ask(["a"])).total == 500
+  expect dates(deposit.quote(ask_to_wait(["a"]))) == ["a 2025-01-01 fund"]
+}
+
+test "a grant is only checked if it stands repaid and covers a folder that's called off" {
+  var deposit = hale()
+  deposit.record_grant(grant("repaid", "a", 100))
+  deposit.record_grant(grant("satisfied", "hale", 50))
+  _ = deposit.withdraw(ask(["box"]))
+  expect deposit.cancel(call_off(["b"])).grants.is_empty()
+  expect repayments(deposit.cancel(call_off(["a"]))) == ["repaid 10/10 true 500.00"]
+}
+
+test "a grant that's still short is credited if only earlier bills take its papers early" {
+  var deposit = hale()
+  _ = deposit.withdraw(ask(["d"]))
+  deposit.record_grant(grant("fund", "hale", 100))
+  _ = deposit.withdraw(ask(["a"]))
+  (date, outcome) =
+    each(("2024-12-01", "fund 40/100 false 0.00"), ("2024-12-02", "fund 60/100 true 500.00"))
+
+  _ = deposit.withdraw(ask(["b"], date))
+  expect repayments(deposit.cancel(call_off(["a"]))) == [outcome]
+}
+
+// Otherwise it would stay repaid with enough pages, and calling off a later bill could credit it.
+test "a grant covers a folder again if a request from before its award is called off" {
+  var deposit = hale()
+  deposit.record_grant(grant("fund", "box", 60))
+  _ = deposit.withdraw(ask(["b"], "2014-12-31"))
+  expect deposit.withdraw(ask(["a"])).total == 500
+  expect repayments(deposit.cancel(call_off(["b"], "2015-01-01"))) == ["fund 20/30 true 500.00"]
+}
+
+test "a grant that was recorded while a folder was requested doesn't gain it" {
+  var deposit = hale()
+  _ = deposit.withdraw(ask(["b"], "2014-12-31"))
+  deposit.record_grant(grant("fund", "box", 60))
+  expect deposit.withdraw(ask(["a"])).total == 500
+  expect deposit.cancel(call_off(["b"], "2015-01-01")).grants.is_empty()
+  expect deposit.quote(ask(["b"])).grants["fund"].covered_pages == 10
+}

@@ -1,11 +1,12 @@
 // Grants, and whether the papers that remain still satisfy them.
-part releases
+part releases, repayments
 
 import time { Date }
 import ./amounts { Money, Pages, Percent, whole_percent }
 import ./bill { GrantCheck, Outcome, Release }
 import ./collection { Collection, Departure, Folder, Id }
 import ./costs { Work }
+import ./credit { RepaymentCheck }
 import ./refusal { Refusal }
 import ./tree { Tree }
 
