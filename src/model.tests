@@ -1,6 +1,6 @@
 // Runs random histories through the library and through a slow model, and compares the whole of
-// every bill, and the reason for every call that's refused. The model calls nothing of the
-// library's, and counts in plain cents and days.
+// every bill and credit note, and the reason for every call that's refused. The model calls nothing
+// of the library's, and counts in plain cents and days.
 import json
 import random
 import time { Date }
@@ -9,6 +9,7 @@ import ./amounts { Hundredths }
 import ./bill { Basis, Bill, Charge, GrantCheck, Outcome, Release, Request }
 import ./collection { Container, Folder }
 import ./costs { Work }
+import ./credit { Cancellation, CreditNote, RepaymentCheck }
 import ./deposit { Deposit }
 import ./grants { Grant }
 import ./refusal { Refusal }
@@ -20,7 +21,7 @@ const containers: List<Text> = ["h", "h/1", "h/1/1", "h/1/2", "h/2"]
 // Percentages are in hundredths.
 data Terms { notice_days: Int, ends: Int, off_per_year: Int }
 data Paper { id: Text, pages: Int, received: Int, is_gift: Bool, opened: Int?, gone: Gone? }
-data Gone { requested: Int, released: Int }
+data Gone { requested: Int, released: Int, bill: Int }
 data Job { id: Text, part: Text, on: Int, is_funded: Bool, shares: Map<Text, Int> }
 data Award { id: Text, part: Text, cents: Int, from: Int, ends: Int, keep: Int, papers: List<Text> }
 
@@ -30,7 +31,8 @@ data Model {
   jobs: List<Job> = [],
   awards: List<Award> = [],
   repaid: List<Text> = [],
-  last_request: Int? = none,
+  bills: List<Bill> = [],
+  notes: List<CreditNote> = [],
 }
 
 fn date(days: Int) -> Date {
@@ -107,7 +109,7 @@ fn Model.breached_by(self, paper: Paper) -> List<Award> {
 
 // Returns the awards that would be breached if a paper left on a day, and notes that it does.
 fn Model.leave(edit self, at: Int, today: Int, released: Int) -> List<Award> {
-  @papers[at].gone = Gone { requested: today, released }
+  @papers[at].gone = Gone { requested: today, released, bill: @bills.size }
   @breached_by(@papers[at])
 }
 
@@ -168,7 +170,10 @@ fn Model.refusal_for(self, part: Str) -> Refusal {
 
 // Returns the positions of the papers that a request takes, and the ids of the gifts that stay.
 fn Model.select(self, parts: [Text], today: Int) -> (List<Int>, List<Text>) {
-  if @last_request is some(last) and today < last { fail Refusal.before_last_request(date(last)) }
+  if @papers.filter_map(paper => paper.gone).max_by(gone => gone.bill) is some(last)
+      and today < last.requested {
+    fail Refusal.before_last_request(date(last.requested))
+  }
 
   var taken = List<Int>(), gifts = List<Text>()
   for part in parts {
@@ -197,7 +202,6 @@ fn Model.select(self, parts: [Text], today: Int) -> (List<Int>, List<Text>) {
 fn Model.withdraw(edit self, request: Request, today: Int) -> Bill {
   (taken, gifts) = @select(request.parts, today)
   repaid_before = copy @repaid
-  @last_request = today
   var bill = Bill { request, releases: Map(), gifts, charges: Map(), grants: Map(), total: 0 }
   for at in taken { @take_out(at, today, request.grants is :wait, edit bill) }
 
@@ -221,7 +225,90 @@ fn Model.withdraw(edit self, request: Request, today: Int) -> Bill {
     bill.total += check.amount
   }
 
+  @bills.push(bill)
   bill
+}
+
+// Returns the note for a cancellation, with only its folders filled in.
+fn Model.start_note(self, cancellation: Cancellation, today: Int) -> CreditNote {
+  var called_off = Map<Text, Date>(), released = Map<Text, Date>()
+  for part in cancellation.parts {
+    var has_waiting = false, has_released = false
+    for paper in @papers {
+      gone = paper.gone else continue
+      if not paper.id.starts_with(part) { continue }
+      if gone.released > today {
+        has_waiting = true
+        called_off[paper.id] = date(gone.requested)
+      } else {
+        has_released = true
+        released[paper.id] = date(gone.released)
+      }
+    }
+
+    if has_waiting { continue }
+    if has_released { fail Refusal.already_released_by(part, date(today)) }
+    fail Refusal.nothing_waiting(part)
+  }
+
+  CreditNote {
+    cancellation,
+    called_off,
+    released,
+    credits: Map(),
+    grants: Map(),
+    total: 0,
+    balance: 0,
+  }
+}
+
+// Whether any of an award's papers leaves before it ends, on this bill or a later one.
+fn Model.loses_papers_from(self, award: Award, first_bill: Int) -> Bool {
+  @held("h", award.from).any(paper => {
+    award.papers.has(paper.id)
+      and paper.gone is some(gone)
+      and gone.released < award.ends
+      and gone.bill >= first_bill
+  })
+}
+
+fn Model.check_repayment(self, award: Award) -> RepaymentCheck {
+  repaid_on = @bills.find_last_where(bill => bill.grants.get(award.id)?.outcome == Outcome.repaid)
+    else panic("a bill repaid it")
+  (covered_pages, kept_pages) = @pages_of(award)
+  is_credited = not @is_broken(award) or not @loses_papers_from(award, repaid_on)
+  amount = Hundredths.units(if is_credited { award.cents } else { 0 })
+  RepaymentCheck { covered_pages, kept_pages, is_credited, amount }
+}
+
+fn Model.cancel(edit self, cancellation: Cancellation, today: Int) -> CreditNote {
+  var note = @start_note(cancellation, today)
+  for job in @jobs {
+    for paper in @papers {
+      gone = paper.gone else continue
+      for charge in @bills[gone.bill].charges.get(job.id) else [] {
+        if charge.folder != paper.id or not note.called_off.has(paper.id) { continue }
+        note.credits.get_or_insert(job.id, []).push(charge)
+        note.total += charge.amount
+      }
+    }
+  }
+
+  for edit paper in @papers {
+    if note.called_off.has(paper.id) { paper.gone = none }
+  }
+
+  for award in @awards {
+    if not @repaid.has(award.id) or not award.papers.any(id => note.called_off.has(id)) { continue }
+    check = @check_repayment(award)
+    if check.is_credited { @repaid.retain(id => id != award.id) }
+    note.grants[award.id] = check
+    note.total += check.amount
+  }
+
+  note.balance = @bills.sum(bill => bill.total) - @notes.sum(past => past.total) - note.total
+  @notes.push(note)
+  note
 }
 
 // The source of a history's numbers. Its dates are about `grain` days apart, so that they often
@@ -433,12 +520,51 @@ fn World.withdraw(edit self) {
   }
 }
 
+// Most cancellations name a paper that's been requested, and some are dated around its release.
+fn World.cancel(edit self) {
+  requested = @model.papers.filter(paper => paper.gone is not none)
+  var parts = List.filled_by(1 + @dice.below(3) / 2, _ => @any_part())
+  var on = @any_day()
+  if not requested.is_empty() and @dice.below(4) > 0 {
+    paper = requested[@dice.below(requested.size)]
+    parts[0] = paper.id
+    if @dice.below(3) == 0 { on = (paper.gone?.released else on) - @dice.below(2) }
+  }
+
+  cancellation = Cancellation { date: date(on), parts }
+  expected = @model.cancel(cancellation, on) catch refusal {
+    expect @deposit.cancel(cancellation) fails refusal
+    @seen.add(refusal.name)
+    return
+  }
+
+  expect @deposit.preview(cancellation) == expected
+  note = @deposit.cancel(cancellation)
+  expect note == expected and @deposit.bills == @model.bills
+  expect json.decode_strict<CreditNote>(json.encode(note)) == note
+  expect note.called_off.keys() == expected.called_off.keys()
+  expect note.released.keys() == expected.released.keys()
+  expect note.credits.keys() == expected.credits.keys()
+  expect note.grants.keys() == expected.grants.keys()
+
+  if not note.released.is_empty() { @seen.add("partly released") }
+  for award in @model.awards {
+    check = note.grants.get(award.id) else continue
+    verdict = if check.is_credited { "credited" } else { "not credited" }
+    @seen.add(if @model.is_broken(award) { "short and {verdict}" } else { verdict })
+  }
+}
+
 // Returns the kinds of answer that came up.
 fn run_history(seed: Int) -> Set<Text> {
   var world = World.new(seed)
   for number in 0..16 { world.add_folder(number) }
   for number in 0..3 { world.record_grant("grant {number}") }
+
+  // A third of the histories call nothing off.
+  cancellations_in_8 = world.dice.below(3)
   for number in 16..50 {
+    if world.dice.below(8) < cancellations_in_8 { world.cancel() }
     match world.dice.below(16) {
       0 | 1 => world.add_folder(number)
       2 => if world.dice.below(3) == 0 { world.give_or_open(is_gift: true) }
@@ -463,9 +589,11 @@ test "every bill agrees with the model, in many more histories" {
 
   // A change to the dice mustn't stop a kind of answer from being compared.
   expect seen.keys().sorted() == [
+    "already_released_by",
     "already_requested",
     "already_short",
     "before_last_request",
+    "credited",
     "ended",
     "gift or opening: already_requested",
     "gift or opening: nothing_held",
@@ -476,11 +604,15 @@ test "every bill agrees with the model, in many more histories" {
     "late_for_work",
     "not_yet_received",
     "nothing_held",
+    "nothing_waiting",
     "outside_grant",
     "paid_by_grant",
+    "partly released",
     "repaid",
     "repaid_before",
     "satisfied",
+    "short and credited",
+    "short and not credited",
     "term_ended",
     "waits",
     "work: already_requested_by",
