@@ -65,5 +65,8 @@ pub fn read_journal(text: Str) -> Deposit fails BadJournal { journal.read(text) 
 // Returns the journal with a line added for a bill that its deposit has just issued.
 pub fn journal_with_bill(text: Str, issued: Bill) -> Text { journal.with_bill(text, issued) }
 
+// Returns the journal with a line added for a credit note that its deposit has just issued.
+pub fn journal_with_note(text: Str, issued: CreditNote) -> Text { journal.with_note(text, issued) }
+
 // Lays out a bill that this deposit has issued or quoted.
 pub fn bill_text(source: Deposit, shown: Bill) -> Text { report.bill_text(source, shown) }

@@ -1,11 +1,12 @@
 // A deposit's history as text: one JSON object on each line, in the order that things were
-// recorded. The archivist writes every line but the withdrawals.
+// recorded. The archivist writes every line but the withdrawals and the cancellations.
 import json { Json }
 import time { Date }
 import ./agreement { Agreement }
 import ./bill { Bill }
 import ./collection { Container, Folder }
 import ./costs { Work }
+import ./credit { CreditNote }
 import ./deposit { Deposit }
 import ./grants { Grant }
 
@@ -22,6 +23,7 @@ type Entry =
   | work(Work)
   | grant(Grant)
   | withdrawal(Bill)
+  | cancellation(CreditNote)
 
 Entry is Json {
   tag = :member("type")
@@ -34,17 +36,21 @@ pub BadJournal is Shown {
   fn text(self) -> Text { "line {@line}: {@problem}" }
 }
 
-type Mistake = no_agreement | second_agreement | bill_has_changed
+type Mistake = no_agreement | second_agreement | bill_has_changed | note_has_changed
 
 Mistake is Shown {
   fn text(self) -> Text {
     match self {
       :no_agreement => "a journal has to begin with its agreement"
       :second_agreement => "a journal can have only one agreement"
-      :bill_has_changed =>
-        "the lines above no longer give the bill that was issued here; record new things at the end"
+      :bill_has_changed => no_longer_given("bill")
+      :note_has_changed => no_longer_given("credit note")
     }
   }
+}
+
+fn no_longer_given(kind: Str) -> Text {
+  "the lines above no longer give the {kind} that was issued here; record new things at the end"
 }
 
 // Replays a journal. Blank lines and lines that start with # are skipped.
@@ -82,6 +88,9 @@ fn replay(edit so_far: Deposit?, entry: Entry) {
     :withdrawal(issued) => if deposit.withdraw(issued.request) != issued {
       fail Mistake.bill_has_changed
     }
+    :cancellation(issued) => if deposit.cancel(issued.cancellation) != issued {
+      fail Mistake.note_has_changed
+    }
   }
 }
 
@@ -89,6 +98,17 @@ fn replay(edit so_far: Deposit?, entry: Entry) {
 pub fn with_bill(journal: Str, bill: Bill) -> Text {
   claim result.starts_with(journal)
 
+  with_entry(journal, :withdrawal(bill))
+}
+
+// Returns the journal with a line added for a credit note that its deposit has just issued.
+pub fn with_note(journal: Str, note: CreditNote) -> Text {
+  claim result.starts_with(journal)
+
+  with_entry(journal, :cancellation(note))
+}
+
+fn with_entry(journal: Str, entry: Entry) -> Text {
   line_break = if journal.ends_with("\n") { "" } else { "\n" }
-  "{journal}{line_break}{json.encode(Entry.withdrawal(bill))}\n"
+  "{journal}{line_break}{json.encode(entry)}\n"
 }

@@ -1,5 +1,6 @@
 import tasks
 import ./bill { Request }
+import ./credit { Cancellation }
 import ./samples { day }
 
 const hale: Str = embed "../examples/hale.jsonl"
@@ -8,6 +9,11 @@ const issued: Str = embed "fixtures/issued.jsonl"
 fn withdraw(journal: Str, part: Text) -> Text {
   var deposit = read(journal)
   with_bill(journal, deposit.withdraw(Request { date: day("2027-01-08"), parts: [part] }))
+}
+
+fn cancel(journal: Str, part: Text) -> Text {
+  var deposit = read(journal)
+  with_note(journal, deposit.cancel(Cancellation { date: day("2027-03-01"), parts: [part] }))
 }
 
 fn problem_in(journal: Str) -> Text {
@@ -59,6 +65,29 @@ test "a bill that has been tampered with, or repeated, is refused" {
     == `line 27: the deposited papers in "diaries" have already been requested`
 }
 
+test "a credit note is still there when the journal is read again" {
+  journal = withdraw(hale, "letters")
+  deposit = read(withdraw(cancel(each(journal, journal.trim_end()), "tom"), "tom"))
+  expect deposit.bills.map(bill => bill.total) == [3033.33, 2713.33]
+  expect deposit.notes.map(note => note.total) == [2713.33] and deposit.balance == 3033.33
+}
+
+test "a credit note that has been tampered with, repeated or left with no bill is refused" {
+  (before, after) = each(
+    (`"total":2713.33`, `"total":2713.34`),
+    (`"balance":320.00`, `"balance":0`),
+    (`"is_credited":true`, `"is_credited":false`),
+    (`"amount":133.33`, `"amount":133.34`),
+    (`"tom":"2027-01-08"`, `"tom":"2027-01-09"`),
+  )
+
+  billed = withdraw(hale, "letters")
+  note = cancel(billed, "tom").lines()[21]
+  expect problem_in(billed + note.replace(before, after)) == "line 22: {Mistake.note_has_changed}"
+  expect problem_in("{billed}{note}\n{note}") == `line 23: no papers in "tom" are waiting to leave`
+  expect problem_in(hale + note) == `line 21: no papers in "tom" are waiting to leave`
+}
+
 test "a mistake is reported with its line" {
   expect problem_in("") == "line 1: a journal has to begin with its agreement"
   expect problem_in(`{"type":"gift","part":"a"}`)
@@ -93,7 +122,7 @@ test "a damaged journal is read or refused, and doesn't panic or hang" (
   position: u16,
   new_byte: u8?,
 ) {
-  var bytes = copy withdraw(hale, "letters").bytes
+  var bytes = copy cancel(withdraw(hale, "letters"), "tom").bytes
   at = Int(position) % bytes.size
   if new_byte is some(byte) { bytes[at] = byte } else { bytes.truncate(at) }
   _ = tasks.isolated(limits: tasks.Limits { cpu: :total(1s) }, () => problem_in(bytes.utf8_lossy()))
