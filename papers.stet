@@ -70,3 +70,6 @@ pub fn journal_with_note(text: Str, issued: CreditNote) -> Text { journal.with_n
 
 // Lays out a bill that this deposit has issued or quoted.
 pub fn bill_text(source: Deposit, shown: Bill) -> Text { report.bill_text(source, shown) }
+
+// Lays out a credit note that this deposit has issued or previewed.
+pub fn note_text(source: Deposit, shown: CreditNote) -> Text { report.note_text(source, shown) }

@@ -1,4 +1,5 @@
 import ./bill { GrantChoice, Request }
+import ./credit { Cancellation }
 import ./journal
 import ./samples { day }
 
@@ -78,4 +79,42 @@ test "a section with nothing in it is left out" {
 test "a title can't forge a line of the bill" {
   text = quoted(hale.replace("Tom to Edith", `\nTotal due: 0`).replace("Hale f", `\u001b`), "tom")
   expect text.count("\nTotal due") == 1 and not text.contains("\u{1b}")
+}
+
+fn previewed(text: Str, part: Text, date: Str) -> Text {
+  deposit = journal.read(text)
+  note_text(deposit, deposit.preview(Cancellation { date: day(date), parts: [part] }))
+}
+
+test "a credit note lists what stays, what had been released, and each credit and grant" {
+  expect previewed(issued, "letters", "2027-04-08") == """
+    Hale family papers: cancellation of 2027-04-08
+
+    Staying  Title                  Requested
+    tom      Tom to Edith, 1915-17  2027-02-01
+
+    Already released  Title                  Released
+    edith             Edith to Tom, 1915-18  2027-04-08
+
+    Work                                            Cost     Share  Reduced for         Credit
+    survey: cataloging of hale, 2015-06-01      1,400.00
+      tom                                                   160.00  10 years of access   80.00
+    listing: cataloging of letters, 2016-03-01  1,000.00
+      tom                                                   266.66  10 years of access  133.33
+    repairs: conservation of box-1, 2022-02-01  2,500.00
+      tom                                                 1,000.00  grant funding         0.00
+
+    Grant     Has to keep                      Pages kept  Outcome     Credit
+    heritage  60% of letters until 2031-04-01  180 of 300  credited  2,500.00
+
+    Total credit: 2,713.33
+    Billed to date, less credits: 320.00
+
+    """
+}
+
+test "a title can't forge a line of a credit note" {
+  forged = issued.replace("Tom to Edith", `\nTotal credit: 0`).replace("Edith to Tom", `\u001b`)
+  text = previewed(forged, "letters", "2027-04-08")
+  expect text.count("\nTotal credit") == 1 and not text.contains("\u{1b}")
 }

@@ -1,6 +1,8 @@
 // These tests import the library by its name, and so see only what another project would.
 import json
-import papers { Agreement, BadJournal, Bill, Container, Deposit, Folder, Grant, Request, Work }
+import papers {
+  Agreement, BadJournal, Bill, Cancellation, Container, Deposit, Folder, Grant, Request, Work,
+}
 import time { Date }
 
 const hale: Str = embed "../examples/hale.jsonl"
@@ -51,6 +53,20 @@ test "another project can keep a journal, and lay a bill out" {
   expect papers.bill_text(deposit, bill).ends_with("Total due: 320.00\n")
   expect papers.read_journal(papers.journal_with_bill(hale, bill)).bills == [bill]
   expect papers.read_journal("") fails BadJournal { line: 1, .. }
+}
+
+test "another project can call a withdrawal off, and keep and lay out the credit note" {
+  var deposit = papers.read_journal(hale)
+  bill = deposit.withdraw(Request { date: new_year(2027), parts: ["letters"] })
+  cancellation = Cancellation { date: new_year(2027), parts: ["tom"] }
+  preview = deposit.preview(cancellation)
+  note = deposit.cancel(cancellation)
+  expect note == preview and note.grants["heritage"].is_credited
+  expect papers.note_text(deposit, note).ends_with("less credits: 320.00\n")
+  expect deposit.cancel(cancellation) fails :nothing_waiting("tom")
+
+  journal = papers.journal_with_note(papers.journal_with_bill(hale, bill), note)
+  expect papers.read_journal(journal).notes == [note]
 }
 
 test "another project can tell why a folder or a piece of work is refused" {
