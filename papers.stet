@@ -42,6 +42,7 @@ pub type CreditNote = credit.CreditNote
 pub type RepaymentCheck = credit.RepaymentCheck
 
 // What a Deposit shows of its record.
+pub type Issued = deposit.Issued
 pub type Collection = collection.Collection
 pub type Departure = collection.Departure
 pub type Cost = costs.Cost

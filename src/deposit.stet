@@ -16,6 +16,9 @@ import ./refunds { refunds }
 import ./refusal { Refusal }
 import ./requests { Requests }
 
+// A position among a deposit's bills, or among its credit notes.
+pub type Issued = bill(Size) | note(Size)
+
 pub type Deposit {
   pub readonly agreement: Agreement,
   pub readonly collection: Collection,
@@ -27,6 +30,8 @@ pub type Deposit {
   pub readonly bills: List<Bill> = [],
   // Every credit note that has been issued, oldest first.
   pub readonly notes: List<CreditNote> = [],
+  // The order in which those bills and notes were issued.
+  pub readonly issued: List<Issued> = [],
   // The bills' totals, less the notes'.
   pub readonly balance: Money = 0,
   // The grants that stand repaid, each with the position of the bill that repaid it. This is kept
@@ -766,6 +771,7 @@ pub fn Deposit.withdraw(edit self, request: Request) -> Bill fails Refusal {
 
   @requests.add(bill.releases, request.date)
   @balance += bill.total
+  @issued.push(:bill(@bills.size))
   @bills.push(bill)
   bill
 }
@@ -811,6 +817,7 @@ pub fn Deposit.cancel(edit self, cancellation: Cancellation) -> CreditNote fails
   }
 
   @balance = note.balance
+  @issued.push(:note(@notes.size))
   @notes.push(note)
   note
 }

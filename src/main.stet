@@ -5,6 +5,7 @@ import json
 import system
 import time { Date }
 import ./bill { Bill, Request }
+import ./credit { Cancellation, CreditNote }
 import ./deposit { Deposit }
 import ./journal { BadJournal }
 import ./refusal { Refusal }
@@ -12,14 +13,16 @@ import ./report
 
 // Prices a family's withdrawal of the papers that it deposited with an archive.
 data Options {
-  json: Bool,  // print each bill as a line of JSON
+  json: Bool,  // print each bill or credit note as a line of JSON
   command: Command,
 }
 
 type Command =
   | quote(journal: cli.File, parts: Parts, Terms)     // print the bill, and change nothing
   | withdraw(journal: cli.File, parts: Parts, Terms)  // add the bill to the journal, and print it
-  | bills(journal: cli.File)                          // print the bills that have been issued
+  // add a credit note to the journal, and print it
+  | cancel(journal: cli.File, parts: Parts, CancelTerms)
+  | bills(journal: cli.File)  // print the bills and credit notes, as issued
 
 type Parts = List<Text> where it.size > 0
 
@@ -28,8 +31,14 @@ data Terms {
   wait: Bool,  // wait for a grant to end instead of repaying it
 }
 
+data CancelTerms {
+  date: Date,     // the day of the cancellation, such as 2027-03-01
+  preview: Bool,  // print the credit note, and change nothing
+}
+
 Options is cli.Cli { command as "COMMAND" }
 Terms is cli.Cli { date as "--date DATE" }
+CancelTerms is cli.Cli { date as "--date DATE" }
 
 fn Terms.request(self, parts: [Text]) -> Request {
   Request { date: @date, parts, grants: if @wait { :wait } else { :repay } }
@@ -37,6 +46,10 @@ fn Terms.request(self, parts: [Text]) -> Request {
 
 fn Options.show(self, deposit: Deposit, bill: Bill) -> Text {
   if @json { json.encode(bill) + "\n" } else { report.bill_text(deposit, bill) }
+}
+
+fn Options.show_note(self, deposit: Deposit, note: CreditNote) -> Text {
+  if @json { json.encode(note) + "\n" } else { report.note_text(deposit, note) }
 }
 
 // Returns what to print.
@@ -47,28 +60,56 @@ fn run(options: Options) -> Text {
       options.show(deposit, deposit.quote(terms.request(parts)))
     }
     :withdraw(file, parts, terms) => withdraw(options, file.path(), terms.request(parts))
+    :cancel(file, parts, terms) => {
+      cancellation = Cancellation { date: terms.date, parts }
+      if not terms.preview { return cancel(options, file.path(), cancellation) }
+      deposit = journal.read(io.read_text(file.path()))
+      options.show_note(deposit, deposit.preview(cancellation))
+    }
     :bills(file) => {
       deposit = journal.read(io.read_text(file.path()))
-      deposit.bills
-        .map(bill => options.show(deposit, bill))
+      deposit.issued
+        .map(issued => match issued {
+          :bill(at) => options.show(deposit, deposit.bills[at])
+          :note(at) => options.show_note(deposit, deposit.notes[at])
+        })
         .join(if options.json { "" } else { "\n" })
     }
   }
 }
 
-// Runs on the same journal take turns, so two of them can't both bill the same folder or grant.
 fn withdraw(options: Options, path: Path, request: Request) -> Text {
   var output = ""
-  io.update(path, contents => {
-    saved = contents else fail io.error(path, :missing)
-    text = saved.utf8() else fail io.error(path, :not_utf8)
+  update_journal(path, text => {
     var deposit = journal.read(text)
     bill = deposit.withdraw(request)
     output = options.show(deposit, bill)
-    journal.with_bill(text, bill).into_bytes()
+    journal.with_bill(text, bill)
   })
 
   output
+}
+
+fn cancel(options: Options, path: Path, cancellation: Cancellation) -> Text {
+  var output = ""
+  update_journal(path, text => {
+    var deposit = journal.read(text)
+    note = deposit.cancel(cancellation)
+    output = options.show_note(deposit, note)
+    journal.with_note(text, note)
+  })
+
+  output
+}
+
+// Runs on the same journal take turns, so two of them can't both bill or credit the same folder or
+// grant.
+fn update_journal(path: Path, change: fn(Str) -> Text fails Refusal | BadJournal) {
+  io.update(path, contents => {
+    saved = contents else fail io.error(path, :missing)
+    text = saved.utf8() else fail io.error(path, :not_utf8)
+    change(text).into_bytes()
+  })
 }
 
 fn report_error(exit_code: u8, message: Str) -> u8 {

@@ -308,6 +308,79 @@ test "a bill that couldn't be printed can be printed again" with scenarios {
   })
 }
 
+fn withdraw_for(arguments: Str, total: Str, date: Str = "2027-01-08") -> Text {
+  bill = run_command("withdraw hale {arguments} --date {date}").stdout
+  expect bill.ends_with("Total due: {total}\n")
+  bill
+}
+
+fn cancel_for(arguments: Str, total: Str, balance: Str, date: Str = "2027-03-01") -> Text {
+  note = run_command("cancel hale {arguments} --date {date}").stdout
+  expect note.ends_with("\nTotal credit: {total}\nBilled to date, less credits: {balance}\n")
+  note
+}
+
+fn expect_quote(arguments: Str, total: Str) {
+  quote = run_command("quote hale {arguments} --date 2027-03-01")
+  expect quote.stdout.ends_with("Total due: {total}\n")
+}
+
+test "a preview changes nothing, and is the note that a cancellation then issues" with scenarios {
+  with_tool(() => {
+    bill = withdraw_for("letters", "3,033.33")
+    before = read_file("hale")
+    preview = cancel_for("letters --preview", "3,033.33", "0.00")
+    expect read_file("hale") == before
+    expect cancel_for("letters", "3,033.33", "0.00") == preview
+    expect run_command("bills hale").stdout == "{bill}\n{preview}"
+    expect_quote("letters", "3,033.33")
+    expect_quote("letters --wait", "447.99")
+  })
+}
+
+test "bills and credit notes are printed as JSON in the order issued" with scenarios {
+  with_tool(() => {
+    var printed = ""
+    for command in [
+      "withdraw hale tom", "cancel hale tom", "withdraw hale hale", "cancel hale edith",
+    ] {
+      printed.add(run_command("{command} --date 2027-01-08 --json").stdout)
+    }
+
+    expect run_command("bills hale --json").stdout == printed and printed.lines().size == 4
+    note = printed.lines()[1]
+    expect note.starts_with(`{"cancellation":{"date":"2027-01-08","parts":["tom"]},`)
+    expect note.ends_with(`"total":213.33,"balance":0.00}`)
+  })
+}
+
+test "a cancellation that fails says why, and leaves the journal alone" with scenarios {
+  with_tool(() => {
+    command = each("cancel", "cancel --preview")
+    write_file("bad", "\n\{\}")
+    expect run_command("{command} hale x --date 2027-03-01")
+      == failure(1, `the collection has no series, box or folder "x"`)
+    expect run_command("{command} bad tom --date 2027-03-01")
+      == failure(2, `line 2: "type": is needed`)
+    expect run_command("{command} x tom --date 2027-03-01")
+      == failure(2, `"x": no such file or folder`)
+    for arguments in ["tom", "--date 2027-03-01", "tom --date 2027-03-01 --wait"] {
+      expect run_command("{command} hale {arguments}").exit_code == 2
+    }
+
+    expect read_file("hale") == hale and read_file("x") is none
+  })
+}
+
+test "a credit note that couldn't be printed can be printed again" with scenarios {
+  with_letters_withdrawn(() => {
+    process = start_command("cancel hale edith --date 2027-03-01")
+    process.close_output()
+    expect process.wait_for_exit(1m) == 3
+    expect run_command("bills hale").stdout.ends_with("less credits: 127.99\n")
+  })
+}
+
 // The two withdrawals break the grant only together.
 table Concurrent | arguments: Str {
   edith          | "withdraw hale edith --date 2027-01-08"
@@ -326,4 +399,24 @@ test "whatever fails, a withdrawal is recorded whole or not at all" with scenari
   with_tool(() => check_all_or_nothing("withdraw hale letters --date 2027-01-08", reads: [
     "bills hale",
   ]))
+}
+
+// Both cancellations take Tom's letters, which can't be withdrawn again until one has.
+table AfterLetters | arguments: Str {
+  cancel_tom       | "cancel hale tom --date 2027-03-01"
+  cancel_letters   | "cancel hale letters --date 2027-03-01"
+  withdraw_tom     | "withdraw hale tom --date 2027-03-01"
+}
+
+test "a cancellation and another command at once act as if one ran after the other" (
+  first: AfterLetters,
+  second: AfterLetters,
+) with scenarios {
+  with_letters_withdrawn(() => check_concurrent(first.arguments, second.arguments))
+}
+
+test "whatever fails, a cancellation is recorded whole or not at all" with scenarios {
+  with_letters_withdrawn(() => {
+    check_all_or_nothing("cancel hale tom --date 2027-03-01", reads: ["bills hale"])
+  })
 }
