@@ -338,6 +338,127 @@ test "a preview changes nothing, and is the note that a cancellation then issues
   })
 }
 
+fn last_note() -> CreditNote {
+  deposit = journal.read(read_file("hale") else panic("the journal is there"))
+  deposit.notes.last() else panic("a note has been issued")
+}
+
+test "part of a bill is credited line by line, and a later request is priced afresh"
+    with scenarios {
+  with_tool(() => {
+    _ = withdraw_for("letters", "3,033.33")
+    _ = cancel_for("tom", "2,713.33", "320.00")
+    note = last_note()
+    expect note.credits.map((id, lines) => "{id} {lines.map(line => line.amount)}")
+      == ["survey [80.00]", "listing [133.33]", "repairs [0.00]"]
+    heritage = note.grants["heritage"]
+    expect (heritage.kept_pages, heritage.covered_pages, heritage.amount) == (180, 300, 2500)
+    expect withdraw_for("tom", "2,670.66", "2029-01-08").contains("to be repaid  2,500.00")
+  })
+}
+
+test "a journal isn't read if a credited cost or a note's total is edited" with scenarios {
+  (before, after) = each((`"cost":1400`, `"cost":1500`), (`"total":2713.33`, `"total":2813.33`))
+  with_tool(() => {
+    _ = withdraw_for("letters", "3,033.33")
+    _ = cancel_for("tom", "2,713.33", "320.00")
+    write_file("hale", (read_file("hale") else "").replace(before, after))
+    expect run_command("bills hale").exit_code == 2
+  })
+}
+
+test "papers that wait are called off, and those that had left are shown" with scenarios {
+  with_letters_withdrawn(() => {
+    _ = cancel_for("letters", "127.99", "320.00", "2028-06-01")
+    note = last_note()
+    expect note.called_off.keys() == ["tom"] and note.released.keys() == ["edith"]
+    expect note.grants.is_empty()
+    expect withdraw_for("tom", "2,691.99", "2028-06-01").contains("1915-17  2028-08-30\n")
+  })
+}
+
+fn add_county_on_hale() { add_line(county_on("hale").replace(":75", ":90")) }
+
+test "a repayment stands while a later bill breaks the grant, and is credited after"
+    with scenarios {
+  with_tool(() => {
+    add_county_on_hale()
+    _ = withdraw_for("diary-1920", "1,200.00")
+    _ = withdraw_for("tom --wait", "213.33", "2027-02-01")
+    expect cancel_for("diary-1920", "400.00", "1,013.33")
+      .contains("620 of 700  repayment stands    0.00\n")
+    expect cancel_for("tom", "1,013.33", "0.00").contains("700 of 700  credited  800.00\n")
+  })
+}
+
+fn expect_not_called_off(parts: Str, date: Str, reason: Str) {
+  before = read_file("hale")
+  for command in ["cancel", "cancel --preview"] {
+    expect run_command("{command} hale {parts} --date {date}") == failure(1, reason)
+    expect read_file("hale") == before
+  }
+}
+
+test "papers can be called off once, and only before the day of their release" with scenarios {
+  with_letters_withdrawn(() => {
+    released = `the requested papers in "edith" had been released by 2027-04-08`
+    expect_not_called_off("edith", "2027-04-08", released)
+    expect_not_called_off("mill", "2027-03-01", `no papers in "mill" are waiting to leave`)
+    expect_not_called_off(
+      "tom diaries",
+      "2027-03-01",
+      `no papers in "diaries" are waiting to leave`,
+    )
+
+    _ = cancel_for("edith", "320.00", "127.99", "2027-04-07")
+    expect_not_called_off("edith", "2027-04-07", `no papers in "edith" are waiting to leave`)
+    expect run_command("cancel hale tom --date 2031-03-31 --preview").exit_code == 0
+    expect_not_called_off(
+      "tom",
+      "2031-04-01",
+      released.replace("edith", "tom").replace("2027-04-08", "2031-04-01"),
+    )
+  })
+}
+
+test "a request that was dated far ahead by a slip stops blocking others" with scenarios {
+  with_tool(() => {
+    _ = withdraw_for("letters", "0.00", "2072-01-08")
+    expect_refused(
+      "diaries",
+      "2027-01-08",
+      "a request can't be dated before the last one, of 2072-01-08",
+    )
+    _ = cancel_for("letters", "0.00", "0.00", "2027-01-09")
+    _ = withdraw_for("diaries", "400.00")
+  })
+}
+
+test "a called-off folder shares only the work recorded since, and can be given" with scenarios {
+  with_tool(() => {
+    bill = withdraw_for("tom", "213.33")
+    add_line(rebind("box-1", "2027-02-01", `"cost":100`))
+    note = cancel_for("tom", "213.33", "0.00")
+    add_line(rebind("box-1", "2027-02-01", `"cost":50`).replace("rebind", "rebox"))
+    expect_quote("tom", "233.33")
+    expect_quote("edith", "450.00")
+
+    add_line(`{"type":"gift","part":"tom"}`)
+    expect run_command("bills hale").stdout == "{bill}\n{note}"
+    expect_refused("tom", "2027-01-08", given_outright("tom"))
+  })
+}
+
+test "a grant that was short before it was recorded is credited with its bill" with scenarios {
+  with_tool(() => {
+    _ = withdraw_for("diary-1920", "400.00")
+    add_county_on_hale()
+    _ = withdraw_for("tom", "1,013.33", "2027-02-01")
+    expect cancel_for("tom", "1,013.33", "400.00").contains("500 of 700  credited  800.00\n")
+    expect_quote("tom", "1,013.33")
+  })
+}
+
 test "bills and credit notes are printed as JSON in the order issued" with scenarios {
   with_tool(() => {
     var printed = ""
