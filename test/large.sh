@@ -1,6 +1,7 @@
 #!/bin/sh
 # Withdraws a collection of 100,000 folders, with work and grants at every level, in several
-# requests. Together they have to cost exactly what was spent. It starts in an empty folder.
+# requests, and calls them off. Together they have to cost exactly what was spent, and all of that has
+# to be credited. It starts in an empty folder.
 set -eu
 
 awk '
@@ -47,3 +48,10 @@ done
 
 "$PROGRAM" bills journal > bills
 [ "$(awk '/^Total due/ { gsub(",", ""); sum += $3 } END { printf "%.2f", sum }' bills)" = 291382.99 ]
+
+# One note calls off the first folder, and the next all the rest, from four bills.
+"$PROGRAM" cancel journal s0b0f0 --date 2027-01-09 > /dev/null
+[ "$("$PROGRAM" cancel journal all --date 2027-01-09 | tail -n 1)" = "Billed to date, less credits: 0.00" ]
+"$PROGRAM" bills journal > bills
+[ "$(awk '/^Total credit/ { gsub(",", ""); sum += $3 } END { printf "%.2f", sum }' bills)" = 291382.99 ]
+[ "$("$PROGRAM" quote journal all --date 2020-01-08 | tail -n 1)" = "Total due: 291,382.99" ]
