@@ -234,6 +234,9 @@ internal spec fn Collection.bears_out(self, refusal: Refusal) -> Bool {
     :already_requested_by(part_id, date) => (any id, folder in @folders {
       @tree.holds(part_id, id) and folder.received <= date
     }) and every id, _ in @folders { not @was_held_in(part_id, id, date) }
+    :already_released_by(part_id, date) =>
+      (any id, _ in @withdrawn { @tree.holds(part_id, id) }) and not @can_call_off(part_id, date)
+    :nothing_waiting(part_id) => every id, _ in @withdrawn { not @tree.holds(part_id, id) }
     else => true
   }
 }
@@ -375,19 +378,57 @@ internal fn Collection.mark_withdrawn(
   }
 }
 
+// Whether a part has a requested folder that's released after a day.
+internal spec fn Collection.can_call_off(self, part_id: Text, date: Date) -> Bool {
+  any id, gone in @withdrawn { @tree.holds(part_id, id) and gone.released > date }
+}
+
 // Finds the requested folders in a cancellation's parts, each once and in the order asked for.
 // Every part that's named has to hold one that's released after `date`.
 internal fn Collection.requested_in(self, part_ids: [Text], date: Date) -> Map<Text, Departure> {
+  claim succeeds
+    == (part_ids.size > 0 and every part_id in part_ids { @can_call_off(part_id, date) })
+  claim if fails Refusal(refusal) { @bears_out(refusal) }
+  claim if succeeds {
+    every id: Text {
+      result.get(id) == if @is_in_any(part_ids, id) { @withdrawn.get(id) } else { none }
+    }
+  }
+
   if part_ids.is_empty() { fail Refusal.empty_request }
 
   var requested = Map<Text, Departure>()
-  for part_id in part_ids {
+  for at, part_id in part_ids {
+    invariant every done in part_ids[..at] { @can_call_off(done, date) }
+    invariant every id: Text {
+      requested.get(id) == if @is_in_any(part_ids[..at], id) { @withdrawn.get(id) } else { none }
+    }
+
     contents = @folders_in(part_id)
+    prove every id: Text {
+      contents.any(folder => folder.id == id) == @has_folder_in(part_id, id)
+    }
+
     if not contents.any(folder => @leaves_after(folder.id, date)) {
       fail @why_nothing_is_waiting(part_id, contents, date)
     }
 
-    for folder in contents {
+    prove every id: Text {
+      @is_in_any(part_ids[..at + 1], id)
+        == (@is_in_any(part_ids[..at], id) or @tree.holds(part_id, id))
+    }
+
+    spec before = requested
+    for done, folder in contents {
+      invariant every id: Text {
+        requested.get(id)
+          == if contents[..done].any(each => each.id == id) {
+            @withdrawn.get(id)
+          } else {
+            before.get(id)
+          }
+      }
+
       if @withdrawn.get(folder.id) is some(gone) { requested[folder.id] = gone }
     }
   }
@@ -410,7 +451,21 @@ fn Collection.why_nothing_is_waiting(
   if has_released { :already_released_by(part_id, date) } else { :nothing_waiting(part_id) }
 }
 
+// Whether `after` has the departures that `before` has, apart from those that are called off.
+pub spec fn is_left_by(
+  after: Map<Text, Departure>,
+  before: Map<Text, Departure>,
+  called_off: Map<Text, Date>,
+) -> Bool {
+  every id: Text {
+    after.get(id) == if called_off.has(id) { none } else { before.get(id) }
+  }
+}
+
 // Puts folders back on deposit, as if they had never been requested.
 internal fn Collection.put_back(edit self, called_off: Map<Text, Date>) {
+  claim is_left_by(@withdrawn, old @withdrawn, called_off)
+  claim identical(self, Collection { ..old self, withdrawn: @withdrawn })
+
   for id, _ in called_off { _ = @withdrawn.swap_remove(id) }
 }

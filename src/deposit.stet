@@ -6,11 +6,14 @@ import time { Date }
 import ./agreement { Agreement }
 import ./amounts { Money }
 import ./bill { Bill, Charge, GrantCheck, Release, Request }
-import ./collection { Collection, Container, Folder, earlier }
+import ./collection { Collection, Container, Folder, earlier, is_left_by }
 import ./costs { Cost, Share, Work, is_proportional, shares_in }
 import ./credit { Cancellation, CreditNote, RepaymentCheck }
 import ./cutoffs { Cutoffs }
 import ./grants { Grant, Pledge, earliest_releases, only_a_breach_leaves_a_grant_short }
+import ./ledger {
+  a_new_bill_is_the_latest, is_from_latest_bill, net_releases, was_requested_before,
+}
 import ./lemmas { sums_match }
 import ./refunds { refunds }
 import ./refusal { Refusal }
@@ -43,28 +46,19 @@ pub type Deposit {
   // This is kept so that no bill's total can overflow.
   total_recorded: Money = 0,
 }
-  // No bill releases a gift.
-  claim every bill in @bills {
-    every id, _ in bill.releases {
-      @collection.withdrawn.has(id) and not @collection.gifts.has(id)
-    }
+  // No bill releases a gift, unless that was called off before it was given.
+  claim every id in @collection.gifts { net_releases(@bills, @notes, id) == 0 }
+  // A folder only leaves on a bill, and isn't released twice without being called off in between.
+  claim every id: Text {
+    net_releases(@bills, @notes, id) == if @collection.withdrawn.has(id) { 1 } else { 0 }
   }
   // Grants are checked against the dates that the bills gave.
-  claim every bill in @bills {
-    every id, release in bill.releases {
-      @collection.withdrawn.get(id) is some(gone)
-        and gone.requested == bill.request.date
-        and gone.released == release.date
-    }
-  }
-  // Requests come in the order of their dates.
-  claim every _, gone in @collection.withdrawn {
-    @bills.last() is some(last) and gone.requested <= last.request.date
-  }
-  // A folder only leaves on a bill.
-  claim every id, _ in @collection.withdrawn { @bills.any(bill => bill.releases.has(id)) }
-  // No folder is released twice.
-  claim every id: Text { @bills.count(bill => bill.releases.has(id)) <= 1 }
+  claim every id, gone in @collection.withdrawn { is_from_latest_bill(@bills, id, gone) }
+  // The last request is the latest that stands.
+  claim @requests.list_all(@collection.withdrawn)
+  claim @requests.end_with_last_of(@collection.withdrawn)
+  claim @balance.units
+    == @bills.sum(bill => bill.total.units) - @notes.sum(note => note.total.units)
   // All the bills together charge no more for a piece of work than the withdrawn folders' shares.
   claim every id: Text {
     charged_for(@bills, id) <= recoverable(@costs, id, @collection.withdrawn)
@@ -79,9 +73,10 @@ pub type Deposit {
   claim every id, pledge in @pledges {
     pledge.grant.id == id and pledge.matches(@collection.folders)
   }
-  // No folder escapes a share of work, or a grant's cover, whichever was recorded first.
-  claim every _, cost in @costs { is_shared_by_all(cost, @collection) }
-  claim every _, pledge in @pledges { covers_all(pledge, @collection) }
+  // No folder escapes a share of work, or a grant's cover, whichever was recorded first, unless it
+  // had been requested before that day.
+  claim every _, cost in @costs { is_shared_by_all(cost, @collection, @notes) }
+  claim every _, pledge in @pledges { covers_all(pledge, @collection, @notes) }
   // The cutoffs are for the collection's parts, and leave out no work and no grant.
   claim @cutoffs.are_for(@collection.tree)
   claim every _, cost in @costs {
@@ -108,9 +103,12 @@ pub type Deposit {
   claim @total_recorded.units
     == @costs.values().sum(cost => cost.work.cost.units)
       + @pledges.values().sum(pledge => pledge.grant.amount.units)
-  // No bill is ever changed or forgotten, and a gift is a gift for good.
+  // No bill or note is ever changed or forgotten, and a gift is a gift for good.
   claim every method {
     @bills.size >= (old @bills).size and identical(@bills[..(old @bills).size], (old @bills)[..])
+  }
+  claim every method {
+    @notes.size >= (old @notes).size and identical(@notes[..(old @notes).size], (old @notes)[..])
   }
   claim every method {
     every id in old @collection.gifts { @collection.gifts.has(id) }
@@ -135,6 +133,10 @@ pub type Deposit {
   // Nothing becomes a gift, is opened, is withdrawn or is recorded as a side effect of another
   // call.
   claim every method except [withdraw] { identical(@bills, old @bills) }
+  claim every method except [cancel] { identical(@notes, old @notes) }
+  claim every method except [withdraw, cancel] {
+    identical(@collection.withdrawn, old @collection.withdrawn) and @issued == old @issued
+  }
   claim every method except [record_work] { identical(@costs, old @costs) }
   claim every method except [record_grant] { @pledges.size == (old @pledges).size }
   claim every method except [give] {
@@ -160,18 +162,20 @@ spec fn recoverable<V>(costs: Map<Text, Cost>, work_id: Text, folders: Map<Text,
   if costs.get(work_id) is some(cost) { shares_in(cost.shares, folders) } else { 0 }
 }
 
-spec fn is_shared_by_all(cost: Cost, collection: Collection) -> Bool {
+spec fn is_shared_by_all(cost: Cost, collection: Collection, notes: [CreditNote]) -> Bool {
   every id: Text {
     if collection.was_held_in(cost.work.part, id, cost.work.date) {
       cost.shares.count(share => share.folder == id) == 1
+        or was_requested_before(notes, id, cost.work.date)
     }
   }
 }
 
-spec fn covers_all(pledge: Pledge, collection: Collection) -> Bool {
+spec fn covers_all(pledge: Pledge, collection: Collection, notes: [CreditNote]) -> Bool {
   every id: Text {
     if collection.was_held_in(pledge.grant.part, id, pledge.grant.awarded) {
       pledge.folders.count(item => item.folder == id) == 1
+        or was_requested_before(notes, id, pledge.grant.awarded)
     }
   }
 }
@@ -515,7 +519,7 @@ spec fn Deposit.is_reported_by(
 spec fn Deposit.is_valid(self, request: Request) -> Bool {
   request.parts.size > 0
     and request.parts.all(part_id => @collection.can_request(part_id, request.date))
-    and not (@bills.last() is some(last) and request.date < last.request.date)
+    and (every _, gone in @collection.withdrawn { gone.requested <= request.date })
     and request.date.plus_days(@agreement.notice_days) is not none
 }
 
@@ -726,6 +730,7 @@ pub fn Deposit.is_repaid(self, grant_id: Str) -> Bool {
 pub fn Deposit.withdraw(edit self, request: Request) -> Bill fails Refusal {
   claim succeeds == (old self).is_valid(request)
   claim if succeeds { identical(@bills, old @bills + [result]) }
+  claim if succeeds { @issued == old @issued + [Issued.bill((old @bills).size)] }
   claim if succeeds { identical(result, (old self).quote(request)) }
 
   // A funder is never left with too few papers and no repayment.
@@ -746,6 +751,7 @@ pub fn Deposit.withdraw(edit self, request: Request) -> Bill fails Refusal {
 
   spec before = @collection.withdrawn
   @collection.mark_withdrawn(bill.releases, request.date, @bills.size)
+  proof a_new_bill_is_the_latest(@bills, bill, before, @collection.withdrawn)
   prove every _, cost in @costs {
     shares_in(cost.shares, @collection.withdrawn)
       == shares_in(cost.shares, before) + shares_in(cost.shares, bill.releases)
@@ -776,8 +782,44 @@ pub fn Deposit.withdraw(edit self, request: Request) -> Bill fails Refusal {
   bill
 }
 
+spec fn Deposit.can_cancel(self, cancellation: Cancellation) -> Bool {
+  cancellation.parts.size > 0
+    and every part_id in cancellation.parts { @collection.can_call_off(part_id, cancellation.date) }
+}
+
+// Whether a note calls off the requested folders in its parts that are released after its day, and
+// shows the rest of them as released.
+spec fn Deposit.has_right_folders(self, note: CreditNote) -> Bool {
+  every id: Text {
+    if @collection.withdrawn.get(id) is some(gone)
+        and @collection.is_in_any(note.cancellation.parts, id) {
+      if gone.released > note.cancellation.date {
+        note.called_off.get(id) == gone.requested and not note.released.has(id)
+      } else {
+        note.released.get(id) == gone.released and not note.called_off.has(id)
+      }
+    } else {
+      not note.called_off.has(id) and not note.released.has(id)
+    }
+  }
+}
+
 // Returns the credit note that `cancel` would issue.
 pub fn Deposit.preview(self, cancellation: Cancellation) -> CreditNote fails Refusal {
+  claim succeeds == @can_cancel(cancellation)
+  claim if fails Refusal(refusal) { @collection.bears_out(refusal) }
+  claim if succeeds {
+    result.cancellation == cancellation and @has_right_folders(result)
+  }
+
+  claim if succeeds {
+    result.total.units
+      == result.credits.values().sum(lines => lines.sum(charge => charge.amount.units))
+        + result.grants.values().sum(check => check.amount.units)
+  }
+
+  claim if succeeds { result.balance.units == @balance.units - result.total.units }
+
   var called_off = Map<Text, Date>(), released = Map<Text, Date>()
   for id, gone in @collection.requested_in(cancellation.parts, cancellation.date) {
     if cancellation.date < gone.released {
@@ -809,6 +851,16 @@ fn Deposit.check_repayments(self, called_off: Map<Text, Date>) -> Map<Text, Repa
 // Calls off the folders that haven't been released by the day of the cancellation, and issues the
 // credit note. They're on deposit again from now on.
 pub fn Deposit.cancel(edit self, cancellation: Cancellation) -> CreditNote fails Refusal {
+  claim succeeds == (old self).can_cancel(cancellation)
+  claim if succeeds { identical(@notes, old @notes + [result]) }
+  claim if succeeds { @issued == old @issued + [Issued.note((old @notes).size)] }
+  claim if succeeds { identical(result, (old self).preview(cancellation)) }
+
+  // The folders that are called off are on deposit again, and the others' release dates stand.
+  claim if succeeds {
+    is_left_by(@collection.withdrawn, old @collection.withdrawn, result.called_off)
+  }
+
   note = @preview(cancellation)
   @collection.put_back(note.called_off)
   @requests.rewind(@collection.withdrawn)

@@ -8,18 +8,51 @@ type Requested { folder: Text, date: Date }
 
 // A folder that's called off stays listed until no later one stands.
 pub type Requests { oldest_first: List<Requested> = [] }
+  claim every later in 0..@oldest_first.size {
+    every at in 0..later { @oldest_first[at].date <= @oldest_first[later].date }
+  }
 
 pub fn Requests.new() -> Requests { Requests {} }
+
+pub spec fn Requests.list_all(self, withdrawn: Map<Text, Departure>) -> Bool {
+  every id, gone in withdrawn {
+    any item in @oldest_first { item.folder == id and item.date == gone.requested }
+  }
+}
+
+// Whether `last` gives the latest day on which a withdrawn folder was requested.
+pub spec fn Requests.end_with_last_of(self, withdrawn: Map<Text, Departure>) -> Bool {
+  item = @oldest_first.last() else return every id: Text { not withdrawn.has(id) }
+  withdrawn.get(item.folder) is some(latest)
+    and latest.requested == item.date
+    and every _, gone in withdrawn { gone.requested <= item.date }
+}
 
 pub fn Requests.last(self) -> Date? { @oldest_first.last()?.date }
 
 pub fn Requests.add(edit self, releases: Map<Text, Release>, date: Date) {
-  for folder, _ in releases { @oldest_first.push(Requested { folder, date }) }
+  proved require if @last() is some(last) { last <= date }
+
+  spec size = (old @oldest_first).size
+
+  claim @oldest_first.size == size + releases.size and @oldest_first[..size] == old @oldest_first
+  claim every item in @oldest_first[size..] { item.date == date and releases.has(item.folder) }
+  claim every id, _ in releases {
+    any item in @oldest_first { item.folder == id and item.date == date }
+  }
+
+  @oldest_first.append(releases.map((folder, _) => Requested { folder, date }))
 }
 
 // Goes back to the last request that still stands.
 pub fn Requests.rewind(edit self, withdrawn: Map<Text, Departure>) {
+  proved require @list_all(withdrawn)
+
+  claim @list_all(withdrawn) and @end_with_last_of(withdrawn)
+
   while @oldest_first.last() is some(last) and withdrawn.get(last.folder)?.requested != last.date {
+    invariant @list_all(withdrawn)
+
     _ = @oldest_first.pop()
   }
 }
