@@ -59,7 +59,13 @@ pub fn Bill.repays(self, grant_id: Str) -> Bool {
   @grants.get(grant_id) is some(check) and check.outcome is :repaid
 }
 
-// The cents that this bill charges for a piece of work.
-pub spec fn Bill.charged_for(self, work_id: Text) -> Int {
-  if @charges.get(work_id) is some(lines) { lines.sum(charge => charge.amount.units) } else { 0 }
+pub spec fn lines_for(by_work: Map<Text, List<Charge>>, work_id: Text) -> [Charge] {
+  by_work.get(work_id) else []
 }
+
+// The lines that are for one folder.
+pub spec fn lines_to(lines: [Charge], folder: Text) -> [Charge] {
+  lines.filter(charge => charge.folder == folder)
+}
+
+pub spec fn cents(lines: [Charge]) -> Int { lines.sum(charge => charge.amount.units) }

@@ -3,7 +3,7 @@
 import time { Date }
 import ./agreement { Agreement }
 import ./amounts { Money, divide }
-import ./bill { Basis, Charge, Release }
+import ./bill { Basis, Charge, Release, cents, lines_to }
 import ./collection { Folder, Id }
 
 pub type WorkKind = cataloging | conservation
@@ -52,6 +52,11 @@ internal fn Cost.apportion(work: Work, folders: [Folder]) -> Cost {
 // The cents of this cost that fall on the folders in a map.
 pub spec fn shares_in<V>(shares: [Share], folders: Map<Text, V>) -> Int {
   shares.sum(share => if folders.has(share.folder) { share.amount.units } else { 0 })
+}
+
+// The cents of this cost that fall on one folder.
+pub spec fn share_of(shares: [Share], folder: Text) -> Int {
+  shares.sum(share => if share.folder == folder { share.amount.units } else { 0 })
 }
 
 // The number of anniversaries of `from` that have come by `to`.
@@ -113,6 +118,7 @@ internal fn Cost.charges(
   claim @is_billed_by(result, releases, opened, agreement)
   claim result.sum(charge => charge.share.units) == shares_in(@shares, releases)
   claim result.sum(charge => charge.amount.units) <= shares_in(@shares, releases)
+  claim every id: Text { cents(lines_to(result, id)) <= share_of(@shares, id) }
   claim every charge in result {
     releases.has(charge.folder) and charge.amount <= charge.share
   }
@@ -133,6 +139,7 @@ internal fn Cost.charges(
   var charges = List<Charge>()
   for at, share in @shares {
     invariant charges.sum(charge => charge.amount.units) <= shares_in(@shares[..at], releases)
+    invariant every id: Text { cents(lines_to(charges, id)) <= share_of(@shares[..at], id) }
     invariant charges.size == @shares[..at].filter(done => releases.has(done.folder)).size
 
     invariant every charge in charges {

@@ -5,19 +5,21 @@
 import time { Date }
 import ./agreement { Agreement }
 import ./amounts { Money }
-import ./bill { Bill, Charge, GrantCheck, Release, Request }
+import ./bill { Bill, Charge, GrantCheck, Release, Request, cents, lines_for, lines_to }
 import ./collection { Collection, Container, Folder, earlier, is_left_by }
-import ./costs { Cost, Share, Work, is_proportional, shares_in }
+import ./costs { Cost, Share, Work, is_proportional, share_of, shares_in }
 import ./credit { Cancellation, CreditNote, RepaymentCheck }
 import ./cutoffs { Cutoffs }
 import ./grants { Grant, Pledge, earliest_releases, only_a_breach_leaves_a_grant_short }
 import ./ledger {
-  a_new_bill_is_the_latest, is_from_latest_bill, net_releases, was_requested_before,
+  a_bill_keeps_the_balance, a_new_bill_is_the_latest, a_note_keeps_the_balance, are_refunds,
+  folders_add_up, is_balanced, is_from_latest_bill, net_charged_for, net_charged_to, net_releases,
+  standing_lines, was_requested_before,
 }
 import ./lemmas { sums_match }
 import ./refunds { refunds }
 import ./refusal { Refusal }
-import ./requests { Requests }
+import ./requests { Requests, a_new_request_is_the_last }
 
 // A position among a deposit's bills, or among its credit notes.
 pub type Issued = bill(Size) | note(Size)
@@ -59,10 +61,11 @@ pub type Deposit {
   claim @requests.end_with_last_of(@collection.withdrawn)
   claim @balance.units
     == @bills.sum(bill => bill.total.units) - @notes.sum(note => note.total.units)
-  // All the bills together charge no more for a piece of work than the withdrawn folders' shares.
-  claim every id: Text {
-    charged_for(@bills, id) <= recoverable(@costs, id, @collection.withdrawn)
-  }
+  // Nothing is credited for work that wasn't billed, or credited twice, and a folder that's called
+  // off has had all of it back.
+  claim is_balanced(@bills, @notes, @collection.withdrawn)
+  // No bill charges a folder more than its share.
+  claim every bill in @bills { is_within_shares(bill.charges, @costs) }
   // A grant is repaid in full by one bill, or not at all.
   claim every id: Text { @bills.count(bill => bill.repays(id)) <= 1 }
   claim every bill in @bills {
@@ -154,8 +157,11 @@ pub type Deposit {
     if fails Refusal(refusal) { @collection.bears_out(refusal) }
   }
 
-spec fn charged_for(bills: [Bill], work_id: Text) -> Int {
-  bills.sum(bill => bill.charged_for(work_id))
+spec fn is_within_shares(charges: Map<Text, List<Charge>>, costs: Map<Text, Cost>) -> Bool {
+  every work_id, lines in charges {
+    costs.get(work_id) is some(cost)
+      and every id: Text { cents(lines_to(lines, id)) <= share_of(cost.shares, id) }
+  }
 }
 
 spec fn recoverable<V>(costs: Map<Text, Cost>, work_id: Text, folders: Map<Text, V>) -> Int {
@@ -193,22 +199,26 @@ spec fn is_whole_or_nothing(pledges: Map<Text, Pledge>, grant_id: Text, check: G
     and check.amount == if check.outcome is :repaid { pledge.grant.amount } else { 0 }
 }
 
+// Bills less credits charge no more for a piece of work than the withdrawn folders' shares, and so
+// no more than it cost.
 pub proof fn no_cost_is_recovered_twice(deposit: Deposit, work_id: Text) {
-  require deposit.costs.has(work_id)
+  spec withdrawn = deposit.collection.withdrawn
+  spec net = net_charged_for(deposit.bills, deposit.notes, work_id)
 
-  claim charged_for(deposit.bills, work_id) <= deposit.costs[work_id].work.cost.units
-}
+  claim net <= recoverable(deposit.costs, work_id, withdrawn)
+  claim if deposit.costs.get(work_id) is some(cost) { net <= cost.work.cost.units }
 
-proof fn shares_add_up<A, B>(
-  shares: [Share],
-  before: Map<Text, A>,
-  added: Map<Text, B>,
-  after: Map<Text, A>,
-) {
-  require every id: Text { after.has(id) == (before.has(id) or added.has(id)) }
-  require every id: Text { not (before.has(id) and added.has(id)) }
+  shares: [Share] = if deposit.costs.get(work_id) is some(cost) { cost.shares } else { [] }
+  owed = shares.filter(share => withdrawn.has(share.folder))
+  prove every id: Text {
+    net_charged_to(deposit.bills, deposit.notes, work_id, id) <= share_of(owed, id)
+  } by {
+    prove net_charged_to(deposit.bills, deposit.notes, work_id, id)
+      == cents(standing_lines(deposit.bills, withdrawn, work_id, id))
+    prove share_of(owed, id) == if withdrawn.has(id) { share_of(shares, id) } else { 0 }
+  }
 
-  claim shares_in(shares, after) == shares_in(shares, before) + shares_in(shares, added)
+  folders_add_up(deposit.bills, deposit.notes, work_id, owed)
 }
 
 pub fn Deposit.new(agreement: Agreement) -> Deposit {
@@ -550,7 +560,14 @@ pub fn Deposit.quote(self, request: Request) -> Bill fails Refusal {
 
   claim if succeeds {
     every id: Text {
-      result.charged_for(id) <= recoverable(@costs, id, result.releases)
+      cents(lines_for(result.charges, id)) <= recoverable(@costs, id, result.releases)
+    }
+  }
+
+  claim if succeeds { is_within_shares(result.charges, @costs) }
+  claim if succeeds {
+    every _, lines in result.charges {
+      every line in lines { result.releases.has(line.folder) }
     }
   }
 
@@ -653,6 +670,11 @@ fn Deposit.charges_for(
     lines.sum(charge => charge.amount.units) <= recoverable(@costs, id, releases)
   }
 
+  claim is_within_shares(result, @costs)
+  claim every _, lines in result {
+    every line in lines { releases.has(line.folder) }
+  }
+
   var charges = Map<Text, List<Charge>>()
   for id, cost in @costs {
     invariant every key, _ in charges {
@@ -752,13 +774,7 @@ pub fn Deposit.withdraw(edit self, request: Request) -> Bill fails Refusal {
   spec before = @collection.withdrawn
   @collection.mark_withdrawn(bill.releases, request.date, @bills.size)
   proof a_new_bill_is_the_latest(@bills, bill, before, @collection.withdrawn)
-  prove every _, cost in @costs {
-    shares_in(cost.shares, @collection.withdrawn)
-      == shares_in(cost.shares, before) + shares_in(cost.shares, bill.releases)
-  } by {
-    shares_add_up(cost.shares, before, bill.releases, @collection.withdrawn)
-  }
-
+  proof a_bill_keeps_the_balance(@bills, @notes, bill, before, @collection.withdrawn)
   prove every _, pledge in @pledges {
     if pledge.is_short(@collection.withdrawn) and not pledge.is_short(before) {
       pledge.grant.awarded <= request.date and pledge.is_breached_by(bill.releases, before)
@@ -776,6 +792,14 @@ pub fn Deposit.withdraw(edit self, request: Request) -> Bill fails Refusal {
   }
 
   @requests.add(bill.releases, request.date)
+  proof a_new_request_is_the_last(
+    old @requests,
+    @requests,
+    bill,
+    @bills.size,
+    before,
+    @collection.withdrawn,
+  )
   @balance += bill.total
   @issued.push(:bill(@bills.size))
   @bills.push(bill)
@@ -810,6 +834,10 @@ pub fn Deposit.preview(self, cancellation: Cancellation) -> CreditNote fails Ref
   claim if fails Refusal(refusal) { @collection.bears_out(refusal) }
   claim if succeeds {
     result.cancellation == cancellation and @has_right_folders(result)
+  }
+
+  claim if succeeds {
+    are_refunds(result.credits, result.called_off, @collection.withdrawn, @bills)
   }
 
   claim if succeeds {
@@ -862,7 +890,9 @@ pub fn Deposit.cancel(edit self, cancellation: Cancellation) -> CreditNote fails
   }
 
   note = @preview(cancellation)
+  spec before = @collection.withdrawn
   @collection.put_back(note.called_off)
+  proof a_note_keeps_the_balance(@bills, @notes, note, before, @collection.withdrawn)
   @requests.rewind(@collection.withdrawn)
   for id, check in note.grants {
     if check.is_credited { _ = @repaid.swap_remove(id) }
