@@ -6,15 +6,18 @@ import time { Date }
 import ./agreement { Agreement }
 import ./amounts { Money }
 import ./bill { Bill, Charge, GrantCheck, Release, Request, cents, lines_for, lines_to }
-import ./collection { Collection, Container, Folder, earlier, is_left_by }
+import ./collection { Collection, Container, Departure, Folder, earlier, is_left_by }
 import ./costs { Cost, Share, Work, is_proportional, share_of, shares_in }
 import ./credit { Cancellation, CreditNote, RepaymentCheck }
 import ./cutoffs { Cutoffs }
-import ./grants { Grant, Pledge, earliest_releases, only_a_breach_leaves_a_grant_short }
+import ./grants {
+  Grant, Pledge, a_bill_settles_a_grant, a_new_grant_is_settled, a_note_settles_a_grant,
+  spending_leaves_a_grant_settled, earliest_releases, only_a_breach_leaves_a_grant_short,
+}
 import ./ledger {
   a_bill_keeps_the_balance, a_new_bill_is_the_latest, a_note_keeps_the_balance, are_refunds,
-  folders_add_up, is_balanced, is_from_latest_bill, net_charged_for, net_charged_to, net_releases,
-  standing_lines, was_requested_before,
+  folders_add_up, is_balanced, is_from_latest_bill, net_charged_for, net_charged_to,
+  is_latest_to_repay, net_releases, net_repayments, standing_lines, was_requested_before,
 }
 import ./lemmas { sums_match }
 import ./refunds { refunds }
@@ -42,6 +45,8 @@ pub type Deposit {
   // The grants that stand repaid, each with the position of the bill that repaid it. This is kept
   // so that a request needn't search all the bills and notes.
   repaid: Map<Text, Size> = Map(),
+  // For each grant, how many bills had been issued when it was recorded.
+  bills_before: ProofOnly<SpecMap<Text, Int>> = proof_only(SpecMap<Text, Int>()),
   requests: Requests = Requests.new(),
   // These are kept so that adding a folder needn't search all the work and grants.
   cutoffs: Cutoffs,
@@ -66,12 +71,23 @@ pub type Deposit {
   claim is_balanced(@bills, @notes, @collection.withdrawn)
   // No bill charges a folder more than its share.
   claim every bill in @bills { is_within_shares(bill.charges, @costs) }
-  // A grant is repaid in full by one bill, or not at all.
-  claim every id: Text { @bills.count(bill => bill.repays(id)) <= 1 }
+  // A grant is repaid in full or not at all, and again only after it's been credited. It's credited
+  // in full or not at all, and only while it stands repaid.
+  claim every id: Text {
+    net_repayments(@bills, @notes, id) == if @repaid.has(id) { 1 } else { 0 }
+  }
+  claim every id, position in @repaid { is_latest_to_repay(@bills, id, position) }
   claim every bill in @bills {
     every id, check in bill.grants { is_whole_or_nothing(@pledges, id, check) }
   }
-  claim every id: Text { @repaid.has(id) == @bills.any(bill => bill.repays(id)) }
+  claim every note in @notes {
+    every id, check in note.grants { is_credited_whole_or_not(@pledges, id, check) }
+  }
+  // A grant stands repaid just when it has to. See no_grant_is_left_broken_and_unpaid.
+  claim every id, pledge in @pledges {
+    @bills_before.get(id) is some(first)
+      and pledge.is_settled(@collection.withdrawn, first, @repaid.get(id))
+  }
   // A grant counts each of its folders once, at its real size.
   claim every id, pledge in @pledges {
     pledge.grant.id == id and pledge.matches(@collection.folders)
@@ -131,6 +147,9 @@ pub type Deposit {
     every id, pledge in old @pledges {
       @pledges.get(id) is some(now) and now.grant == pledge.grant and now.folders == pledge.folders
     }
+  }
+  claim every method {
+    every id, _ in old @pledges { @bills_before.get(id) == (old @bills_before).get(id) }
   }
   claim every method { @agreement == old @agreement }
   // Nothing becomes a gift, is opened, is withdrawn or is recorded as a side effect of another
@@ -197,6 +216,30 @@ spec fn spent_from(costs: Map<Text, Cost>, grant_id: Text) -> Int {
 spec fn is_whole_or_nothing(pledges: Map<Text, Pledge>, grant_id: Text, check: GrantCheck) -> Bool {
   pledges.get(grant_id) is some(pledge)
     and check.amount == if check.outcome is :repaid { pledge.grant.amount } else { 0 }
+}
+
+spec fn is_credited_whole_or_not(
+  pledges: Map<Text, Pledge>,
+  grant_id: Text,
+  check: RepaymentCheck,
+) -> Bool {
+  pledges.get(grant_id) is some(pledge)
+    and check.amount == if check.is_credited { pledge.grant.amount } else { 0 }
+}
+
+spec fn Deposit.stands_repaid(self, grant_id: Text) -> Bool {
+  net_repayments(@bills, @notes, grant_id) > 0
+}
+
+// If too few of a grant's pages stay, and any of the others leaves on a bill that was issued after
+// the grant was recorded, then it has been repaid and not credited.
+pub proof fn no_grant_is_left_broken_and_unpaid(deposit: Deposit, grant_id: Text) {
+  require deposit.pledges.has(grant_id)
+
+  claim deposit.bills_before.get(grant_id) is some(first)
+    and if deposit.pledges[grant_id].is_broken_since(deposit.collection.withdrawn, first) {
+      deposit.stands_repaid(grant_id)
+    }
 }
 
 // Bills less credits charge no more for a piece of work than the withdrawn folders' shares, and so
@@ -404,6 +447,13 @@ pub fn Deposit.record_work(edit self, work: Work) fails Refusal {
   if work.paid_by is some(grant_id) {
     edit pledge = @pledges.get(grant_id) else fail Refusal.unknown_grant(grant_id)
     pledge.pay_for(work, @collection.tree)
+    proof spending_leaves_a_grant_settled(
+      (old @pledges)[grant_id],
+      pledge,
+      @collection.withdrawn,
+      @bills_before[grant_id],
+      @repaid.get(grant_id),
+    )
   }
 
   @total_recorded = total_recorded
@@ -435,16 +485,21 @@ pub fn Deposit.record_grant(edit self, grant: Grant) fails Refusal {
     }
   }
 
+  claim if succeeds { @bills_before.get(grant.id) == @bills.size }
+
   if @pledges.has(grant.id) { fail Refusal.duplicate_id(grant.id) }
   folders = @collection.held_on(grant.part, grant.awarded)
   @total_recorded = @total_recorded.checked_add(grant.amount) else fail Refusal.too_much_money
+  prove not @repaid.has(grant.id)
   @pledges[grant.id] = Pledge.new(grant, folders)
+  proof a_new_grant_is_settled(@pledges[grant.id], @collection.withdrawn, @bills.size)
+  @bills_before = proof_only(@bills_before.with_entry(grant.id, @bills.size))
   @cutoffs.raise(@collection.tree, grant.part, grant.awarded)
 }
 
-// Whether a grant had been awarded by the day of a request, and hasn't been repaid.
+// Whether a grant had been awarded by the day of a request, and doesn't stand repaid.
 spec fn Deposit.binds(self, pledge: Pledge, requested: Date) -> Bool {
-  pledge.grant.awarded <= requested and every bill in @bills { not bill.repays(pledge.grant.id) }
+  pledge.grant.awarded <= requested and not @stands_repaid(pledge.grant.id)
 }
 
 spec fn Deposit.must_repay(
@@ -456,7 +511,7 @@ spec fn Deposit.must_repay(
 ) -> Bool {
   pledge.grant.awarded <= requested
     and pledge.is_breached_by(releases, @collection.withdrawn)
-    and every bill in @bills { not bill.repays(id) }
+    and not @stands_repaid(id)
 }
 
 // A folder leaves as soon as the notice is over, unless the family chose to wait for a grant that
@@ -513,13 +568,7 @@ spec fn Deposit.is_reported_by(
   every id, pledge in @pledges {
     if checks.get(id) is some(check) {
       pledge.grant.awarded <= requested
-        and pledge.is_reported_by(
-          check,
-          releases,
-          @collection.withdrawn,
-          ready,
-          @bills.any(bill => bill.repays(id)),
-        )
+        and pledge.is_reported_by(check, releases, @collection.withdrawn, ready, @stands_repaid(id))
     } else {
       pledge.grant.awarded > requested
     }
@@ -725,13 +774,7 @@ fn Deposit.check_grants(
 
     invariant every key, check in checks {
       @pledges.get(key) is some(item)
-        and item.is_reported_by(
-          check,
-          releases,
-          @collection.withdrawn,
-          ready,
-          @bills.any(bill => bill.repays(key)),
-        )
+        and item.is_reported_by(check, releases, @collection.withdrawn, ready, @stands_repaid(key))
     }
 
     if pledge.grant.awarded > requested { continue }
@@ -743,7 +786,7 @@ fn Deposit.check_grants(
 
 // Whether a bill has repaid a grant, and that hasn't been credited.
 pub fn Deposit.is_repaid(self, grant_id: Str) -> Bool {
-  claim result == @bills.any(bill => bill.repays(grant_id))
+  claim result == @stands_repaid(grant_id)
 
   @repaid.has(grant_id)
 }
@@ -758,7 +801,7 @@ pub fn Deposit.withdraw(edit self, request: Request) -> Bill fails Refusal {
   // A funder is never left with too few papers and no repayment.
   claim every id, pledge in @pledges {
     if pledge.is_short(@collection.withdrawn) and not pledge.is_short(old @collection.withdrawn) {
-      @bills.any(bill => bill.repays(id))
+      @stands_repaid(id)
     }
   }
 
@@ -766,9 +809,7 @@ pub fn Deposit.withdraw(edit self, request: Request) -> Bill fails Refusal {
 
   // Without this, the proof that no grant is repaid twice needs a long search.
   prove every id: Text {
-    if bill.repays(id) {
-      @pledges.has(id) and every past in @bills { not past.repays(id) }
-    }
+    if bill.repays(id) { @pledges.has(id) and not @repaid.has(id) }
   }
 
   spec before = @collection.withdrawn
@@ -787,8 +828,20 @@ pub fn Deposit.withdraw(edit self, request: Request) -> Bill fails Refusal {
 
   // This steadies the proof that requests come in order.
   prove every _, gone in @collection.withdrawn { gone.requested <= bill.request.date }
-  for id, check in bill.grants {
-    if check.outcome is :repaid { @repaid[id] = @bills.size }
+  add_repayments(edit @repaid, bill, @bills.size)
+  prove every id, pledge in @pledges {
+    @bills_before.get(id) is some(first)
+      and pledge.is_settled(@collection.withdrawn, first, @repaid.get(id))
+  } by {
+    a_bill_settles_a_grant(
+      pledge,
+      @bills_before[id],
+      (old @repaid).get(id),
+      bill,
+      @bills.size,
+      before,
+      @collection.withdrawn,
+    )
   }
 
   @requests.add(bill.releases, request.date)
@@ -804,6 +857,26 @@ pub fn Deposit.withdraw(edit self, request: Request) -> Bill fails Refusal {
   @issued.push(:bill(@bills.size))
   @bills.push(bill)
   bill
+}
+
+fn add_repayments(edit repaid: Map<Text, Size>, bill: Bill, position: Size) {
+  claim every id: Text {
+    repaid.get(id) == if bill.repays(id) { position } else { (old repaid).get(id) }
+  }
+
+  for id, check in bill.grants {
+    if check.outcome is :repaid { repaid[id] = position }
+  }
+}
+
+fn drop_repayments(edit repaid: Map<Text, Size>, note: CreditNote) {
+  claim every id: Text {
+    repaid.get(id) == if note.credits_grant(id) { none } else { (old repaid).get(id) }
+  }
+
+  for id, check in note.grants {
+    if check.is_credited { _ = repaid.swap_remove(id) }
+  }
 }
 
 spec fn Deposit.can_cancel(self, cancellation: Cancellation) -> Bool {
@@ -828,6 +901,24 @@ spec fn Deposit.has_right_folders(self, note: CreditNote) -> Bool {
   }
 }
 
+// Whether `checks` is on each grant that stands repaid and covers a called-off folder, and no
+// other, and reports truly on the departures that are left.
+spec fn Deposit.is_rechecked_by(
+  self,
+  checks: Map<Text, RepaymentCheck>,
+  called_off: Map<Text, Date>,
+  left: Map<Text, Departure>,
+) -> Bool {
+  every id, pledge in @pledges {
+    if @repaid.get(id) is some(repaid_on)
+        and any item in pledge.folders { called_off.has(item.folder) } {
+      checks.get(id) is some(check) and pledge.is_rechecked_by(check, left, repaid_on)
+    } else {
+      not checks.has(id)
+    }
+  }
+}
+
 // Returns the credit note that `cancel` would issue.
 pub fn Deposit.preview(self, cancellation: Cancellation) -> CreditNote fails Refusal {
   claim succeeds == @can_cancel(cancellation)
@@ -848,6 +939,20 @@ pub fn Deposit.preview(self, cancellation: Cancellation) -> CreditNote fails Ref
 
   claim if succeeds { result.balance.units == @balance.units - result.total.units }
 
+  claim if succeeds {
+    every left: Map<Text, Departure> {
+      if is_left_by(left, @collection.withdrawn, result.called_off) {
+        @is_rechecked_by(result.grants, result.called_off, left)
+      }
+    }
+  }
+
+  claim if succeeds {
+    every id, check in result.grants {
+      @repaid.has(id) and is_credited_whole_or_not(@pledges, id, check)
+    }
+  }
+
   var called_off = Map<Text, Date>(), released = Map<Text, Date>()
   for id, gone in @collection.requested_in(cancellation.parts, cancellation.date) {
     if cancellation.date < gone.released {
@@ -866,10 +971,41 @@ pub fn Deposit.preview(self, cancellation: Cancellation) -> CreditNote fails Ref
 }
 
 fn Deposit.check_repayments(self, called_off: Map<Text, Date>) -> Map<Text, RepaymentCheck> {
+  claim every left: Map<Text, Departure> {
+    if is_left_by(left, @collection.withdrawn, called_off) {
+      @is_rechecked_by(result, called_off, left)
+    }
+  }
+
+  claim every id, check in result {
+    @repaid.has(id) and is_credited_whole_or_not(@pledges, id, check)
+  }
+
   var checks = Map<Text, RepaymentCheck>()
   for id, pledge in @pledges {
+    invariant every key, item in @pledges {
+      checks.has(key)
+        == (not _rest.has(key)
+          and @repaid.has(key)
+          and any each in item.folders { called_off.has(each.folder) })
+    }
+
+    invariant every key, check in checks {
+      @repaid.has(key) and is_credited_whole_or_not(@pledges, key, check)
+    }
+
+    invariant every left: Map<Text, Departure> {
+      if is_left_by(left, @collection.withdrawn, called_off) {
+        every key, check in checks {
+          @pledges.get(key) is some(item)
+            and @repaid.get(key) is some(repaid_on)
+            and item.is_rechecked_by(check, left, repaid_on)
+        }
+      }
+    }
+
     if @repaid.get(id) is some(repaid_on) and pledge.covers_any(called_off) {
-      checks[id] = pledge.check_repayment(repaid_on, called_off, @collection.withdrawn)
+      checks[id] = pledge.check_repayment(repaid_on, called_off, @collection)
     }
   }
 
@@ -894,8 +1030,19 @@ pub fn Deposit.cancel(edit self, cancellation: Cancellation) -> CreditNote fails
   @collection.put_back(note.called_off)
   proof a_note_keeps_the_balance(@bills, @notes, note, before, @collection.withdrawn)
   @requests.rewind(@collection.withdrawn)
-  for id, check in note.grants {
-    if check.is_credited { _ = @repaid.swap_remove(id) }
+  drop_repayments(edit @repaid, note)
+  prove every id, pledge in @pledges {
+    @bills_before.get(id) is some(first)
+      and pledge.is_settled(@collection.withdrawn, first, @repaid.get(id))
+  } by {
+    a_note_settles_a_grant(
+      pledge,
+      @bills_before[id],
+      (old @repaid).get(id),
+      note.called_off,
+      before,
+      @collection.withdrawn,
+    )
   }
 
   @balance = note.balance

@@ -3,10 +3,11 @@ part releases, repayments
 
 import time { Date }
 import ./amounts { Money, Pages, Percent, whole_percent }
-import ./bill { GrantCheck, Outcome, Release }
-import ./collection { Collection, Departure, Folder, Id }
+import ./bill { Bill, GrantCheck, Outcome, Release }
+import ./collection { Collection, Departure, Folder, Id, is_left_by }
 import ./costs { Work }
 import ./credit { RepaymentCheck }
+import ./ledger { is_extended_by }
 import ./refusal { Refusal }
 import ./tree { Tree }
 
