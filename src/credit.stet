@@ -2,7 +2,7 @@
 import json { Json }
 import time { Date }
 import ./amounts { Money }
-import ./bill { Charge }
+import ./bill { Charge, cents }
 
 pub data Cancellation {
   // Folders that are released on this day or earlier are past calling off.
@@ -33,4 +33,11 @@ pub CreditNote is Json
 
 pub fn CreditNote.credits_grant(self, grant_id: Str) -> Bool {
   @grants.get(grant_id) is some(check) and check.is_credited
+}
+
+// Whether the total is the sum of the lines.
+pub spec fn CreditNote.adds_up(self) -> Bool {
+  @total.units
+    == @credits.values().sum(lines => cents(lines))
+      + @grants.values().sum(check => check.amount.units)
 }

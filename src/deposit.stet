@@ -2,6 +2,8 @@
 //
 // Record things in the order in which the archive learns of them. Every method that can be refused
 // fails with a `Refusal`, and then changes nothing.
+part undoing
+
 import time { Date }
 import ./agreement { Agreement }
 import ./amounts { Money }
@@ -12,14 +14,16 @@ import ./credit { Cancellation, CreditNote, RepaymentCheck }
 import ./cutoffs { Cutoffs }
 import ./grants {
   Grant, Pledge, a_bill_settles_a_grant, a_new_grant_is_settled, a_note_settles_a_grant,
-  spending_leaves_a_grant_settled, earliest_releases, only_a_breach_leaves_a_grant_short,
+  spending_leaves_a_grant_settled, undoing_credits_a_grant, a_repaid_grant_has_lost_a_folder,
+  earliest_releases, only_a_breach_leaves_a_grant_short,
 }
 import ./ledger {
   a_bill_keeps_the_balance, a_new_bill_is_the_latest, a_note_keeps_the_balance, are_refunds,
-  folders_add_up, is_balanced, is_from_latest_bill, net_charged_for, net_charged_to,
-  is_latest_to_repay, net_releases, net_repayments, standing_lines, was_requested_before,
+  folders_add_up, is_balanced, is_extended_by, is_from_latest_bill, net_charged_for, net_charged_to,
+  is_latest_to_repay, net_releases, net_repayments, standing_lines, undoing_credits_the_work,
+  was_requested_before,
 }
-import ./lemmas { sums_match }
+import ./lemmas { sums_by_key, sums_match }
 import ./refunds { refunds }
 import ./refusal { Refusal }
 import ./requests { Requests, a_new_request_is_the_last }
@@ -791,12 +795,21 @@ pub fn Deposit.is_repaid(self, grant_id: Str) -> Bool {
   @repaid.has(grant_id)
 }
 
+// Whether this has `before`'s departures and repayments, and those of one more bill.
+spec fn Deposit.follows_bill(self, before: Deposit, bill: Bill) -> Bool {
+  is_extended_by(@collection.withdrawn, before.collection.withdrawn, bill, before.bills.size)
+    and every id: Text {
+      @repaid.get(id) == if bill.repays(id) { before.bills.size } else { before.repaid.get(id) }
+    }
+}
+
 // Issues the bill for a request. Its folders count as withdrawn from now on.
 pub fn Deposit.withdraw(edit self, request: Request) -> Bill fails Refusal {
   claim succeeds == (old self).is_valid(request)
   claim if succeeds { identical(@bills, old @bills + [result]) }
   claim if succeeds { @issued == old @issued + [Issued.bill((old @bills).size)] }
   claim if succeeds { identical(result, (old self).quote(request)) }
+  claim if succeeds { @follows_bill(old self, result) }
 
   // A funder is never left with too few papers and no repayment.
   claim every id, pledge in @pledges {
@@ -931,12 +944,7 @@ pub fn Deposit.preview(self, cancellation: Cancellation) -> CreditNote fails Ref
     are_refunds(result.credits, result.called_off, @collection.withdrawn, @bills)
   }
 
-  claim if succeeds {
-    result.total.units
-      == result.credits.values().sum(lines => lines.sum(charge => charge.amount.units))
-        + result.grants.values().sum(check => check.amount.units)
-  }
-
+  claim if succeeds { result.adds_up() }
   claim if succeeds { result.balance.units == @balance.units - result.total.units }
 
   claim if succeeds {
@@ -1012,6 +1020,15 @@ fn Deposit.check_repayments(self, called_off: Map<Text, Date>) -> Map<Text, Repa
   checks
 }
 
+// Whether this has `before`'s departures and repayments, apart from those that a note calls off or
+// credits.
+spec fn Deposit.follows_note(self, before: Deposit, note: CreditNote) -> Bool {
+  is_left_by(@collection.withdrawn, before.collection.withdrawn, note.called_off)
+    and every id: Text {
+      @repaid.get(id) == if note.credits_grant(id) { none } else { before.repaid.get(id) }
+    }
+}
+
 // Calls off the folders that haven't been released by the day of the cancellation, and issues the
 // credit note. They're on deposit again from now on.
 pub fn Deposit.cancel(edit self, cancellation: Cancellation) -> CreditNote fails Refusal {
@@ -1021,9 +1038,16 @@ pub fn Deposit.cancel(edit self, cancellation: Cancellation) -> CreditNote fails
   claim if succeeds { identical(result, (old self).preview(cancellation)) }
 
   // The folders that are called off are on deposit again, and the others' release dates stand.
+  claim if succeeds { @follows_note(old self, result) }
   claim if succeeds {
-    is_left_by(@collection.withdrawn, old @collection.withdrawn, result.called_off)
+    are_refunds(result.credits, result.called_off, old @collection.withdrawn, @bills)
   }
+
+  claim if succeeds {
+    (old self).is_rechecked_by(result.grants, result.called_off, @collection.withdrawn)
+  }
+
+  claim if succeeds { result.adds_up() }
 
   note = @preview(cancellation)
   spec before = @collection.withdrawn

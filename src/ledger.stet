@@ -4,6 +4,7 @@ import ./bill { Bill, Charge, cents, lines_for, lines_to }
 import ./collection { Departure, is_left_by }
 import ./costs { Share, share_of }
 import ./credit { CreditNote }
+import ./lemmas { sums_by_key }
 
 // How many more times a folder has been released than called off.
 pub spec fn net_releases(bills: [Bill], notes: [CreditNote], id: Text) -> Int {
@@ -249,4 +250,47 @@ proof fn without_a_folder(lines: [Charge], dropped: Text, id: Text) {
 
   claim cents(lines) == cents(others) + cents(lines_to(lines, dropped))
   claim cents(lines_to(others, id)) == if id == dropped { 0 } else { cents(lines_to(lines, id)) }
+}
+
+pub proof fn undoing_credits_the_work(
+  bills: [Bill],
+  bill: Bill,
+  note: CreditNote,
+  before: Map<Text, Departure>,
+  between: Map<Text, Departure>,
+) {
+  require is_extended_by(between, before, bill, bills.size)
+  require every id: Text { note.called_off.has(id) == bill.releases.has(id) }
+  require every _, lines in bill.charges {
+    every line in lines { bill.releases.has(line.folder) }
+  }
+
+  require are_refunds(note.credits, note.called_off, between, bills + [bill])
+
+  claim note.credits.values().sum(lines => cents(lines))
+    == bill.charges.values().sum(lines => cents(lines))
+
+  prove every work_id: Text {
+    cents(lines_for(note.credits, work_id)) == cents(lines_for(bill.charges, work_id))
+  } by {
+    credited = lines_for(note.credits, work_id)
+    billed = lines_for(bill.charges, work_id)
+    prove every id: Text { cents(lines_to(credited, id)) == cents(lines_to(billed, id)) } by {
+      prove bill.releases.has(id) or lines_to(billed, id).size == 0
+      permutation_sum(
+        lines_to(credited, id),
+        if note.called_off.has(id) {
+          standing_lines(bills + [bill], between, work_id, id)
+        } else {
+          []
+        },
+        charge => charge.amount.units,
+      )
+    }
+
+    one_folder_at_a_time(billed, credited, [])
+    one_folder_at_a_time(credited, billed, [])
+  }
+
+  sums_by_key(note.credits, bill.charges, lines => cents(lines), lines => cents(lines))
 }

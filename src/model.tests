@@ -491,10 +491,33 @@ fn World.record_grant(edit self, id: Str) {
   }
 }
 
+fn answer(deposit: Deposit, request: Request) -> Text {
+  bill = deposit.quote(request) catch refusal { return "{refusal}" }
+  json.encode(bill)
+}
+
+// Calls off the bill that has just been issued, in a copy of the deposit. This doesn't use the
+// model.
+fn World.try_undoing(edit self, before: Deposit, bill: Bill) {
+  var undone = copy @deposit
+  note = undone.cancel(Cancellation { date: date(-9999), parts: bill.releases.keys() })
+  expect note.total == bill.total and note.balance == before.balance
+  for parts in [bill.request.parts, ["h"], [@any_part()]] {
+    on = if @dice.below(2) == 0 { @any_day() } else { @today }
+    request = Request {
+      date: date(on),
+      parts,
+      grants: if @dice.below(2) == 0 { :wait } else { :repay },
+    }
+
+    expect answer(undone, request) == answer(before, request)
+  }
+}
+
 // A few requests are dated before today, and so perhaps before the last one.
-fn World.withdraw(edit self) {
+fn World.withdraw(edit self, repays_in_4: Int = 1) {
   parts = List.filled_by(1 + @dice.below(2), _ => @any_part())
-  waits = @dice.below(4) > 0
+  waits = @dice.below(4) >= repays_in_4
   on = if @dice.below(8) == 0 { @any_day() } else { @today }
   request = Request { date: date(on), parts, grants: if waits { :wait } else { :repay } }
   expected = @model.withdraw(request, on) catch refusal {
@@ -503,8 +526,10 @@ fn World.withdraw(edit self) {
     return
   }
 
+  before = copy @deposit
   bill = @deposit.withdraw(request)
   expect bill == expected
+  @try_undoing(before, bill)
   expect json.decode_strict<Bill>(json.encode(bill)) == bill
 
   // A Map's order isn't part of `==`, but it's the order of the printed bill.
@@ -521,6 +546,7 @@ fn World.withdraw(edit self) {
 }
 
 // Most cancellations name a paper that's been requested, and some are dated around its release.
+// Others name all the papers on the latest bill to repay a grant.
 fn World.cancel(edit self) {
   requested = @model.papers.filter(paper => paper.gone is not none)
   var parts = List.filled_by(1 + @dice.below(3) / 2, _ => @any_part())
@@ -529,6 +555,12 @@ fn World.cancel(edit self) {
     paper = requested[@dice.below(requested.size)]
     parts[0] = paper.id
     if @dice.below(3) == 0 { on = (paper.gone?.released else on) - @dice.below(2) }
+  }
+
+  if @dice.below(3) == 0
+      and @model.bills.last_where(bill => bill.grants.any((_, check) => check.amount > 0))
+        is some(bill) {
+    parts = bill.releases.keys()
   }
 
   cancellation = Cancellation { date: date(on), parts }
@@ -619,4 +651,29 @@ test "every bill agrees with the model, in many more histories" {
     "work: nothing_held_on",
     "years_open",
   ]
+}
+
+// Few of those histories repay a grant that an earlier bill had left short, and then call that off.
+test "every credit note agrees with the model, when grants come late and minds change often" {
+  set_time_limit(120s)
+  var histories = Map<Text, Int>()
+  for seed in 0..300 {
+    var world = World.new(seed)
+    for number in 0..12 { world.add_folder(number) }
+    world.today += 500
+    world.record_work("work", "h", 9999, none)
+    for number in 0..40 {
+      match world.dice.below(8) {
+        0 => world.record_grant("grant {number}")
+        1..=4 => world.withdraw(repays_in_4: 3)
+        else => world.cancel()
+      }
+    }
+
+    for kind in world.seen { histories.increment(kind) }
+  }
+
+  for kind in ["credited", "short and credited", "short and not credited"] {
+    expect histories[kind] >= 10
+  }
 }

@@ -242,3 +242,36 @@ pub proof fn a_note_settles_a_grant(
     prove pledge.is_broken_between(after, first, position)
   }
 }
+
+pub proof fn a_repaid_grant_has_lost_a_folder(
+  pledge: Pledge,
+  withdrawn: Map<Text, Departure>,
+  first: Int,
+  repaid_on: Size,
+) {
+  require pledge.is_settled(withdrawn, first, repaid_on)
+
+  claim any item in pledge.folders {
+    withdrawn.get(item.folder) is some(gone) and gone.bill >= repaid_on
+  }
+}
+
+// Once the bill at `position` is called off, only an earlier bill's repayment stands.
+pub proof fn undoing_credits_a_grant(
+  pledge: Pledge,
+  first: Int,
+  repaid_on: Size?,
+  position: Int,
+  before: Map<Text, Departure>,
+  after: Map<Text, Departure>,
+) {
+  require pledge.is_settled(before, first, repaid_on)
+  require every id: Text { after.get(id) == before.get(id) }
+  require every _, gone in before { gone.bill < position }
+
+  claim not pledge.is_broken_since(after, position)
+  claim if repaid_on is some(earlier) { pledge.is_broken_since(after, earlier) }
+
+  prove pledge.promised(after) == pledge.promised(before)
+  prove pledge.on_shelf(after) == pledge.on_shelf(before)
+}
