@@ -175,14 +175,6 @@ pub proof fn a_note_keeps_the_balance(
       net_charged_to(bills, notes + [note], work_id, id)
         == cents(standing_lines(bills, after, work_id, id))
     }
-  } by {
-    prove net_charged_to(bills, notes, work_id, id)
-      == cents(standing_lines(bills, before, work_id, id))
-    permutation_sum(
-      lines_to(lines_for(note.credits, work_id), id),
-      if note.called_off.has(id) { standing_lines(bills, before, work_id, id) } else { [] },
-      charge => charge.amount.units,
-    )
   }
 }
 
@@ -201,7 +193,6 @@ pub proof fn folders_add_up(bills: [Bill], notes: [CreditNote], work_id: Text, s
   } by {
     lines_add_up(bills, bill => lines_for(bill.charges, work_id), id)
     lines_add_up(notes, note => lines_for(note.credits, work_id), id)
-    prove net_charged_to(bills, notes, work_id, id) <= share_of(shares, id)
   }
 
   lines_add_up(bills, bill => lines_for(bill.charges, work_id), work_id)

@@ -24,22 +24,6 @@ pub proof fn sums_by_key<A: Copy, B: Copy>(
 
   claim a.values().sum(f) == b.values().sum(g)
 
-  prove every row in a.entry_list() {
-    f(row.value)
-      == b.entry_list().sum(column => if column.key == row.key { g(column.value) } else { 0 })
-  } by {
-    only_one_entry(b, row.key, g)
-    prove value_at(a, row.key, f) == f(row.value)
-  }
-
-  prove every column in b.entry_list() {
-    g(column.value)
-      == a.entry_list().sum(row => if column.key == row.key { g(column.value) } else { 0 })
-  } by {
-    only_one_entry(a, column.key, _ => g(column.value))
-    prove value_at(a, column.key, f) == g(column.value)
-  }
-
   sum_by_rows_or_columns(
     a.entry_list(),
     b.entry_list(),
@@ -47,9 +31,4 @@ pub proof fn sums_by_key<A: Copy, B: Copy>(
     row => f(row.value),
     column => g(column.value),
   )
-}
-
-proof fn only_one_entry<V: Copy>(map: Map<Text, V>, key: Text, f: fn(V) -> Int) {
-  claim map.entry_list().sum(entry => if entry.key == key { f(entry.value) } else { 0 })
-    == value_at(map, key, f)
 }

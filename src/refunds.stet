@@ -16,7 +16,6 @@ pub fn refunds(
 
   gathered = gather(called_off, withdrawn, bills)
   work_ids = gathered.keys().sorted_by(id => costs.position(id) else panic("only work is charged"))
-  prove every id: Text { work_ids.has(id) == gathered.has(id) }
   var ordered = Map<Text, List<Charge>>()
   for at, work_id in work_ids {
     invariant every id: Text { ordered.has(id) == work_ids[..at].has(id) }
@@ -36,12 +35,6 @@ pub fn refunds(
         lines_to(lines_for(gathered, work_id), id),
       )
     }
-  } by {
-    permutation_filter(
-      lines_for(ordered, work_id),
-      lines_for(gathered, work_id),
-      charge => charge.folder == id,
-    )
   }
 
   ordered

@@ -159,23 +159,17 @@ pub proof fn a_bill_settles_a_grant(
 
   claim pledge.is_settled(after, first, if repays { position } else { repaid_on })
 
-  if bill.request.date < pledge.grant.awarded {
-    prove every _, gone in before { not pledge.grant.loses(gone) }
-    prove every _, gone in after { not pledge.grant.loses(gone) }
-    prove repaid_on is none
-  } else {
+  // Requests come in order, so if this one is from before the award, the grant has lost nothing.
+  if bill.request.date >= pledge.grant.awarded {
     prove pledge.promised(after) == pledge.promised(before)
     prove pledge.on_shelf(after) == pledge.staying(bill.releases, before)
     if repaid_on is some(earlier) {
-      prove earlier < position
       prove pledge.on_shelf(after) <= pledge.on_shelf(before)
       prove pledge.lost_before(after, earlier) == pledge.lost_before(before, earlier)
-      prove pledge.is_broken_since(after, earlier)
       prove not pledge.is_broken_between(after, first, earlier)
     } else if repays {
       shelf_is_what_was_not_lost(pledge, before, position)
       prove pledge.lost_before(after, position) == pledge.lost_before(before, position)
-      prove pledge.is_broken_since(after, position)
       prove not pledge.is_broken_between(after, first, position)
     } else {
       if every item in pledge.folders {
@@ -183,8 +177,6 @@ pub proof fn a_bill_settles_a_grant(
       } {
         prove pledge.on_shelf(after) == pledge.on_shelf(before)
       }
-
-      prove not pledge.is_broken_since(after, first)
     }
   }
 }
@@ -209,7 +201,8 @@ proof fn calling_off_breaks_no_grant(
 
   prove pledge.promised(after) >= pledge.promised(before)
   prove pledge.promised(after) * spare >= pledge.promised(before) * spare
-  prove pledge.lost_before(after, end) <= pledge.lost_before(before, end)
+
+  // No bill's position is this large.
   shelf_is_what_was_not_lost(pledge, before, 1 << 64)
   shelf_is_what_was_not_lost(pledge, after, 1 << 64)
   prove pledge.lost_before(after, 1 << 64) <= pledge.lost_before(before, 1 << 64)
@@ -232,10 +225,7 @@ pub proof fn a_note_settles_a_grant(
   claim if repaid_on is not none and not is_covered { stands }
 
   calling_off_breaks_no_grant(pledge, first, repaid_on else 0, called_off, before, after)
-  if not is_covered {
-    prove pledge.promised(after) == pledge.promised(before)
-    prove pledge.on_shelf(after) == pledge.on_shelf(before)
-  }
+  if not is_covered { prove pledge.on_shelf(after) == pledge.on_shelf(before) }
 
   if repaid_on is some(position) and not stands and pledge.is_broken_since(after, first) {
     shelf_is_what_was_not_lost(pledge, after, position)
@@ -272,6 +262,5 @@ pub proof fn undoing_credits_a_grant(
   claim not pledge.is_broken_since(after, position)
   claim if repaid_on is some(earlier) { pledge.is_broken_since(after, earlier) }
 
-  prove pledge.promised(after) == pledge.promised(before)
   prove pledge.on_shelf(after) == pledge.on_shelf(before)
 }

@@ -82,8 +82,6 @@ pub fn Requests.rewind(edit self, withdrawn: Map<Text, Departure>) {
   claim @list_all(withdrawn) and @end_with_last_of(withdrawn)
 
   while @oldest_first.last() is some(last) and withdrawn.get(last.folder)?.requested != last.date {
-    invariant @list_all(withdrawn)
-
     _ = @oldest_first.pop()
   }
 }
