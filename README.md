@@ -3,7 +3,8 @@
 A library that prices a family's withdrawal of the papers it deposited with an archive, and a small
 command that drives it. It divides past cataloging and conservation among the collection's folders,
 reduces each share for years of public access, and checks what remains against each grant. The
-answer is an itemized bill, with the earliest release date for each folder.
+answer is an itemized bill, with the earliest release date for each folder. A family that changes
+its mind can call a withdrawal off, and gets a credit note.
 
 ## The command
 
@@ -18,8 +19,41 @@ A request names any series, boxes or folders, or the whole collection. `quote` p
 the quote above comes to 3,033.33. With `--wait`, the folders that the grant can't spare stay until
 it ends, and the bill is 447.99.
 
-The exit code is 1 for a request that's refused, 2 for a bad command line or a journal that can't be
-read or saved, and 3 if the output was lost.
+`cancel` calls off every requested folder in its parts whose release date is after `--date`, whichever
+bill it's on. It adds a credit note to the journal and prints it, or with `--preview` only prints it.
+After the withdrawal above:
+
+    $ out/papers cancel journal.jsonl letters --date 2028-06-01
+    Hale family papers: cancellation of 2028-06-01
+
+    Staying  Title                  Requested
+    tom      Tom to Edith, 1915-17  2027-01-08
+
+    Already released  Title                  Released
+    edith             Edith to Tom, 1915-18  2027-04-08
+
+    Work                                            Cost     Share  Reduced for         Credit
+    survey: cataloging of hale, 2015-06-01      1,400.00
+      tom                                                   160.00  14 years of access   48.00
+    listing: cataloging of letters, 2016-03-01  1,000.00
+      tom                                                   266.66  14 years of access   79.99
+    repairs: conservation of box-1, 2022-02-01  2,500.00
+      tom                                                 1,000.00  grant funding         0.00
+
+    Total credit: 127.99
+    Billed to date, less credits: 320.00
+
+Each folder is credited what its bill charged it, and is on deposit again. A repaid grant on it is
+credited too, if enough pages now stay, or if none of the grant's folders still leaves early on the
+bill that repaid it or a later one. `bills` prints bills and notes in the order issued. With `--json`,
+a note has a `cancellation` member where a bill has `request`, and its sums are `total` and `balance`.
+
+**The program knows release dates, but not whether papers were really collected.** Papers count as
+released from their release date, even if they're still on the shelf. A cancellation's date is checked
+against nothing else, so an early one calls off papers that may already have gone.
+
+The exit code is 1 for a request or a cancellation that's refused, 2 for a bad command line or a
+journal that can't be read or saved, and 3 if the output was lost.
 
 ## The journal
 
@@ -37,11 +71,13 @@ those that start with `#` are skipped. Amounts and percentages have up to two de
 | `work` | `id`, `part`, `kind`, `date`, `cost`, `paid_by?` | `kind` is `cataloging` or `conservation`. `paid_by` is the id of a grant on that part, or on one that it's in. |
 | `grant` | `id`, `part`, `amount`, `awarded`, `ends`, `keep_percent` | That much of the part's pages has to stay until `ends`. |
 | `withdrawal` | the bill | `withdraw` writes this. |
+| `cancellation` | the credit note | `cancel` writes this. |
 
 Add new lines at the end. An edit that would change an issued bill's release dates, gifts, charges or
-grant checks is refused when the journal is next read. Other edits aren't, and `bills` prints titles,
-each piece of work's details and each grant's terms as the journal has them now. The journal is the
-only record: deleting a withdrawal's line undoes it.
+grant checks is refused when the journal is next read, and so is one that would change a credit note's
+folders, credits, grant checks or sums. Other edits aren't, and `bills` prints titles, each piece of
+work's details and each grant's terms as the journal has them now. The journal is the only record:
+deleting a withdrawal's or a cancellation's line undoes it, unless that changes a later bill or note.
 
 A folder, deposit or gift, is refused if a line above has work or a grant on a part that it would be
 in, and it was received on or before the date of that work or award:
@@ -52,7 +88,7 @@ The cure is to move its line up, above all such work and grants, along with any 
 that it's in. Take care if that puts it above a `gift` or an `opening` of a part that it's in, since
 the folder is then given or opened too.
 
-Where the move would change an issued bill, record the folder as received on the day it was found,
+Where the move would change a bill or a note, record the folder as received on the day it was found,
 and it falls under no earlier work or grant. Work or a grant that's dated that day or later still
 has to come after it, so move that line down.
 
@@ -60,9 +96,10 @@ has to come after it, so move that line down.
 
 Add it to a Stet project with `stet add DIR local/papers`, where DIR is this folder.
 [papers.stet](papers.stet) lists what it offers, which includes reading a journal and laying out a
-bill. src/deposit.stet has a `Deposit`'s methods, and src/bill.stet describes the answer. A call
-that's refused fails with a `Refusal` from src/refusal.stet, which has a case for each reason, such
-as `:already_requested(part)`. The library touches no files. This program prints `160.00`.
+bill or a note. src/deposit.stet has a `Deposit`'s methods. src/bill.stet describes the answer from
+`quote` and `withdraw`, and src/credit.stet the one from `preview` and `cancel`. A call that's refused
+fails with a `Refusal` from src/refusal.stet, which has a case for each reason, such as
+`:already_requested(part)`. The library touches no files. This program prints `160.00`.
 
 ```stet
 import time { Date }
@@ -94,20 +131,21 @@ fn main() {
 These hold for a `Deposit`, after any series of calls. A part is *in* its parent, and in whatever
 that parent is in. For work or a grant, a part *held* a folder on a day if the folder had been
 received by then and not requested before, going by the requests that had been recorded when the work
-or the grant was.
+or the grant was. A request *stands* for a folder until that's called off, and only then is the folder
+"requested" or "withdrawn". A grant *stands repaid* from a bill that repays it to a note that credits it.
 
 **Gifts and requests**
 - Giving a series or a box marks every folder in it that hasn't been withdrawn, and no other. A
-  folder is otherwise a gift only if it arrived as one. The mark is never removed, and no bill
-  releases a folder that has it. No folder is released twice.
+  folder is otherwise a gift only if it arrived as one. The mark is never removed, and no request
+  stands for a folder that has it. No folder is released twice, unless it was called off in between.
 - A request takes every deposited folder in its parts and no other, and lists the gifts there.
 - A request is refused only if it names nothing, names a part with nothing that can go, is dated
-  before the last request or before one of its folders arrived, or has a notice that runs past the
-  year 9999. It's always refused then.
+  before a request that stands or before one of its folders arrived, or has a notice that runs past
+  the year 9999. It's always refused then.
 - A refusal says that a part was given to the archive only if it has folders and all are gifts. It
-  says that a part's papers have already been requested only if a bill releases one of its folders
-  and none is left on deposit, and that the archive holds no papers in a part only if it has no
-  folders.
+  says that a part's papers have already been requested only if a request stands for one of its
+  folders and none is left on deposit, and that the archive holds no papers in a part only if it has
+  no folders.
 - A refusal says that the archive held no papers in a part on a day only if none had been received by
   then. It says that they had already been requested by a day only if some had been received by then,
   and all of those were requested before it.
@@ -121,58 +159,80 @@ or the grant was.
   its part holds, and the earliest one counts.
 - The reduction for access never raises a share or takes it below zero, and more years never cost
   more.
-- All the bills together never charge more for a piece of work than the shares of the folders that
-  have been withdrawn, and so never more than it cost.
+- Bills less credits never charge more for a piece of work than the shares of the folders that have
+  been withdrawn, and so never more than it cost.
 
 **Grants**
 - A grant covers the folders that its part held on the day of its award. It pays only for work on its
   own part or within it, and that work never cost more than the grant. A bill gives the right pages
   and outcome for every grant that had been awarded.
-- A grant is repaid in full by one bill, or by none. A bill repays it exactly when the grant had been
-  awarded and not yet repaid, and the request takes some of its papers before it ends and leaves too
-  few. No withdrawal takes a recorded grant from enough pages to too few, unless it's repaid. A grant
+- A bill repays a grant in full or not at all. It does so exactly when the grant had been awarded and
+  doesn't stand repaid, and the request takes some of its papers before it ends and leaves too few.
+  No withdrawal takes a recorded grant from enough pages to too few, unless it stands repaid. A grant
   that's recorded after the withdrawal can be left short and unpaid.
 - A family that waits never repays a grant.
 - A folder leaves on the day that the notice is over, unless the family waits. Then it may leave on
   the day that the grant named on the bill ends, but only if leaving any sooner would break that
   grant, given the other folders' dates.
 
+**Cancellations**
+- A cancellation calls off every requested folder in its parts whose release date is after its own,
+  and no other, and lists the other requested ones as released. Every other release date stands.
+- It's refused exactly when it names nothing, or names a part with nothing to call off. A refusal says
+  that a part's papers had been released only if it has requested folders and all had been, and that
+  none are waiting only if it has no requested folders.
+- A note has exactly the lines that its folders had on their latest bills. For each folder and piece
+  of work, bills less credits come to what its standing bill charged, or to nothing if there's none.
+  So nothing is credited that wasn't billed, or credited twice.
+- A note checks each grant that stands repaid and covers a called-off folder, and no other, and gives
+  the right pages. It credits the grant in full exactly when enough pages stay, or none of its folders
+  still leaves early on the bill that repaid it or a later one. Bills less credits repay a grant once
+  or not at all.
+- If a grant has too few pages, and any of its folders leaves early on a bill that was issued after
+  the grant was recorded, then it stands repaid.
+- Calling off just the folders of the latest bill, with nothing recorded in between, credits its total.
+  It leaves the folders, work, grants, repayments and the last request's date as they were before that
+  bill. That each quote then comes out the same is only tested.
+
 **The record**
-- No folder escapes a share of work, or a grant's cover, by being recorded after it. A folder that's
-  refused as late did miss the work or the grant that's named, and a grant is named only if it missed
-  no work.
+- No folder escapes a share of work, or a grant's cover, by being recorded after it. One that's
+  called off gains no share or cover that it missed while it was requested. A folder that's refused
+  as late did miss the work or the grant that's named, and a grant is named only if it missed no work.
 - Work and grants are accepted exactly when the id is new, the part held papers on that day, the
   amounts can be counted, and any grant that's to pay has enough left and is on the work's part or on
   one that it's in.
-- A bill's total is the sum of its lines. `withdraw` issues the bill that `quote` gives, bills are
-  never changed or dropped, and a call that's refused changes nothing.
+- A bill's or a note's total is the sum of its lines, and a note's balance is all the bills so far
+  less all the notes. `withdraw` issues the bill that `quote` gives, and `cancel` the note that
+  `preview` gives. Neither is ever changed or dropped, and a call that's refused changes nothing.
 
-The proofs stop at the `Bill` or the `Refusal` that the library gives, apart from one that adding a
-bill keeps the journal's text. They cover the calls that return, and don't show that a call ends or
-can't panic.
+The proofs stop at the `Bill`, the `CreditNote` or the `Refusal` that the library gives, apart from
+those that adding a bill or a note keeps the journal's text. They cover the calls that return, and
+don't show that a call ends or can't panic.
 
 ## What's only tested
 
 - Everything that depends on order: which folder gets an odd cent, that a whole box or series is
   within a cent of its proportion, which folders leave first when a grant can spare only some, and
-  the order of a bill's lines. Also which part a refusal names, and the reasons for refusal beyond
-  what's said above. A slow model checks whole bills, and why calls are refused, on random agreements
-  and histories.
+  the order of a bill's or a note's lines. Also which part a refusal names, and the reasons for
+  refusal beyond what's said above. A slow model checks whole bills and notes, and why calls are
+  refused, on random agreements and histories.
 - That a late folder is refused for the first recorded of the work or grants that it missed, and when
   a series, a box or a folder can otherwise be added.
-- Reading the journal, including one that an earlier release wrote. The bill's text and JSON, a
-  refusal's words, and the command, including withdrawals that run at the same time or are cut off
-  by a crash.
+- Reading the journal, including one that an earlier release wrote. The text and JSON of bills and
+  notes, a refusal's words, and the command, including withdrawals and cancellations that run at the
+  same time or are cut off by a crash.
 - Size: a quote for 100,000 folders with work at every level takes about 1.5 s and 420 MB. Every
   run replays the journal, and each past withdrawal takes time in proportion to all the work and
   grants that were recorded before it. At that size it's about 8 ms each, or 8 s for 1,000. Adding
   a folder takes no longer for the work that's recorded, or for its depth in the tree. Work that a
-  grant pays for takes a step for each level between its part and the grant's.
+  grant pays for takes a step for each level between its part and the grant's. Cancelling all 100,000
+  folders takes about one and a half times as long as withdrawing them, since it reads their bill
+  too. A past cancellation takes about as long to replay as a past withdrawal.
 
 ## What's checked at run time
 
 - The ranges of numbers and dates, as they come in.
-- That each bill in a journal is still what the lines above it give, whenever the journal is read.
+- That each bill and note in a journal is still what the lines above it give, whenever it's read.
 - Overflow and indexes, where the compiler hasn't ruled them out. A failure stops the program.
 
 [NOTES.md](NOTES.md) has the rules that apply where the spec is silent.

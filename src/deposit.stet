@@ -51,6 +51,7 @@ pub type Deposit {
   repaid: Map<Text, Size> = Map(),
   // For each grant, how many bills had been issued when it was recorded.
   bills_before: ProofOnly<SpecMap<Text, Int>> = proof_only(SpecMap<Text, Int>()),
+  // This is kept so that a cancellation needn't search for the last request that stands.
   requests: Requests = Requests.new(),
   // These are kept so that adding a folder needn't search all the work and grants.
   cutoffs: Cutoffs,
