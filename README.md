@@ -131,8 +131,9 @@ fn main() {
 These hold for a `Deposit`, after any series of calls. A part is *in* its parent, and in whatever
 that parent is in. For work or a grant, a part *held* a folder on a day if the folder had been
 received by then and not requested before, going by the requests that had been recorded when the work
-or the grant was. A request *stands* for a folder until that's called off, and only then is the folder
-"requested" or "withdrawn". A grant *stands repaid* from a bill that repays it to a note that credits it.
+or the grant was. A request *stands* for a folder until it's called off, and the folder counts as
+requested or withdrawn only while it stands. A grant *stands repaid* from the bill that repays it
+until a note credits it.
 
 **Gifts and requests**
 - Giving a series or a box marks every folder in it that hasn't been withdrawn, and no other. A
