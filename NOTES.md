@@ -1,7 +1,13 @@
 # Notes
 
 ## Open questions
-None.
+**What should happen when papers that a grant still needs are handed over?** The ticket on handovers
+releases every waiting folder and prices nothing again. Rule 5 forbids that if it breaks a grant that
+hasn't been repaid, as when `tom` waits for `heritage` and is collected in 2027. So such a handover is
+refused. A family that waited can call the folder off and withdraw it again without waiting, which
+repays the grant, and then the handover is accepted. That doesn't help if the grant ends during the
+notice: those papers can only be recorded as handed over from the day that it ends. Should a handover
+bill the grant instead?
 
 ## Rules that must always hold
 1. Anything given outright to the archive is never withdrawn.
@@ -11,7 +17,7 @@ None.
 5. Papers never leave in breach of a grant that was recorded before their request, unless that grant
    is repaid.
 6. Public access never raises a charge, or turns it into a payment to the family.
-7. A request or a cancellation that's refused changes nothing.
+7. A request, a handover or a cancellation that's refused changes nothing.
 8. A refusal says that a part was given to the archive only if every folder in it was.
 9. No folder escapes a share of work, or a grant's cover, by being recorded after it.
 10. A grant pays only for work on its own part or within it.
@@ -22,6 +28,9 @@ None.
 14. Calling off just the folders of the latest bill, with nothing recorded in between, credits its
     total and leaves every quote as it was before that bill.
 15. An issued bill never changes, and a folder is released again only after it's been called off.
+16. A cancellation never calls off papers that were recorded as handed over by its date.
+17. A handover never makes a release date later, or changes an issued bill or note.
+18. A journal without a handover gives the same answers as before there were handovers, as quickly.
 
 ## Other rules
 **Folders**
@@ -59,8 +68,8 @@ None.
   pay for the same work twice.
 - Shares are fixed when the work is recorded. Odd cents are carried from folder to folder in the order
   of the tree, so each folder, box and series is within a cent of its exact proportion.
-- Each folder is priced as of its own release date. It owes nothing for work if that's on or after
-  the end of the term, though a grant can still be broken then.
+- Each folder is priced as of the release date on its bill. It owes nothing for work if that's on or
+  after the end of the term, though a grant can still be broken then.
 - A reduced share is rounded down. A year from 29 February is full on 1 March.
 - The archive bears a folder's share of work that's dated after its request, or recorded after its
   bill.
@@ -81,10 +90,25 @@ None.
   order of the tree. Each gets the earliest date that the ones before it leave possible.
 - If a folder waits for several grants that end on the same day, the bill names the first recorded.
 - A release date stands once it's issued, even if a later request repays the grant that it waits for,
-  or other folders are called off.
-- A grant that's recorded after a withdrawal has already broken it shows as "already short". The next
-  request that takes any of its papers early repays it, or waits for it. An issued bill stands, even
-  while its papers wait, so the archive bears the loss if no such request comes.
+  or other folders are called off. Only a handover moves it.
+- A grant that's broken only by withdrawals from before it was recorded, or by their handovers, shows
+  as "already short". The next request that takes any of its papers early repays it, or waits for it.
+  An issued bill stands, even while its papers wait, so the archive bears the loss if no such request
+  comes.
+
+**Handovers**
+- A handover releases each requested folder in its part on its own date, if that's before the folder's
+  release date, whichever bill it's on. Cancellations and grant checks go by the new date from that
+  line on. Nothing is priced again, even if the folder now leaves before the end of the term.
+- A handover gets the first reason to refuse it that fits:
+  1. Its part is unknown.
+  2. No papers in the part are waiting to leave, if it has no requested folders.
+  3. A folder wasn't requested until after its date. The first in the order of the tree is named.
+  4. It would break a grant that doesn't stand repaid: too few pages would stay, and some of the others
+     would leave early on a bill that was issued after the grant was recorded. The first recorded such
+     grant is named. This keeps rule 5.
+- A handover is of the requests that stand when it's recorded. If a cancellation that's dated before it
+  calls a folder off, the handover says nothing about that folder's next request.
 
 **Cancellations**
 - A cancellation calls off each requested folder in its parts whose release date is after its own
@@ -97,8 +121,10 @@ None.
 - A grant is checked if it stands repaid and covers a called-off folder. That includes a folder that
   it covers only now, because the request that's called off was dated before the award.
 - A checked grant is credited in full, whichever bill repaid it, if enough of its pages now stay, or
-  if none of its folders still leaves before it ends, on the bill that repaid it or a later one.
-  Otherwise the repayment stands, and a later cancellation may credit it. A credited grant binds again.
+  if none of its folders still leaves before it ends, on a bill that was issued after the grant was
+  recorded. Otherwise the repayment stands, and a later cancellation may credit it. A credited grant
+  binds again. Only after a handover can a bill from before the one that repaid it keep it repaid, as
+  rule 13 needs.
 - A called-off folder is on deposit again, with its shares, its grants and its opening. Refusals, and
   whatever is recorded from then on, of any date, treat it as never requested. Work, grants, gifts and
   openings that were recorded meanwhile keep just the folders that they had.
