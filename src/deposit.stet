@@ -14,14 +14,13 @@ import ./credit { Cancellation, CreditNote, RepaymentCheck }
 import ./cutoffs { Cutoffs }
 import ./grants {
   Grant, Pledge, a_bill_settles_a_grant, a_new_grant_is_settled, a_note_settles_a_grant,
-  spending_leaves_a_grant_settled, undoing_credits_a_grant, a_repaid_grant_has_lost_a_folder,
-  earliest_releases, only_a_breach_leaves_a_grant_short,
+  spending_leaves_a_grant_settled, undoing_credits_a_grant, earliest_releases,
+  only_a_breach_leaves_a_grant_short,
 }
 import ./ledger {
   a_bill_keeps_the_balance, a_new_bill_is_the_latest, a_note_keeps_the_balance, are_refunds,
   folders_add_up, is_balanced, is_extended_by, is_from_latest_bill, net_charged_for, net_charged_to,
-  is_latest_to_repay, net_releases, net_repayments, standing_lines, undoing_credits_the_work,
-  was_requested_before,
+  net_releases, net_repayments, standing_lines, undoing_credits_the_work, was_requested_before,
 }
 import ./lemmas { sums_by_key, sums_match }
 import ./refunds { refunds }
@@ -46,11 +45,9 @@ pub type Deposit {
   pub readonly issued: List<Issued> = [],
   // The bills' totals, less the notes'.
   pub readonly balance: Money = 0,
-  // The grants that stand repaid, each with the position of the bill that repaid it. This is kept
-  // so that a request needn't search all the bills and notes.
-  repaid: Map<Text, Size> = Map(),
-  // For each grant, how many bills had been issued when it was recorded.
-  bills_before: ProofOnly<SpecMap<Text, Int>> = proof_only(SpecMap<Text, Int>()),
+  // The grants that stand repaid. This is kept so that a request needn't search all the bills and
+  // notes.
+  repaid: Set<Text> = Set(),
   // This is kept so that a cancellation needn't search for the last request that stands.
   requests: Requests = Requests.new(),
   // These are kept so that adding a folder needn't search all the work and grants.
@@ -81,7 +78,6 @@ pub type Deposit {
   claim every id: Text {
     net_repayments(@bills, @notes, id) == if @repaid.has(id) { 1 } else { 0 }
   }
-  claim every id, position in @repaid { is_latest_to_repay(@bills, id, position) }
   claim every bill in @bills {
     every id, check in bill.grants { is_whole_or_nothing(@pledges, id, check) }
   }
@@ -89,10 +85,8 @@ pub type Deposit {
     every id, check in note.grants { is_credited_whole_or_not(@pledges, id, check) }
   }
   // A grant stands repaid just when it has to. See no_grant_is_left_broken_and_unpaid.
-  claim every id, pledge in @pledges {
-    @bills_before.get(id) is some(first)
-      and pledge.is_settled(@collection.withdrawn, first, @repaid.get(id))
-  }
+  claim every id, pledge in @pledges { pledge.is_settled(@collection.withdrawn, @repaid.has(id)) }
+  claim every _, pledge in @pledges { pledge.bills_before <= @bills.size }
   // A grant counts each of its folders once, at its real size.
   claim every id, pledge in @pledges {
     pledge.grant.id == id and pledge.matches(@collection.folders)
@@ -154,7 +148,7 @@ pub type Deposit {
     }
   }
   claim every method {
-    every id, _ in old @pledges { @bills_before.get(id) == (old @bills_before).get(id) }
+    every id, pledge in old @pledges { @pledges.get(id)?.bills_before == pledge.bills_before }
   }
   claim every method { @agreement == old @agreement }
   // Nothing becomes a gift, is opened, is withdrawn or is recorded as a side effect of another
@@ -241,10 +235,9 @@ spec fn Deposit.stands_repaid(self, grant_id: Text) -> Bool {
 pub proof fn no_grant_is_left_broken_and_unpaid(deposit: Deposit, grant_id: Text) {
   require deposit.pledges.has(grant_id)
 
-  claim deposit.bills_before.get(grant_id) is some(first)
-    and if deposit.pledges[grant_id].is_broken_since(deposit.collection.withdrawn, first) {
-      deposit.stands_repaid(grant_id)
-    }
+  claim if deposit.pledges[grant_id].is_broken(deposit.collection.withdrawn) {
+    deposit.stands_repaid(grant_id)
+  }
 }
 
 // Bills less credits charge no more for a piece of work than the withdrawn folders' shares, and so
@@ -456,8 +449,7 @@ pub fn Deposit.record_work(edit self, work: Work) fails Refusal {
       (old @pledges)[grant_id],
       pledge,
       @collection.withdrawn,
-      @bills_before[grant_id],
-      @repaid.get(grant_id),
+      @repaid.has(grant_id),
     )
   }
 
@@ -490,15 +482,14 @@ pub fn Deposit.record_grant(edit self, grant: Grant) fails Refusal {
     }
   }
 
-  claim if succeeds { @bills_before.get(grant.id) == @bills.size }
+  claim if succeeds { @pledges[grant.id].bills_before == @bills.size }
 
   if @pledges.has(grant.id) { fail Refusal.duplicate_id(grant.id) }
   folders = @collection.held_on(grant.part, grant.awarded)
   @total_recorded = @total_recorded.checked_add(grant.amount) else fail Refusal.too_much_money
   prove not @repaid.has(grant.id)
-  @pledges[grant.id] = Pledge.new(grant, folders)
-  proof a_new_grant_is_settled(@pledges[grant.id], @collection.withdrawn, @bills.size)
-  @bills_before = proof_only(@bills_before.with_entry(grant.id, @bills.size))
+  @pledges[grant.id] = Pledge.new(grant, folders, @bills.size)
+  proof a_new_grant_is_settled(@pledges[grant.id], @collection.withdrawn)
   @cutoffs.raise(@collection.tree, grant.part, grant.awarded)
 }
 
@@ -800,7 +791,7 @@ pub fn Deposit.is_repaid(self, grant_id: Str) -> Bool {
 spec fn Deposit.follows_bill(self, before: Deposit, bill: Bill) -> Bool {
   is_extended_by(@collection.withdrawn, before.collection.withdrawn, bill, before.bills.size)
     and every id: Text {
-      @repaid.get(id) == if bill.repays(id) { before.bills.size } else { before.repaid.get(id) }
+      @repaid.has(id) == (bill.repays(id) or before.repaid.has(id))
     }
 }
 
@@ -842,15 +833,13 @@ pub fn Deposit.withdraw(edit self, request: Request) -> Bill fails Refusal {
 
   // This steadies the proof that requests come in order.
   prove every _, gone in @collection.withdrawn { gone.requested <= bill.request.date }
-  add_repayments(edit @repaid, bill, @bills.size)
+  add_repayments(edit @repaid, bill)
   prove every id, pledge in @pledges {
-    @bills_before.get(id) is some(first)
-      and pledge.is_settled(@collection.withdrawn, first, @repaid.get(id))
+    pledge.is_settled(@collection.withdrawn, @repaid.has(id))
   } by {
     a_bill_settles_a_grant(
       pledge,
-      @bills_before[id],
-      (old @repaid).get(id),
+      (old @repaid).has(id),
       bill,
       @bills.size,
       before,
@@ -873,19 +862,17 @@ pub fn Deposit.withdraw(edit self, request: Request) -> Bill fails Refusal {
   bill
 }
 
-fn add_repayments(edit repaid: Map<Text, Size>, bill: Bill, position: Size) {
-  claim every id: Text {
-    repaid.get(id) == if bill.repays(id) { position } else { (old repaid).get(id) }
-  }
+fn add_repayments(edit repaid: Set<Text>, bill: Bill) {
+  claim every id: Text { repaid.has(id) == (bill.repays(id) or (old repaid).has(id)) }
 
   for id, check in bill.grants {
-    if check.outcome is :repaid { repaid[id] = position }
+    if check.outcome is :repaid { repaid.add(id) }
   }
 }
 
-fn drop_repayments(edit repaid: Map<Text, Size>, note: CreditNote) {
+fn drop_repayments(edit repaid: Set<Text>, note: CreditNote) {
   claim every id: Text {
-    repaid.get(id) == if note.credits_grant(id) { none } else { (old repaid).get(id) }
+    repaid.has(id) == ((old repaid).has(id) and not note.credits_grant(id))
   }
 
   for id, check in note.grants {
@@ -924,9 +911,8 @@ spec fn Deposit.is_rechecked_by(
   left: Map<Text, Departure>,
 ) -> Bool {
   every id, pledge in @pledges {
-    if @repaid.get(id) is some(repaid_on)
-        and any item in pledge.folders { called_off.has(item.folder) } {
-      checks.get(id) is some(check) and pledge.is_rechecked_by(check, left, repaid_on)
+    if @repaid.has(id) and any item in pledge.folders { called_off.has(item.folder) } {
+      checks.get(id) is some(check) and pledge.is_rechecked_by(check, left)
     } else {
       not checks.has(id)
     }
@@ -1006,15 +992,13 @@ fn Deposit.check_repayments(self, called_off: Map<Text, Date>) -> Map<Text, Repa
     invariant every left: Map<Text, Departure> {
       if is_left_by(left, @collection.withdrawn, called_off) {
         every key, check in checks {
-          @pledges.get(key) is some(item)
-            and @repaid.get(key) is some(repaid_on)
-            and item.is_rechecked_by(check, left, repaid_on)
+          @pledges.get(key) is some(item) and item.is_rechecked_by(check, left)
         }
       }
     }
 
-    if @repaid.get(id) is some(repaid_on) and pledge.covers_any(called_off) {
-      checks[id] = pledge.check_repayment(repaid_on, called_off, @collection)
+    if @repaid.has(id) and pledge.covers_any(called_off) {
+      checks[id] = pledge.check_repayment(called_off, @collection)
     }
   }
 
@@ -1026,7 +1010,7 @@ fn Deposit.check_repayments(self, called_off: Map<Text, Date>) -> Map<Text, Repa
 spec fn Deposit.follows_note(self, before: Deposit, note: CreditNote) -> Bool {
   is_left_by(@collection.withdrawn, before.collection.withdrawn, note.called_off)
     and every id: Text {
-      @repaid.get(id) == if note.credits_grant(id) { none } else { before.repaid.get(id) }
+      @repaid.has(id) == (before.repaid.has(id) and not note.credits_grant(id))
     }
 }
 
@@ -1057,13 +1041,11 @@ pub fn Deposit.cancel(edit self, cancellation: Cancellation) -> CreditNote fails
   @requests.rewind(@collection.withdrawn)
   drop_repayments(edit @repaid, note)
   prove every id, pledge in @pledges {
-    @bills_before.get(id) is some(first)
-      and pledge.is_settled(@collection.withdrawn, first, @repaid.get(id))
+    pledge.is_settled(@collection.withdrawn, @repaid.has(id))
   } by {
     a_note_settles_a_grant(
       pledge,
-      @bills_before[id],
-      (old @repaid).get(id),
+      (old @repaid).has(id),
       note.called_off,
       before,
       @collection.withdrawn,

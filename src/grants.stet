@@ -31,9 +31,11 @@ pub type Pledge {
   pub readonly grant: Grant,
   pub readonly folders: List<Covered>,
   pub readonly unspent: Money,
+  // How many bills had been issued when it was recorded. It can only bind the later ones.
+  internal readonly bills_before: Size,
 }
 
-internal fn Pledge.new(grant: Grant, folders: [Folder]) -> Pledge {
+internal fn Pledge.new(grant: Grant, folders: [Folder], bills_before: Size) -> Pledge {
   claim every id: Text {
     result.folders.count(item => item.folder == id) == folders.count(folder => folder.id == id)
   }
@@ -41,6 +43,7 @@ internal fn Pledge.new(grant: Grant, folders: [Folder]) -> Pledge {
   Pledge {
     grant,
     unspent: grant.amount,
+    bills_before,
     folders: folders.map(folder => Covered { folder: folder.id, pages: folder.pages }),
   }
 }

@@ -66,12 +66,6 @@ pub spec fn net_repayments(bills: [Bill], notes: [CreditNote], grant_id: Text) -
   bills.count(bill => bill.repays(grant_id)) - notes.count(note => note.credits_grant(grant_id))
 }
 
-pub spec fn is_latest_to_repay(bills: [Bill], grant_id: Text, position: Int) -> Bool {
-  bills.get(position) is some(bill)
-    and bill.repays(grant_id)
-    and every at, other in bills { at <= position or not other.repays(grant_id) }
-}
-
 // The cents that have been billed for a piece of work, less those that have been credited.
 pub spec fn net_charged_for(bills: [Bill], notes: [CreditNote], work_id: Text) -> Int {
   bills.sum(bill => cents(lines_for(bill.charges, work_id)))

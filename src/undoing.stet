@@ -10,7 +10,7 @@ spec fn Deposit.undoes(self, before: Deposit, bill: Bill, note: CreditNote) -> B
     and @requests.last() == before.requests.last()
     and every id: Text {
       @collection.withdrawn.get(id) == before.collection.withdrawn.get(id)
-        and @repaid.get(id) == before.repaid.get(id)
+        and @repaid.has(id) == before.repaid.has(id)
     }
 }
 
@@ -83,26 +83,13 @@ proof fn undoing_restores(
     after.collection.withdrawn.get(id) == before.collection.withdrawn.get(id)
   }
 
-  prove every _, gone in before.collection.withdrawn { gone.bill < before.bills.size }
   prove every id, pledge in before.pledges { note.credits_grant(id) == bill.repays(id) } by {
     prove net_repayments(between.bills, between.notes, id)
       == net_repayments(before.bills, before.notes, id) + if bill.repays(id) { 1 } else { 0 }
-    if bill.repays(id) {
-      prove not before.repaid.has(id)
-      a_repaid_grant_has_lost_a_folder(
-        pledge,
-        between.collection.withdrawn,
-        between.bills_before[id],
-        before.bills.size,
-      )
-      prove any item in pledge.folders { bill.releases.has(item.folder) }
-    }
-
+    prove if bill.repays(id) { not before.repaid.has(id) }
     undoing_credits_a_grant(
       pledge,
-      before.bills_before[id],
-      before.repaid.get(id),
-      before.bills.size,
+      before.repaid.has(id),
       before.collection.withdrawn,
       after.collection.withdrawn,
     )
