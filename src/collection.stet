@@ -23,7 +23,8 @@ pub data Folder {
 }
 
 // A folder counts as withdrawn from the day of its request, even while it waits to be released,
-// unless the request is called off. `bill` is the position of its bill among the deposit's.
+// unless the request is called off. `released` is the date on its bill, or that of an earlier
+// handover. `bill` is the position of its bill among the deposit's.
 pub data Departure { requested: Date, released: Date, bill: Size }
 
 // What a request's parts hold: the folders that can go, and the gifts that have to stay.
@@ -468,4 +469,23 @@ internal fn Collection.put_back(edit self, called_off: Map<Text, Date>) {
   claim identical(self, Collection { ..old self, withdrawn: @withdrawn })
 
   for id, _ in called_off { _ = @withdrawn.swap_remove(id) }
+}
+
+// Finds the folders that a handover releases early, each with the release date that it had.
+internal fn Collection.waiting_in(self, part_id: Str, date: Date) -> Map<Text, Date> {
+  var waiting = Map<Text, Date>(), has_requested = false
+  for folder in @folders_in(part_id) {
+    gone = @withdrawn.get(folder.id) else continue
+    if date < gone.requested { fail Refusal.not_yet_requested(folder.id, gone.requested) }
+    has_requested = true
+    if date < gone.released { waiting[folder.id] = gone.released }
+  }
+
+  if not has_requested { fail Refusal.nothing_waiting(part_id) }
+
+  waiting
+}
+
+internal fn Collection.release_on(edit self, waiting: Map<Text, Date>, date: Date) {
+  for id, _ in waiting { @withdrawn[id].released = date }
 }

@@ -61,7 +61,7 @@ pub type Deposit {
   claim every id: Text {
     net_releases(@bills, @notes, id) == if @collection.withdrawn.has(id) { 1 } else { 0 }
   }
-  // Grants are checked against the dates that the bills gave.
+  // Grants are checked against the dates that the bills gave, unless a handover came sooner.
   claim every id, gone in @collection.withdrawn { is_from_latest_bill(@bills, id, gone) }
   // The last request is the latest that stands.
   claim @requests.list_all(@collection.withdrawn)
@@ -155,8 +155,9 @@ pub type Deposit {
   // call.
   claim every method except [withdraw] { identical(@bills, old @bills) }
   claim every method except [cancel] { identical(@notes, old @notes) }
-  claim every method except [withdraw, cancel] {
-    identical(@collection.withdrawn, old @collection.withdrawn) and @issued == old @issued
+  claim every method except [withdraw, cancel] { @issued == old @issued }
+  claim every method except [withdraw, hand_over, cancel] {
+    identical(@collection.withdrawn, old @collection.withdrawn)
   }
   claim every method except [record_work] { identical(@costs, old @costs) }
   claim every method except [record_grant] { @pledges.size == (old @pledges).size }
@@ -878,6 +879,13 @@ fn drop_repayments(edit repaid: Set<Text>, note: CreditNote) {
   for id, check in note.grants {
     if check.is_credited { _ = repaid.swap_remove(id) }
   }
+}
+
+// Records that the family collected a part's requested folders on `date`. Those that were still
+// waiting are released on that day instead. Nothing is priced again.
+pub fn Deposit.hand_over(edit self, part_id: Str, date: Date) fails Refusal {
+  waiting = @collection.waiting_in(part_id, date)
+  @collection.release_on(waiting, date)
 }
 
 spec fn Deposit.can_cancel(self, cancellation: Cancellation) -> Bool {

@@ -536,3 +536,55 @@ test "a grant that was recorded while a folder was requested doesn't gain it" {
   expect deposit.cancel(call_off(["b"], "2015-01-01")).grants.is_empty()
   expect deposit.quote(ask(["b"])).grants["fund"].covered_pages == 10
 }
+
+fn release_dates(deposit: Deposit) -> List<Text> {
+  deposit.collection.withdrawn.map((id, gone) => "{id} {gone.released}")
+}
+
+test "a handover releases the folders that still wait in its part, whichever bill they're on" {
+  var deposit = hale()
+  _ = deposit.withdraw(ask(["a"], "2020-06-01"))
+  _ = deposit.withdraw(ask(["b", "d"], "2020-06-20"))
+  bills = deposit.bills
+  deposit.hand_over("letters", day("2020-07-02"))
+  expect release_dates(deposit) == ["a 2020-07-01", "b 2020-07-02", "d 2020-07-20"]
+  deposit.hand_over("hale", day("2020-06-20"))
+  expect release_dates(deposit) == ["a 2020-06-20", "b 2020-06-20", "d 2020-06-20"]
+  expect deposit.bills == bills and deposit.issued.size == 2
+}
+
+test "a handover on or after the release date changes nothing" {
+  var deposit = hale()
+  _ = deposit.withdraw(ask(["a"]))
+  before = deposit.collection
+  deposit.hand_over("box", day(each("2020-07-01", "9999-12-31")))
+  expect deposit.collection == before
+}
+
+test "papers that were handed over can only be called off by an earlier cancellation" {
+  var deposit = repaired_in_2015()
+  _ = deposit.withdraw(ask(["a"]))
+  deposit.hand_over("a", day("2020-06-15"))
+  expect deposit.cancel(call_off(["a"], "2020-06-15")) fails :already_released_by("a", _)
+  expect deposit.cancel(call_off(["a"], "2020-06-14")).total == 100.01
+  expect deposit.hand_over("a", day("2020-06-15")) fails :nothing_waiting("a")
+
+  _ = deposit.withdraw(ask(["a"]))
+  expect release_dates(deposit) == ["a 2020-07-01"]
+}
+
+test "a handover that's refused names the first folder in the tree, and changes nothing" {
+  var deposit = hale()
+  expect deposit.hand_over("x", day("2020-06-01")) fails :unknown_part("x")
+  expect deposit.hand_over("hale", day("2020-06-01")) fails :nothing_waiting("hale")
+  for (part, date) in [("a", "2020-06-01"), ("d", "2020-06-03"), ("b", "2020-06-04")] {
+    _ = deposit.withdraw(ask([part], date))
+  }
+
+  before = deposit.collection
+  expect deposit.hand_over("hale", day("2020-06-02")) fails :not_yet_requested(
+    "b",
+    day("2020-06-04"),
+  )
+  expect deposit.collection == before
+}

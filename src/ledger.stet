@@ -11,14 +11,15 @@ pub spec fn net_releases(bills: [Bill], notes: [CreditNote], id: Text) -> Int {
   bills.count(bill => bill.releases.has(id)) - notes.count(note => note.called_off.has(id))
 }
 
-// Whether a departure has the position and the dates of the latest bill to release its folder.
+// Whether a departure has the position and the dates of the latest bill to release its folder, or a
+// release date that a handover has brought forward.
 pub spec fn is_from_latest_bill(bills: [Bill], id: Text, gone: Departure) -> Bool {
   opaque
 
   bills.get(gone.bill) is some(bill)
     and bill.request.date == gone.requested
     and bill.releases.get(id) is some(release)
-    and release.date == gone.released
+    and (release.date == gone.released or gone.requested <= gone.released < release.date)
     and every at, other in bills { at <= gone.bill or not other.releases.has(id) }
 }
 

@@ -23,6 +23,7 @@ pub type Refusal =
   | past_the_calendar
   | already_released_by(part: Text, date: Date)
   | nothing_waiting(part: Text)
+  | not_yet_requested(folder: Text, requested: Date)
 
 pub Refusal is Shown {
   fn text(self) -> Text {
@@ -52,6 +53,7 @@ pub Refusal is Shown {
       :already_released_by(part, date) =>
         "the requested papers in \"{part}\" had been released by {date}"
       :nothing_waiting(part) => "no papers in \"{part}\" are waiting to leave"
+      :not_yet_requested(folder, requested) => "\"{folder}\" wasn't requested until {requested}"
     }
   }
 }
