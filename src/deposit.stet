@@ -885,7 +885,22 @@ fn drop_repayments(edit repaid: Set<Text>, note: CreditNote) {
 // waiting are released on that day instead. Nothing is priced again.
 pub fn Deposit.hand_over(edit self, part_id: Str, date: Date) fails Refusal {
   waiting = @collection.waiting_in(part_id, date)
+  @check_handover(part_id, waiting, date)
   @collection.release_on(waiting, date)
+}
+
+// A handover issues no bill, so it mustn't break a grant that doesn't stand repaid.
+fn Deposit.check_handover(self, part_id: Str, waiting: Map<Text, Date>, date: Date) {
+  last_due = waiting.values().max() else return
+  for id, pledge in @pledges {
+    // Any other grant keeps the same pages, so they needn't be counted.
+    ends_meanwhile = date < pledge.grant.ends <= last_due
+    if ends_meanwhile
+        and not @is_repaid(id)
+        and pledge.forbids_handover(waiting, date, @collection) {
+      fail Refusal.needed_by_grant(part_id, id, pledge.grant.ends)
+    }
+  }
 }
 
 spec fn Deposit.can_cancel(self, cancellation: Cancellation) -> Bool {

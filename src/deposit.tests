@@ -588,3 +588,70 @@ test "a handover that's refused names the first folder in the tree, and changes 
   )
   expect deposit.collection == before
 }
+
+test "papers that wait for a grant can't be handed over until it ends" {
+  var deposit = hale()
+  deposit.record_grant(grant("fund", "box", 50))
+  deposit.record_grant(grant("other", "box", 50))
+  _ = deposit.withdraw(ask_to_wait(["box"]))
+  before = deposit.collection
+  expect deposit.hand_over("box", day(each("2020-06-01", "2024-12-31"))) fails :needed_by_grant(
+    "box",
+    "fund",
+    day("2025-01-01"),
+  )
+  expect deposit.collection == before
+
+  deposit.hand_over("a", day("2020-06-01"))
+  deposit.hand_over("box", day("2025-01-01"))
+  expect release_dates(deposit) == ["a 2020-06-01", "b 2025-01-01"]
+}
+
+test "a grant that ends during the notice lets go of just what it can spare" {
+  var deposit = hale()
+  deposit.record_grant(grant("fund", "hale", 80, "2020-07-01"))
+  expect deposit.withdraw(ask(["box"])).grants["fund"].outcome == :ended
+  deposit.hand_over("b", day("2020-06-30"))
+  expect deposit.hand_over("a", day("2020-06-30")) fails :needed_by_grant("a", "fund", _)
+}
+
+test "papers that wait can be handed over once the grant can spare them" {
+  var deposit = hale()
+  deposit.record_grant(grant("fund", "hale", 80))
+  _ = deposit.withdraw(ask_to_wait(["box"]))
+  _ = deposit.cancel(call_off(["a"]))
+  deposit.hand_over("b", day("2021-01-01"))
+  expect deposit.quote(ask(["a"])).grants["fund"]
+    == GrantCheck { covered_pages: 100, kept_pages: 70, outcome: :repaid, amount: 500 }
+}
+
+test "a repayment that let papers be handed over stands when its own bill is called off" {
+  var deposit = hale()
+  deposit.record_grant(grant("fund", "box", 100))
+  _ = deposit.withdraw(ask_to_wait(["b"]))
+  expect deposit.withdraw(ask(["a"])).total == 500
+  deposit.hand_over("b", day("2020-06-15"))
+  expect repayments(deposit.cancel(call_off(["a"]))) == ["fund 10/30 false 0.00"]
+  expect repayments(deposit.cancel(call_off(["b"], "2020-06-14"))) == ["fund 30/30 true 500.00"]
+}
+
+fn with_grant_recorded_after_b() -> Deposit {
+  var deposit = hale()
+  _ = deposit.withdraw(ask(["b"]))
+  deposit.record_grant(grant("fund", "box", 50, "2020-06-20"))
+  deposit
+}
+
+test "a grant that was recorded after the request doesn't stop its handover" {
+  var deposit = with_grant_recorded_after_b()
+  deposit.hand_over("b", day("2020-06-01"))
+  expect deposit.quote(ask(["a"])).grants["fund"].kept_pages == 10
+}
+
+test "a handover can't put a later request in breach of a grant that was recorded in between" {
+  var deposit = with_grant_recorded_after_b()
+  _ = deposit.withdraw(ask(["a"]))
+  (first, second) = each(("a", "b"), ("b", "a"))
+  deposit.hand_over(first, day("2020-06-01"))
+  expect deposit.hand_over(second, day("2020-06-01")) fails :needed_by_grant(second, "fund", _)
+}

@@ -1,5 +1,5 @@
 // Grants, and whether the papers that remain still satisfy them.
-part releases, repayments
+part handovers, releases, repayments
 
 import time { Date }
 import ./amounts { Money, Pages, Percent, whole_percent }

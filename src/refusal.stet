@@ -24,6 +24,7 @@ pub type Refusal =
   | already_released_by(part: Text, date: Date)
   | nothing_waiting(part: Text)
   | not_yet_requested(folder: Text, requested: Date)
+  | needed_by_grant(part: Text, grant: Text, ends: Date)
 
 pub Refusal is Shown {
   fn text(self) -> Text {
@@ -54,6 +55,7 @@ pub Refusal is Shown {
         "the requested papers in \"{part}\" had been released by {date}"
       :nothing_waiting(part) => "no papers in \"{part}\" are waiting to leave"
       :not_yet_requested(folder, requested) => "\"{folder}\" wasn't requested until {requested}"
+      :needed_by_grant(part, grant, ends) => "handing over \"{part}\" before {ends} would break the grant \"{grant}\", which isn't repaid"
     }
   }
 }
