@@ -12,6 +12,7 @@ import ./grants { Grant }
 
 data Gift { part: Text }
 data Opening { part: Text, date: Date }
+data Handover { part: Text, date: Date }
 
 type Entry =
   | agreement(Agreement)
@@ -24,6 +25,7 @@ type Entry =
   | grant(Grant)
   | withdrawal(Bill)
   | cancellation(CreditNote)
+  | handover(Handover)
 
 Entry is Json {
   tag = :member("type")
@@ -83,6 +85,7 @@ fn replay(edit so_far: Deposit?, entry: Entry) {
     :opening(opening) => deposit.open(opening.part, opening.date)
     :work(work) => deposit.record_work(work)
     :grant(grant) => deposit.record_grant(grant)
+    :handover(handover) => deposit.hand_over(handover.part, handover.date)
     // An edit above could otherwise move a share that has been paid onto a folder that's still
     // here.
     :withdrawal(issued) => if deposit.withdraw(issued.request) != issued {

@@ -502,6 +502,114 @@ test "a credit note that couldn't be printed can be printed again" with scenario
   })
 }
 
+fn handover(part: Str, date: Str) -> Text {
+  `{"type":"handover","part":"PART","date":"DATE"}`.replace("PART", part).replace("DATE", date)
+}
+
+fn folders_on(note: CreditNote) -> (List<Text>, List<Text>) {
+  (note.called_off.keys(), note.released.map((id, date) => "{id} {date}"))
+}
+
+test "papers can't be called off from the day of their handover, and their bill stands"
+    with scenarios {
+  with_tool(() => {
+    bill = withdraw_for("edith", "320.00")
+    as_json = run_command("bills hale --json")
+    add_line(handover("edith", "2027-02-01"))
+    for date in ["2027-03-01", "2027-02-01"] {
+      reason = "the requested papers in \"edith\" had been released by {date}"
+      expect_not_called_off("edith", date, reason)
+    }
+
+    _ = cancel_for("edith --preview", "320.00", "0.00", "2027-01-31")
+    expect run_command("bills hale").stdout == bill and bill.contains("1915-18  2027-04-08\n")
+    expect run_command("bills hale --json") == as_json
+  })
+}
+
+test "a note shows the day of a handover, whose line then can't be deleted" with scenarios {
+  with_tool(() => {
+    _ = withdraw_for("diary-1920 tom", "613.33")
+    line = handover("diaries", "2027-02-01")
+    add_line(line)
+    expect cancel_for("hale", "213.33", "400.00").contains("diary, 1920  2027-02-01\n")
+    expect folders_on(last_note()) == (["tom"], ["diary-1920 2027-02-01"])
+
+    write_file("hale", (read_file("hale") else "").replace("{line}\n", ""))
+    expect_line_refused(
+      "the lines above no longer give the credit note that was issued here; "
+        + "record new things at the end"
+    )
+  })
+}
+
+test "a handover leaves alone what had been released, or is requested later" with scenarios {
+  with_tool(() => {
+    _ = withdraw_for("diary-1920", "400.00")
+    _ = withdraw_for("tom", "213.33", "2027-03-01")
+    add_line(handover("hale", "2027-05-01"))
+    _ = withdraw_for("edith", "2,820.00", "2027-05-02")
+    _ = cancel_for("hale", "2,820.00", "613.33", "2027-05-10")
+    expect folders_on(last_note()) == (["edith"], ["tom 2027-05-01", "diary-1920 2027-04-08"])
+  })
+}
+
+test "papers that are handed over after fewer years of access aren't priced again" with scenarios {
+  with_tool(() => {
+    bill = withdraw_for("tom", "191.99", "2027-12-01")
+    add_line(handover("tom", "2027-12-15"))
+    expect run_command("bills hale").stdout == bill and bill.contains("11 years of access")
+    _ = withdraw_for("diary-1920", "400.00", "2027-12-20")
+    _ = cancel_for("diary-1920", "400.00", "191.99", "2027-12-21")
+  })
+}
+
+test "a bad handover is refused like any other line" with scenarios {
+  (part, date, reason) = each(
+    ("mill", "2027-02-01", `no papers in "mill" are waiting to leave`),
+    ("edith", "2027-01-07", `"edith" wasn't requested until 2027-01-08`),
+    ("attic", "2027-02-01", `the collection has no series, box or folder "attic"`),
+  )
+
+  with_tool(() => {
+    _ = withdraw_for("edith", "320.00")
+    add_line(handover(part, date))
+    expect_line_refused(reason)
+  })
+}
+
+test "papers can be handed over on the day of their request" with scenarios {
+  with_tool(() => {
+    _ = withdraw_for("edith", "320.00")
+    add_line(handover("edith", "2027-01-08"))
+    expect_accepted()
+  })
+}
+
+test "the earliest of several handovers counts" with scenarios {
+  with_tool(() => {
+    _ = withdraw_for("diary-1920 tom", "613.33")
+    for date in ["2027-06-01", "2027-02-01", "2027-02-15"] { add_line(handover("tom", date)) }
+    expect cancel_for("hale --preview", "400.00", "213.33").contains("1915-17  2027-02-01\n")
+  })
+}
+
+test "papers that wait for a grant are only handed over once it's repaid" with scenarios {
+  with_letters_withdrawn(() => {
+    before = read_file("hale") else panic("the journal is there")
+    add_line(handover("letters", "2027-03-01"))
+    expect_line_refused(
+      `handing over "letters" before 2031-04-01 would break the grant "heritage", which isn't repaid`
+    )
+
+    write_file("hale", before)
+    _ = cancel_for("tom", "127.99", "320.00")
+    _ = withdraw_for("tom", "2,713.33", "2027-03-01")
+    add_line(handover("letters", "2027-03-01"))
+    expect_accepted()
+  })
+}
+
 // The two withdrawals break the grant only together.
 table Concurrent | arguments: Str {
   edith          | "withdraw hale edith --date 2027-01-08"

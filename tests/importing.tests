@@ -69,6 +69,16 @@ test "another project can call a withdrawal off, and keep and lay out the credit
   expect papers.read_journal(journal).notes == [note]
 }
 
+test "another project can record a handover, and tell why one is refused" {
+  var deposit = papers.read_journal(hale)
+  date = new_year(2027)
+  _ = deposit.withdraw(Request { date, parts: ["letters"], grants: :wait })
+  expect deposit.hand_over("edith", new_year(2026)) fails :not_yet_requested("edith", date)
+  expect deposit.hand_over("tom", date) fails :needed_by_grant("tom", "heritage", _)
+  deposit.hand_over("edith", date)
+  expect deposit.preview(Cancellation { date, parts: ["letters"] }).released["edith"] == date
+}
+
 test "another project can tell why a folder or a piece of work is refused" {
   var deposit = papers.read_journal(hale)
   found = Folder { id: "found", parent: "box-2", pages: 9, received: new_year(2015), tenure: :gift }
