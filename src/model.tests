@@ -23,7 +23,17 @@ data Terms { notice_days: Int, ends: Int, off_per_year: Int }
 data Paper { id: Text, pages: Int, received: Int, is_gift: Bool, opened: Int?, gone: Gone? }
 data Gone { requested: Int, released: Int, bill: Int }
 data Job { id: Text, part: Text, on: Int, is_funded: Bool, shares: Map<Text, Int> }
-data Award { id: Text, part: Text, cents: Int, from: Int, ends: Int, keep: Int, papers: List<Text> }
+
+data Award {
+  id: Text,
+  part: Text,
+  cents: Int,
+  from: Int,
+  ends: Int,
+  keep: Int,
+  papers: List<Text>,
+  first_bill: Int,
+}
 
 data Model {
   terms: Terms,
@@ -33,6 +43,7 @@ data Model {
   repaid: List<Text> = [],
   bills: List<Bill> = [],
   notes: List<CreditNote> = [],
+  has_handover: Bool = false,
 }
 
 fn date(days: Int) -> Date {
@@ -272,11 +283,22 @@ fn Model.loses_papers_from(self, award: Award, first_bill: Int) -> Bool {
   })
 }
 
-fn Model.check_repayment(self, award: Award) -> RepaymentCheck {
-  repaid_on = @bills.find_last_where(bill => bill.grants.get(award.id)?.outcome == Outcome.repaid)
+// Whether papers that were requested after an award was recorded leave in breach of it.
+fn Model.is_owed(self, award: Award) -> Bool {
+  @is_broken(award) and @loses_papers_from(award, award.first_bill)
+}
+
+fn Model.repaid_on(self, award: Award) -> Int {
+  @bills.find_last_where(bill => bill.grants.get(award.id)?.outcome == Outcome.repaid)
     else panic("a bill repaid it")
+}
+
+// With no handover, this goes by the rule from before there were any, so no answer can have
+// changed.
+fn Model.check_repayment(self, award: Award) -> RepaymentCheck {
   (covered_pages, kept_pages) = @pages_of(award)
-  is_credited = not @is_broken(award) or not @loses_papers_from(award, repaid_on)
+  is_mended = not @is_broken(award) or not @loses_papers_from(award, @repaid_on(award))
+  is_credited = is_mended and not (@has_handover and @is_owed(award))
   amount = Hundredths.units(if is_credited { award.cents } else { 0 })
   RepaymentCheck { covered_pages, kept_pages, is_credited, amount }
 }
@@ -309,6 +331,32 @@ fn Model.cancel(edit self, cancellation: Cancellation, today: Int) -> CreditNote
   note.balance = @bills.sum(bill => bill.total) - @notes.sum(past => past.total) - note.total
   @notes.push(note)
   note
+}
+
+// Returns the model as it would be after a handover.
+fn Model.handed_over(self, part: Str, on: Int) -> Model {
+  var after = Model { ..self, has_handover: true }
+  for edit paper in after.papers {
+    gone = paper.gone else continue
+    if not paper.id.starts_with(part) { continue }
+    if gone.requested > on {
+      fail Refusal.not_yet_requested(paper.id, date(gone.requested))
+    }
+
+    paper.gone = Gone { ..gone, released: min(gone.released, on) }
+  }
+
+  if not @papers.any(paper => paper.id.starts_with(part) and paper.gone is not none) {
+    fail Refusal.nothing_waiting(part)
+  }
+
+  for award in @awards {
+    if after.is_owed(award) and not @repaid.has(award.id) {
+      fail Refusal.needed_by_grant(part, award.id, date(award.ends))
+    }
+  }
+
+  after
 }
 
 // The source of a history's numbers. Its dates are about `grain` days apart, so that they often
@@ -466,6 +514,7 @@ fn World.record_grant(edit self, id: Str) {
     ends,
     keep: @dice.percent(10_000),
     papers,
+    first_bill: @model.bills.size,
   }
 
   grant = Grant {
@@ -584,11 +633,54 @@ fn World.cancel(edit self) {
     check = note.grants.get(award.id) else continue
     verdict = if check.is_credited { "credited" } else { "not credited" }
     @seen.add(if @model.is_broken(award) { "short and {verdict}" } else { verdict })
+    if not check.is_credited and not @model.loses_papers_from(award, @model.repaid_on(award)) {
+      @seen.add("not credited because of a handover")
+    }
   }
 }
 
+// Most handovers name a paper that's been requested, or a part around it. They're dated around its
+// request, its release or the end of a grant.
+fn World.hand_over(edit self) {
+  requested = @model.papers.filter(paper => paper.gone is not none)
+  var part = @any_part(), days: List<Int> = [@today, @any_day()]
+  if not requested.is_empty() and @dice.below(4) > 0 {
+    paper = requested[@dice.below(requested.size)]
+    gone = paper.gone else panic("it's been requested")
+    if not paper.id.starts_with(part) { part = paper.id }
+    days.extend([gone.requested, gone.released])
+    days.extend(@model.awards.map(award => award.ends).filter(ends => ends <= gone.released))
+  }
+
+  on = days[@dice.below(days.size)] + @dice.below(3) - 1
+  after = @model.handed_over(part, on) catch refusal {
+    expect @deposit.hand_over(part, date(on)) fails refusal
+    @seen.add("handover: {refusal.name}")
+    return
+  }
+
+  @deposit.hand_over(part, date(on))
+  for paper in after.papers {
+    expect @deposit.collection.withdrawn.get(paper.id)?.released
+      == paper.gone.map(gone => date(gone.released))
+  }
+
+  expect @deposit.bills == after.bills and @deposit.notes == after.notes
+  expect @deposit.preview(Cancellation {
+    date: date(on),
+    parts: [part],
+  }) fails :already_released_by(part, date(on))
+
+  @seen.add(if after.papers == @model.papers { "handover: no change" } else { "handover: early" })
+  for award in after.awards {
+    if after.is_broken(award) and not @model.is_broken(award) { @seen.add("handover: left short") }
+  }
+
+  @model = after
+}
+
 // Returns the kinds of answer that came up.
-fn run_history(seed: Int) -> Set<Text> {
+fn run_history(seed: Int, has_handovers: Bool = false) -> Set<Text> {
   var world = World.new(seed)
   for number in 0..16 { world.add_folder(number) }
   for number in 0..3 { world.record_grant("grant {number}") }
@@ -597,6 +689,7 @@ fn run_history(seed: Int) -> Set<Text> {
   cancellations_in_8 = world.dice.below(3)
   for number in 16..50 {
     if world.dice.below(8) < cancellations_in_8 { world.cancel() }
+    if has_handovers and world.dice.below(3) == 0 { world.hand_over() }
     match world.dice.below(16) {
       0 | 1 => world.add_folder(number)
       2 => if world.dice.below(3) == 0 { world.give_or_open(is_gift: true) }
@@ -612,6 +705,10 @@ fn run_history(seed: Int) -> Set<Text> {
 }
 
 test "every bill agrees with the model" (seed: u32) { _ = run_history(seed) }
+
+test "every bill agrees with the model, when papers are handed over" (seed: u32) {
+  _ = run_history(seed, has_handovers: true)
+}
 
 // Few histories have a folder that waits for one grant while another can just spare the next.
 test "every bill agrees with the model, in many more histories" {
@@ -674,6 +771,40 @@ test "every credit note agrees with the model, when grants come late and minds c
   }
 
   for kind in ["credited", "short and credited", "short and not credited"] {
+    expect histories[kind] >= 10
+  }
+}
+
+// Few of those histories hand over papers that a grant needs, and then call off its repayment.
+test "every handover agrees with the model, when families wait and then collect early" {
+  set_time_limit(120s)
+  var histories = Map<Text, Int>()
+  for seed in 0..500 {
+    var world = World.new(seed)
+    for number in 0..12 { world.add_folder(number) }
+    world.today += 500
+    world.record_work("work", "h", 9999, none)
+    for number in 0..6 {
+      world.record_grant("grant {number}")
+      world.withdraw(repays_in_4: 0)
+      world.record_grant("late grant {number}")
+      if world.dice.below(2) == 0 { world.withdraw(repays_in_4: 4) }
+      for _ in 0..4 { world.hand_over() }
+      for _ in 0..3 { world.cancel() }
+    }
+
+    for kind in world.seen { histories.increment(kind) }
+  }
+
+  for kind in [
+    "handover: early",
+    "handover: left short",
+    "handover: needed_by_grant",
+    "handover: no change",
+    "handover: not_yet_requested",
+    "handover: nothing_waiting",
+    "not credited because of a handover",
+  ] {
     expect histories[kind] >= 10
   }
 }
