@@ -238,6 +238,7 @@ internal spec fn Collection.bears_out(self, refusal: Refusal) -> Bool {
     :already_released_by(part_id, date) =>
       (any id, _ in @withdrawn { @tree.holds(part_id, id) }) and not @can_call_off(part_id, date)
     :nothing_waiting(part_id) => every id, _ in @withdrawn { not @tree.holds(part_id, id) }
+    :not_yet_requested(id, requested) => @withdrawn.get(id)?.requested == requested
     else => true
   }
 }
@@ -471,10 +472,44 @@ internal fn Collection.put_back(edit self, called_off: Map<Text, Date>) {
   for id, _ in called_off { _ = @withdrawn.swap_remove(id) }
 }
 
+// Whether a part has requested folders, and all of them had been requested by a day.
+internal spec fn Collection.was_requested_by(self, part_id: Text, date: Date) -> Bool {
+  (any id, _ in @withdrawn { @tree.holds(part_id, id) }) and every id, gone in @withdrawn {
+    if @tree.holds(part_id, id) { gone.requested <= date }
+  }
+}
+
 // Finds the folders that a handover releases early, each with the release date that it had.
 internal fn Collection.waiting_in(self, part_id: Str, date: Date) -> Map<Text, Date> {
+  claim succeeds == @was_requested_by(part_id, date)
+  claim if fails Refusal(refusal) {
+    @bears_out(refusal) and refusal is not :needed_by_grant(_, _, _)
+  }
+
+  claim if fails :not_yet_requested(id, requested) { @tree.holds(part_id, id) and date < requested }
+  claim if succeeds {
+    every id: Text {
+      result.get(id) == if @tree.holds(part_id, id) { @due_after(id, date) } else { none }
+    }
+  }
+
+  contents = @folders_in(part_id)
+  prove every id: Text {
+    contents.any(folder => folder.id == id) == @has_folder_in(part_id, id)
+  }
+
   var waiting = Map<Text, Date>(), has_requested = false
-  for folder in @folders_in(part_id) {
+  for at, folder in contents {
+    invariant has_requested == contents[..at].any(done => @withdrawn.has(done.id))
+    invariant every done in contents[..at] {
+      if @withdrawn.get(done.id) is some(gone) { gone.requested <= date }
+    }
+
+    invariant every id: Text {
+      waiting.get(id)
+        == if contents[..at].any(done => done.id == id) { @due_after(id, date) } else { none }
+    }
+
     gone = @withdrawn.get(folder.id) else continue
     if date < gone.requested { fail Refusal.not_yet_requested(folder.id, gone.requested) }
     has_requested = true
@@ -486,6 +521,44 @@ internal fn Collection.waiting_in(self, part_id: Str, date: Date) -> Map<Text, D
   waiting
 }
 
+internal spec fn Collection.due_after(self, id: Text, date: Date) -> Date? {
+  if @withdrawn.get(id) is some(gone) and gone.released > date { gone.released } else { none }
+}
+
+// Whether `after` has the departures that `before` has, with the waiting ones released on `date`.
+pub spec fn is_brought_forward(
+  after: Map<Text, Departure>,
+  before: Map<Text, Departure>,
+  waiting: Map<Text, Date>,
+  date: Date,
+) -> Bool {
+  every id: Text {
+    if waiting.get(id) is some(due) {
+      before.get(id) is some(gone)
+        and gone.released == due
+        and date < due
+        and after.get(id) == Departure { ..gone, released: date }
+    } else {
+      after.get(id) == before.get(id)
+    }
+  }
+}
+
 internal fn Collection.release_on(edit self, waiting: Map<Text, Date>, date: Date) {
-  for id, _ in waiting { @withdrawn[id].released = date }
+  proved require every id, due in waiting { @due_after(id, date) == due }
+
+  claim is_brought_forward(@withdrawn, old @withdrawn, waiting, date)
+  claim identical(self, Collection { ..old self, withdrawn: @withdrawn })
+
+  for id, _ in waiting {
+    invariant every key: Text {
+      if waiting.has(key) and not _rest.has(key) and (old @withdrawn).get(key) is some(gone) {
+        @withdrawn.get(key) == Departure { ..gone, released: date }
+      } else {
+        @withdrawn.get(key) == (old @withdrawn).get(key)
+      }
+    }
+
+    @withdrawn[id].released = date
+  }
 }

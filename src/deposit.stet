@@ -8,19 +8,22 @@ import time { Date }
 import ./agreement { Agreement }
 import ./amounts { Money }
 import ./bill { Bill, Charge, GrantCheck, Release, Request, cents, lines_for, lines_to }
-import ./collection { Collection, Container, Departure, Folder, earlier, is_left_by }
+import ./collection {
+  Collection, Container, Departure, Folder, earlier, is_brought_forward, is_left_by,
+}
 import ./costs { Cost, Share, Work, is_proportional, share_of, shares_in }
 import ./credit { Cancellation, CreditNote, RepaymentCheck }
 import ./cutoffs { Cutoffs }
 import ./grants {
-  Grant, Pledge, a_bill_settles_a_grant, a_new_grant_is_settled, a_note_settles_a_grant,
-  spending_leaves_a_grant_settled, undoing_credits_a_grant, earliest_releases,
-  only_a_breach_leaves_a_grant_short,
+  Grant, Pledge, a_bill_settles_a_grant, a_handover_only_harms_a_grant, a_new_grant_is_settled,
+  a_note_settles_a_grant, spending_leaves_a_grant_settled, undoing_credits_a_grant,
+  earliest_releases, only_a_breach_leaves_a_grant_short,
 }
 import ./ledger {
-  a_bill_keeps_the_balance, a_new_bill_is_the_latest, a_note_keeps_the_balance, are_refunds,
-  folders_add_up, is_balanced, is_extended_by, is_from_latest_bill, net_charged_for, net_charged_to,
-  net_releases, net_repayments, standing_lines, undoing_credits_the_work, was_requested_before,
+  a_bill_keeps_the_balance, a_handover_keeps_the_bills, a_new_bill_is_the_latest,
+  a_note_keeps_the_balance, are_refunds, folders_add_up, is_balanced, is_extended_by,
+  is_from_latest_bill, net_charged_for, net_charged_to, net_releases, net_repayments,
+  standing_lines, undoing_credits_the_work, was_requested_before,
 }
 import ./lemmas { sums_by_key, sums_match }
 import ./refunds { refunds }
@@ -130,6 +133,12 @@ pub type Deposit {
   }
   claim every method {
     every id in old @collection.gifts { @collection.gifts.has(id) }
+  }
+  // No release date ever becomes later.
+  claim every method {
+    every id, gone in old @collection.withdrawn {
+      if @collection.withdrawn.get(id) is some(now) { now.released <= gone.released }
+    }
   }
   // A folder's record never changes, and no part moves.
   claim every method {
@@ -881,16 +890,97 @@ fn drop_repayments(edit repaid: Set<Text>, note: CreditNote) {
   }
 }
 
+// Whether `after` has these departures, with each one in a part released by a day at the latest.
+spec fn Deposit.is_handed_over_in(
+  self,
+  after: Map<Text, Departure>,
+  part_id: Text,
+  date: Date,
+) -> Bool {
+  every id: Text {
+    if @collection.withdrawn.get(id) is some(gone)
+        and @collection.tree.holds(part_id, id)
+        and gone.released > date {
+      after.get(id) == Departure { ..gone, released: date }
+    } else {
+      after.get(id) == @collection.withdrawn.get(id)
+    }
+  }
+}
+
+// Whether these departures would leave a grant broken and unpaid.
+spec fn Deposit.would_owe(self, grant_id: Text, after: Map<Text, Departure>) -> Bool {
+  @pledges.get(grant_id) is some(pledge)
+    and pledge.is_broken(after)
+    and not @stands_repaid(grant_id)
+}
+
 // Records that the family collected a part's requested folders on `date`. Those that were still
 // waiting are released on that day instead. Nothing is priced again.
 pub fn Deposit.hand_over(edit self, part_id: Str, date: Date) fails Refusal {
+  spec before = old self
+
+  claim if succeeds {
+    before.is_handed_over_in(@collection.withdrawn, part_id, date)
+  }
+
+  claim if succeeds { before.collection.was_requested_by(part_id, date) }
+  claim if fails :not_yet_requested(id, requested) {
+    @collection.tree.holds(part_id, id) and date < requested
+  }
+
+  // Otherwise it's only refused for a grant that it would leave broken and unpaid.
+  claim if fails and before.collection.was_requested_by(part_id, date) {
+    fails :needed_by_grant(_, _, _)
+  }
+
+  claim if fails :needed_by_grant(_, grant_id, _) {
+    every after: Map<Text, Departure> {
+      if before.is_handed_over_in(after, part_id, date) { before.would_owe(grant_id, after) }
+    }
+  }
+
   waiting = @collection.waiting_in(part_id, date)
+  prove every after: Map<Text, Departure> {
+    if @is_handed_over_in(after, part_id, date) {
+      is_brought_forward(after, @collection.withdrawn, waiting, date)
+    }
+  }
+
   @check_handover(part_id, waiting, date)
   @collection.release_on(waiting, date)
+  proof a_handover_keeps_the_bills(
+    @bills, @notes, waiting, date, before.collection.withdrawn, @collection.withdrawn,
+  )
+  prove every id, pledge in @pledges {
+    pledge.is_settled(@collection.withdrawn, @repaid.has(id))
+  } by {
+    a_handover_only_harms_a_grant(
+      pledge,
+      @repaid.has(id),
+      waiting,
+      date,
+      before.collection.withdrawn,
+      @collection.withdrawn,
+    )
+  }
 }
 
 // A handover issues no bill, so it mustn't break a grant that doesn't stand repaid.
 fn Deposit.check_handover(self, part_id: Str, waiting: Map<Text, Date>, date: Date) {
+  claim if fails Refusal(refusal) { refusal is :needed_by_grant(_, _, _) }
+  claim every after: Map<Text, Departure> {
+    if is_brought_forward(after, @collection.withdrawn, waiting, date) {
+      if fails :needed_by_grant(_, id, _) {
+        @would_owe(id, after)
+      } else {
+        every id, pledge in @pledges {
+          if any _, due in waiting { date < pledge.grant.ends <= due } { not @would_owe(id, after) }
+        }
+      }
+    }
+  }
+
   last_due = waiting.values().max() else return
   for id, pledge in @pledges {
     // Any other grant keeps the same pages, so they needn't be counted.

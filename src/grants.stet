@@ -4,7 +4,7 @@ part handovers, releases, repayments
 import time { Date }
 import ./amounts { Money, Pages, Percent, whole_percent }
 import ./bill { Bill, GrantCheck, Outcome, Release }
-import ./collection { Collection, Departure, Folder, Id, is_left_by }
+import ./collection { Collection, Departure, Folder, Id, is_brought_forward, is_left_by }
 import ./costs { Work }
 import ./credit { RepaymentCheck }
 import ./ledger { is_extended_by }

@@ -1,7 +1,7 @@
 // What a deposit's bills come to once its credit notes are taken off. Only claims use this.
 import time { Date }
 import ./bill { Bill, Charge, cents, lines_for, lines_to }
-import ./collection { Departure, is_left_by }
+import ./collection { Departure, is_brought_forward, is_left_by }
 import ./costs { Share, share_of }
 import ./credit { CreditNote }
 import ./lemmas { sums_by_key }
@@ -171,6 +171,24 @@ pub proof fn a_note_keeps_the_balance(
         == cents(standing_lines(bills, after, work_id, id))
     }
   }
+}
+
+pub proof fn a_handover_keeps_the_bills(
+  bills: [Bill],
+  notes: [CreditNote],
+  waiting: Map<Text, Date>,
+  date: Date,
+  before: Map<Text, Departure>,
+  after: Map<Text, Departure>,
+) {
+  require is_balanced(bills, notes, before), is_brought_forward(after, before, waiting, date)
+  require every id, gone in before { is_from_latest_bill(bills, id, gone) }
+  require every id, gone in before {
+    if waiting.has(id) { gone.requested <= date }
+  }
+
+  claim is_balanced(bills, notes, after)
+  claim every id, gone in after { is_from_latest_bill(bills, id, gone) }
 }
 
 // If no folder has paid more than its share of a piece of work, then nor have all of them together.

@@ -37,6 +37,11 @@ pub fn calling_off_a_bill_undoes_it(
 
   var deposit = copy before
   bill = deposit.withdraw(request)
+
+  // This steadies the proof.
+  prove bill.total.units
+    == bill.charges.values().sum(lines => cents(lines))
+      + bill.grants.values().sum(check => check.amount.units)
   spec between = deposit
   note = deposit.cancel(cancellation)
   prove if calls_off_just(note, bill) { deposit.undoes(before, bill, note) } by {
@@ -87,6 +92,13 @@ proof fn undoing_restores(
     prove net_repayments(between.bills, between.notes, id)
       == net_repayments(before.bills, before.notes, id) + if bill.repays(id) { 1 } else { 0 }
     prove if bill.repays(id) { not before.repaid.has(id) }
+    a_note_settles_a_grant(
+      pledge,
+      between.repaid.has(id),
+      note.called_off,
+      between.collection.withdrawn,
+      after.collection.withdrawn,
+    )
     undoing_credits_a_grant(
       pledge,
       before.repaid.has(id),
