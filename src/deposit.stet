@@ -33,6 +33,9 @@ import ./requests { Requests, a_new_request_is_the_last }
 // A position among a deposit's bills, or among its credit notes.
 pub type Issued = bill(Size) | note(Size)
 
+// `bills_before` is how many bills had been issued when it was recorded.
+data Handover { part: Text, date: Date, bills_before: Size }
+
 pub type Deposit {
   pub readonly agreement: Agreement,
   pub readonly collection: Collection,
@@ -51,6 +54,8 @@ pub type Deposit {
   // The grants that stand repaid. This is kept so that a request needn't search all the bills and
   // notes.
   repaid: Set<Text> = Set(),
+  // Every handover that has been recorded.
+  handovers: ProofOnly<List<Handover>> = proof_only([]),
   // This is kept so that a cancellation needn't search for the last request that stands.
   requests: Requests = Requests.new(),
   // These are kept so that adding a folder needn't search all the work and grants.
@@ -66,6 +71,14 @@ pub type Deposit {
   }
   // Grants are checked against the dates that the bills gave, unless a handover came sooner.
   claim every id, gone in @collection.withdrawn { is_from_latest_bill(@bills, id, gone) }
+  // Papers that were handed over count as released by that day, for as long as their request
+  // stands.
+  claim every handover in @handovers { handover.bills_before <= @bills.size }
+  claim every handover in @handovers {
+    every id, gone in @collection.withdrawn {
+      if handover.took(id, @collection) { gone.released <= handover.date }
+    }
+  }
   // The last request is the latest that stands.
   claim @requests.list_all(@collection.withdrawn)
   claim @requests.end_with_last_of(@collection.withdrawn)
@@ -168,6 +181,7 @@ pub type Deposit {
   claim every method except [withdraw, hand_over, cancel] {
     identical(@collection.withdrawn, old @collection.withdrawn)
   }
+  claim every method except [hand_over] { identical(@handovers, old @handovers) }
   claim every method except [record_work] { identical(@costs, old @costs) }
   claim every method except [record_grant] { @pledges.size == (old @pledges).size }
   claim every method except [give] {
@@ -184,6 +198,13 @@ pub type Deposit {
   claim every method {
     if fails Refusal(refusal) { @collection.bears_out(refusal) }
   }
+
+// Whether a folder is in the handover's part, on a bill that was issued before it.
+spec fn Handover.took(self, id: Text, collection: Collection) -> Bool {
+  collection.withdrawn.get(id) is some(gone)
+    and collection.tree.holds(@part, id)
+    and gone.bill < @bills_before
+}
 
 spec fn is_within_shares(charges: Map<Text, List<Charge>>, costs: Map<Text, Cost>) -> Bool {
   every work_id, lines in charges {
@@ -925,6 +946,10 @@ pub fn Deposit.hand_over(edit self, part_id: Str, date: Date) fails Refusal {
   }
 
   claim if succeeds { before.collection.was_requested_by(part_id, date) }
+  claim if succeeds {
+    @handovers == before.handovers + [Handover { part: part_id, date, bills_before: @bills.size }]
+  }
+
   claim if fails :not_yet_requested(id, requested) {
     @collection.tree.holds(part_id, id) and date < requested
   }
@@ -949,6 +974,8 @@ pub fn Deposit.hand_over(edit self, part_id: Str, date: Date) fails Refusal {
 
   @check_handover(part_id, waiting, date)
   @collection.release_on(waiting, date)
+  @handovers =
+    proof_only(@handovers + [Handover { part: part_id, date, bills_before: @bills.size }])
   proof a_handover_keeps_the_bills(
     @bills, @notes, waiting, date, before.collection.withdrawn, @collection.withdrawn,
   )
@@ -1134,6 +1161,15 @@ pub fn Deposit.cancel(edit self, cancellation: Cancellation) -> CreditNote fails
   claim if succeeds { identical(@notes, old @notes + [result]) }
   claim if succeeds { @issued == old @issued + [Issued.note((old @notes).size)] }
   claim if succeeds { identical(result, (old self).preview(cancellation)) }
+
+  // Nothing is called off that was recorded as handed over by that day.
+  claim if succeeds {
+    every handover in @handovers {
+      every id, _ in result.called_off {
+        if handover.took(id, old @collection) { cancellation.date < handover.date }
+      }
+    }
+  }
 
   // The folders that are called off are on deposit again, and the others' release dates stand.
   claim if succeeds { @follows_note(old self, result) }
