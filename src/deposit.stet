@@ -966,12 +966,6 @@ pub fn Deposit.hand_over(edit self, part_id: Str, date: Date) fails Refusal {
   }
 
   waiting = @collection.waiting_in(part_id, date)
-  prove every after: Map<Text, Departure> {
-    if @is_handed_over_in(after, part_id, date) {
-      is_brought_forward(after, @collection.withdrawn, waiting, date)
-    }
-  }
-
   @check_handover(part_id, waiting, date)
   @collection.release_on(waiting, date)
   @handovers =

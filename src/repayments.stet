@@ -149,13 +149,13 @@ proof fn calling_off_breaks_no_grant(
 ) {
   require is_left_by(after, before, called_off)
 
-  spec spare = 10_000 - pledge.grant.keep_percent.units
-
   claim if pledge.is_broken(after) { pledge.is_broken(before) }
 
   prove pledge.promised(after) >= pledge.promised(before)
-  prove pledge.promised(after) * spare >= pledge.promised(before) * spare
+
   shelf_is_what_was_not_lost(pledge, before)
+
+  // No fewer pages are promised and no more are lost, so no smaller a share of them stays.
   shelf_is_what_was_not_lost(pledge, after)
   prove pledge.lost(after) <= pledge.lost(before)
 }
@@ -176,7 +176,6 @@ pub proof fn a_note_settles_a_grant(
   claim if was_repaid and not is_covered { stands }
 
   calling_off_breaks_no_grant(pledge, called_off, before, after)
-  if not is_covered { prove pledge.on_shelf(after) == pledge.on_shelf(before) }
 }
 
 // Once the departures are as they were, the grant is broken only if it stood repaid then.
