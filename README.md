@@ -4,7 +4,8 @@ A library that prices a family's withdrawal of the papers it deposited with an a
 command that drives it. It divides past cataloging and conservation among the collection's folders,
 reduces each share for years of public access, and checks what remains against each grant. The
 answer is an itemized bill, with the earliest release date for each folder. A family that changes
-its mind can call a withdrawal off, and gets a credit note.
+its mind can call a withdrawal off, and gets a credit note. If it collects papers early, the archivist
+records a handover.
 
 ## The command
 
@@ -44,13 +45,30 @@ After the withdrawal above:
     Billed to date, less credits: 320.00
 
 Each folder is credited what its bill charged it, and is on deposit again. A repaid grant on it is
-credited too, if enough pages now stay, or if none of the grant's folders still leaves early on the
-bill that repaid it or a later one. `bills` prints bills and notes in the order issued. With `--json`,
+credited too, if enough pages now stay, or if none of the grant's folders still leaves early on a bill
+from after the grant was recorded. `bills` prints bills and notes in the order issued. With `--json`,
 a note has a `cancellation` member where a bill has `request`, and its sums are `total` and `balance`.
 
-**The program knows release dates, but not whether papers were really collected.** Papers count as
-released from their release date, even if they're still on the shelf. A cancellation's date is checked
-against nothing else, so an early one calls off papers that may already have gone.
+When the family collects papers before their release date, add a line to the journal:
+
+    {"type":"handover","part":"edith","date":"2027-02-01"}
+
+Each requested folder in the part that was still waiting is now released on that day, whichever bill
+it's on, and later cancellations and grant checks go by that. Nothing is priced again, and `bills`
+prints each bill and note as it was issued. The line is refused if the part has no requested folders,
+or has one that was requested after that day. It's also refused if it would break a grant that isn't
+repaid, as it would for `tom` after the withdrawal above:
+
+    line 22: handing over "tom" before 2031-04-01 would break the grant "heritage", which isn't repaid
+
+To let such papers go, take the line out, call them off, and withdraw them again without `--wait`,
+which repays the grant. Then add the handover. If the grant ends during the notice, no bill repays it,
+and the papers that it needs have to stay until it ends.
+
+**The program knows that papers were collected only if a handover says so.** Otherwise they count as
+released from the date on their bill, even if they're still on the shelf or went sooner. A
+cancellation's date is checked against nothing else, so one that's dated before a release or a handover
+calls off papers that may since have gone.
 
 The exit code is 1 for a request or a cancellation that's refused, 2 for a bad command line or a
 journal that can't be read or saved, and 3 if the output was lost.
@@ -59,7 +77,8 @@ journal that can't be read or saved, and 3 if the output was lost.
 
 Each line is a JSON object with a `type`, and can only refer to the lines above it. Blank lines and
 those that start with `#` are skipped. Amounts and percentages have up to two decimal places.
-[examples/hale.jsonl](examples/hale.jsonl) has each kind of line that an archivist writes.
+[examples/hale.jsonl](examples/hale.jsonl) has each kind of line that an archivist writes, apart from
+a handover.
 
 | `type` | Fields (`?` is optional) | Meaning |
 |-|-|-|
@@ -70,6 +89,7 @@ those that start with `#` are skipped. Amounts and percentages have up to two de
 | `opening` | `part`, `date` | The part's folders are open to the public from that day. |
 | `work` | `id`, `part`, `kind`, `date`, `cost`, `paid_by?` | `kind` is `cataloging` or `conservation`. `paid_by` is the id of a grant on that part, or on one that it's in. |
 | `grant` | `id`, `part`, `amount`, `awarded`, `ends`, `keep_percent` | That much of the part's pages has to stay until `ends`. |
+| `handover` | `part`, `date` | The family collected the part's requested folders on that day. |
 | `withdrawal` | the bill | `withdraw` writes this. |
 | `cancellation` | the credit note | `cancel` writes this. |
 
@@ -77,7 +97,8 @@ Add new lines at the end. An edit that would change an issued bill's release dat
 grant checks is refused when the journal is next read, and so is one that would change a credit note's
 folders, credits, grant checks or sums. Other edits aren't, and `bills` prints titles, each piece of
 work's details and each grant's terms as the journal has them now. The journal is the only record:
-deleting a withdrawal's or a cancellation's line undoes it, unless that changes a later bill or note.
+deleting a withdrawal's, a handover's or a cancellation's line undoes it, unless that changes a later
+bill or note, or makes a later line be refused.
 
 A folder, deposit or gift, is refused if a line above has work or a grant on a part that it would be
 in, and it was received on or before the date of that work or award:
@@ -96,10 +117,11 @@ has to come after it, so move that line down.
 
 Add it to a Stet project with `stet add DIR local/papers`, where DIR is this folder.
 [papers.stet](papers.stet) lists what it offers, which includes reading a journal and laying out a
-bill or a note. src/deposit.stet has a `Deposit`'s methods. src/bill.stet describes the answer from
-`quote` and `withdraw`, and src/credit.stet the one from `preview` and `cancel`. A call that's refused
-fails with a `Refusal` from src/refusal.stet, which has a case for each reason, such as
-`:already_requested(part)`. The library touches no files. This program prints `160.00`.
+bill or a note. src/deposit.stet has a `Deposit`'s methods, such as `hand_over(part, date)`.
+src/bill.stet describes the answer from `quote` and `withdraw`, and src/credit.stet the one from
+`preview` and `cancel`. A call that's refused fails with a `Refusal` from src/refusal.stet, which has a
+case for each reason, such as `:already_requested(part)`. The library touches no files. This program
+prints `160.00`.
 
 ```stet
 import time { Date }
@@ -172,9 +194,17 @@ until a note credits it.
   No withdrawal takes a recorded grant from enough pages to too few, unless it stands repaid. A grant
   that's recorded after the withdrawal can be left short and unpaid.
 - A family that waits never repays a grant.
-- A folder leaves on the day that the notice is over, unless the family waits. Then it may leave on
-  the day that the grant named on the bill ends, but only if leaving any sooner would break that
+- A bill releases a folder on the day that the notice is over, unless the family waits. Then it may be
+  on the day that the grant named on the bill ends, but only if leaving any sooner would break that
   grant, given the other folders' dates.
+
+**Handovers**
+- A handover gives its date to every requested folder in its part whose release date is after that,
+  and changes no other folder's. While a request stands, its release date never becomes later.
+- It's refused exactly when its part has no requested folders, or has one that was requested after its
+  date, or when it would leave a grant broken and unpaid, as the rule under Cancellations puts it. A
+  folder or a grant that the refusal names is such a one.
+- A cancellation never calls off a request whose papers were recorded as handed over by its date.
 
 **Cancellations**
 - A cancellation calls off every requested folder in its parts whose release date is after its own,
@@ -187,8 +217,8 @@ until a note credits it.
   So nothing is credited that wasn't billed, or credited twice.
 - A note checks each grant that stands repaid and covers a called-off folder, and no other, and gives
   the right pages. It credits the grant in full exactly when enough pages stay, or none of its folders
-  still leaves early on the bill that repaid it or a later one. Bills less credits repay a grant once
-  or not at all.
+  still leaves early on a bill that was issued after the grant was recorded. Bills less credits repay
+  a grant once or not at all.
 - If a grant has too few pages, and any of its folders leaves early on a bill that was issued after
   the grant was recorded, then it stands repaid.
 - Calling off just the folders of the latest bill, with nothing recorded in between, credits its total.
@@ -214,9 +244,10 @@ don't show that a call ends or can't panic.
 
 - Everything that depends on order: which folder gets an odd cent, that a whole box or series is
   within a cent of its proportion, which folders leave first when a grant can spare only some, and
-  the order of a bill's or a note's lines. Also which part a refusal names, and the reasons for
-  refusal beyond what's said above. A slow model checks whole bills and notes, and why calls are
-  refused, on random agreements and histories.
+  the order of a bill's or a note's lines. Also which part, folder or grant a refusal names, and the
+  reasons for refusal beyond what's said above. A slow model checks whole bills and notes, and why
+  calls are refused, on random agreements and histories.
+- That a history without a handover gets the answers that it did before there were handovers.
 - That a late folder is refused for the first recorded of the work or grants that it missed, and when
   a series, a box or a folder can otherwise be added.
 - Reading the journal, including one that an earlier release wrote. The text and JSON of bills and
@@ -228,7 +259,9 @@ don't show that a call ends or can't panic.
   a folder takes no longer for the work that's recorded, or for its depth in the tree. Work that a
   grant pays for takes a step for each level between its part and the grant's. Cancelling all 100,000
   folders takes about one and a half times as long as withdrawing them, since it reads their bill
-  too. A past cancellation takes about as long to replay as a past withdrawal.
+  too. A past cancellation takes about as long to replay as a past withdrawal. A handover takes time
+  in proportion to its part and to the number of grants. It also counts the pages of each grant that
+  isn't repaid and ends between the handover and a release date that it moves.
 
 ## What's checked at run time
 
