@@ -150,12 +150,19 @@ fn main() {
 
 ## What's proved
 
-These hold for a `Deposit`, after any series of calls. A part is *in* its parent, and in whatever
-that parent is in. For work or a grant, a part *held* a folder on a day if the folder had been
-received by then and not requested before, going by the requests that had been recorded when the work
-or the grant was. A request *stands* for a folder until it's called off, and the folder counts as
-requested or withdrawn only while it stands. A grant *stands repaid* from the bill that repays it
-until a note credits it.
+These hold for one `Deposit`, after any series of calls. They go by what it was told, and take all
+dates on trust. So a misdated request can avoid a grant, a misdated cancellation can credit papers that
+have gone, and a bill that's deleted from the journal can be issued again.
+
+They use these words:
+- A part is *in* its parent, and in whatever that parent is in.
+- A request *stands* for a folder until it's called off. The folder counts as *requested*, or
+  *withdrawn*, for as long as it stands.
+- A part *held* a folder on a day if the folder had been received by then, and not requested before.
+  That's settled when the work or the grant is recorded.
+- A grant is *broken* if too few of its pages stay until it ends, and some of the others leave on a
+  bill that was issued after the grant was recorded.
+- A grant *stands repaid* from the bill that repays it until a note credits it.
 
 **Gifts and requests**
 - Giving a series or a box marks every folder in it that hasn't been withdrawn, and no other. A
@@ -178,22 +185,28 @@ until a note credits it.
   Each share is within a cent of its proportion by pages. They add up to the cost, and never shift.
 - A bill has a line for each of its folders' shares of the recorded work that was done by the day of
   the request, and no others. Each line has exactly the amount and the reason that the rules give: the
-  full years of access, the end of the term, or a grant's funding. An opening covers the folders that
-  its part holds, and the earliest one counts.
+  full years of access, the end of the term, or a grant's funding. It goes by the release date on the
+  bill, even if the folder is handed over sooner.
+- An opening covers the folders in its part that aren't requested when it's recorded. A folder's
+  earliest opening counts.
 - The reduction for access never raises a share or takes it below zero, and more years never cost
   more.
 - Bills less credits never charge more for a piece of work than the shares of the folders that have
   been withdrawn, and so never more than it cost.
 
 **Grants**
-- A grant covers the folders that its part held on the day of its award. It pays only for work on its
-  own part or within it, and that work never cost more than the grant. A bill gives the right pages
-  and outcome for every grant that had been awarded.
+- A grant covers the folders that its part held on the day of its award. But a request that's dated
+  before that day takes its folders out of the grant while it stands, even if it's recorded after the
+  grant. Their pages don't count in the rules below, so they leave with nothing repaid.
+- A grant pays only for work on its own part or within it, and that work never costs more than the
+  grant.
+- A bill gives the right pages and outcome for every grant that had been awarded by the day of its
+  request.
 - A bill repays a grant in full or not at all. It does so exactly when the grant had been awarded and
   doesn't stand repaid, and the request takes some of its papers before it ends and leaves too few.
-  No withdrawal takes a recorded grant from enough pages to too few, unless it stands repaid. A grant
-  that's recorded after the withdrawal can be left short and unpaid.
-- A family that waits never repays a grant.
+- A broken grant always stands repaid. A grant can still be left short and unpaid by bills that were
+  issued before it was recorded, or by handovers of their papers.
+- A request that waits never repays a grant.
 - A bill releases a folder on the day that the notice is over, unless the family waits. Then it may be
   on the day that the grant named on the bill ends, but only if leaving any sooner would break that
   grant, given the other folders' dates.
@@ -202,9 +215,10 @@ until a note credits it.
 - A handover gives its date to every requested folder in its part whose release date is after that,
   and changes no other folder's. While a request stands, its release date never becomes later.
 - It's refused exactly when its part has no requested folders, or has one that was requested after its
-  date, or when it would leave a grant broken and unpaid, as the rule under Cancellations puts it. A
-  folder or a grant that the refusal names is such a one.
-- A cancellation never calls off a request whose papers were recorded as handed over by its date.
+  date, or when it would break a grant that doesn't stand repaid. Any folder or grant that the refusal
+  blames really is at fault.
+- A cancellation that's dated on or after a recorded handover never calls off a request that the
+  handover was for. One that's dated earlier can, and the handover doesn't carry over to a new request.
 
 **Cancellations**
 - A cancellation calls off every requested folder in its parts whose release date is after its own,
@@ -216,11 +230,8 @@ until a note credits it.
   of work, bills less credits come to what its standing bill charged, or to nothing if there's none.
   So nothing is credited that wasn't billed, or credited twice.
 - A note checks each grant that stands repaid and covers a called-off folder, and no other, and gives
-  the right pages. It credits the grant in full exactly when enough pages stay, or none of its folders
-  still leaves early on a bill that was issued after the grant was recorded. Bills less credits repay
-  a grant once or not at all.
-- If a grant has too few pages, and any of its folders leaves early on a bill that was issued after
-  the grant was recorded, then it stands repaid.
+  the right pages. It credits the grant in full exactly when the grant is no longer broken. Bills less
+  credits repay a grant once or not at all.
 - Calling off just the folders of the latest bill, with nothing recorded in between, credits its total.
   It leaves the folders, work, grants, repayments and the last request's date as they were before that
   bill. That each quote then comes out the same is only tested.
@@ -236,9 +247,9 @@ until a note credits it.
   less all the notes. `withdraw` issues the bill that `quote` gives, and `cancel` the note that
   `preview` gives. Neither is ever changed or dropped, and a call that's refused changes nothing.
 
-The proofs stop at the `Bill`, the `CreditNote` or the `Refusal` that the library gives, apart from
-those that adding a bill or a note keeps the journal's text. They cover the calls that return, and
-don't show that a call ends or can't panic.
+The proofs stop at the `Bill`, the `CreditNote` or the `Refusal` that the library gives. All that's
+proved of the journal is that adding a bill or a note keeps the text that was there. The proofs don't
+show that a call ends, or that it can't panic.
 
 ## What's only tested
 
