@@ -66,3 +66,72 @@ Each was seen on the Hale example. Requests are dated 2027-01-08 unless it says 
    billed and `heritage` repaid a second time. A withdrawal through a hard link splits the journal in
    two, with the same effect. Change `heritage` to keep 50%, and an issued bill is reprinted with those
    terms.
+
+## 2027-01-09, a second look, at 0aacbab
+One new bug was found: a line can be lost from the journal. No wrong amount, wrong date or panic was
+found. The code hasn't changed since the review above, whose bugs and questions weren't tried again.
+
+### What was tried
+- Lines added to the journal at every moment of a withdrawal or a cancellation, thousands of times.
+- Closed and full outputs, a save that hits a file size limit, file permissions, named pipes, other
+  encodings, and a journal that a JSON tool has reformatted and sorted.
+- Malformed dates and options, ids that look like options, huge notices, and percentages on either side
+  of a grant's limit.
+- At 100,000 folders: 80,000 parts in one request or cancellation, a grant on every folder, a gift and
+  an opening for each, and 120 pieces of work on the whole. Each took under 3 s. Reading 1,000
+  handovers of the whole collection took 12 s.
+- Records made while papers wait, handovers that are recorded late, README.md's release command, and
+  the library with a copied deposit and with records made between reading and saving a journal.
+
+### Bug
+1. **A line that's added just as `withdraw` or `cancel` saves the journal is lost, so a gift can be
+   withdrawn.** It's rare, since the line has to arrive at the moment of the save.
+   - Input: run this from the project's top.
+
+         for i in $(seq 1000); do
+           cp examples/hale.jsonl tmp/j
+           tmp/main withdraw tmp/j edith --date 2027-01-08 > /dev/null &
+           sleep 0.00$((i % 10))
+           echo '{"type":"gift","part":"tom"}' >> tmp/j
+           wait
+           grep -q '"gift","part":"tom"' tmp/j || tmp/main withdraw tmp/j tom --date 2027-01-08
+         done
+
+   - Right: no bill for `tom`. The gift stays in the journal, or somebody is told that it didn't.
+     README.md tells the archivist to add lines at the end, and gives no warning about doing so while a
+     command runs. The journal is the only record, and a gift is never withdrawn (rule 1).
+   - Seen: the gift was lost 32 times in nine sets of 1,000 runs, one with the released command. One
+     set lost none, so it may take a second try. Both writers succeeded, and `tom` was then withdrawn
+     for 2,713.33. `cancel` loses lines too, in 3 of 300 runs at 100,000 folders.
+   - It happens every time if a script has the journal open across the command. With `papers` for the
+     command, `{ papers withdraw j edith --date 2027-01-08 > bill; echo "$gift"; } >> j` loses the gift.
+
+### For the owner to decide
+These follow the documented rules, but could hurt someone, and give no warning. Each was seen on the
+Hale example. Requests are dated 2027-01-08 unless it says otherwise.
+
+1. **A request that's called off frees its folders from a grant for good.** Withdraw `diary-1920`.
+   Record a grant of 5,000.00, awarded on 2027-02-01, that keeps 100% of `diaries` until 2037. Cancel on
+   2027-03-01. The diary never left, but it's quoted at 400.00 in 2030, with the grant "satisfied". If
+   the same grant's line comes after the cancellation, it's 5,400.00. Work is alike: 1,000.00 on `box-1`
+   while `edith` waits falls wholly on `tom`, which then costs 1,213.33, and not 613.33.
+2. **A grant can pay for work on papers that it doesn't protect, and then nobody repays it.** Add a
+   folder `maps` to `box-2`, received in 2024, and a grant of 5,000.00, awarded in 2023, that keeps 100%
+   of `letters` until 2037. Spend all of it on conserving `maps` in 2025. `maps` leaves for 0.00.
+3. **A family can keep the price of waiting, and not wait.** Record a grant of 100.00, awarded in 2023,
+   that keeps 100% of `hale` until 2041. Withdraw `diary-1920 --wait` (0.00, since the term ends first),
+   and then `tom` (313.33, which repays the grant). A handover of the diary on 2027-04-08 is accepted.
+   Asked for together, with that release date, they cost 713.33.
+4. **A family that chose to wait can be left paying a grant.** Record a grant of 5,000.00, awarded in
+   2025, that keeps 90% of `hale` until 2035. Withdraw `tom`, which repays it, and `diary-1920 --wait`,
+   which now has nothing to wait for. Cancel `tom` on 2027-02-01. The repayment stands, and the balance
+   is 5,400.00, though the only request left is one that asked to wait instead of repaying.
+5. **A handover that's recorded late passes over a folder that was refunded.** Withdraw `letters`, and
+   cancel `edith` on 2027-03-01, for a credit of 2,820.00. Then record that `letters` was handed over on
+   2027-02-01. It's accepted, the credit stands, and `edith` is on deposit though it has gone. A
+   handover of `edith` alone would be refused, but not in words that point to the note.
+6. **The library saves only bills and notes.** Call `read_journal`, then `give("tom")` or
+   `hand_over("edith", …)`, then withdraw `diaries` and save with `journal_with_bill`. That journal is
+   read with no complaint, but lacks the gift and the handover, so `tom` can be withdrawn and `edith`
+   refunded. A note that depends on the handover makes it unreadable. The caller has to write those
+   lines itself, and neither README.md nor papers.stet says so.
