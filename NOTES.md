@@ -1,14 +1,5 @@
 # Notes
 
-## Open questions
-**What should happen when papers that a grant still needs are handed over?** The ticket on handovers
-releases every waiting folder and prices nothing again. Rule 5 forbids that if it breaks a grant that
-hasn't been repaid, as when `tom` waits for `heritage` and is collected in 2027. So such a handover is
-refused. A family that waited can call the folder off and withdraw it again without waiting, which
-repays the grant, and then the handover is accepted. That doesn't help if the grant ends during the
-notice: those papers can only be recorded as handed over from the day that it ends. Should a handover
-bill the grant instead?
-
 ## Rules that must always hold
 1. Anything given outright to the archive is never withdrawn.
 2. A cost is divided exactly among the contents of what it's recorded on. No cent is lost or made up.
@@ -106,7 +97,8 @@ bill the grant instead?
   3. A folder wasn't requested until after its date. The first in the order of the tree is named.
   4. It would break a grant that doesn't stand repaid: too few pages would stay, and some of the others
      would leave early on a bill that was issued after the grant was recorded. The first recorded such
-     grant is named. This keeps rule 5.
+     grant is named. This keeps rule 5, since a handover never bills. So if a grant ends during the
+     notice, the papers that it can't spare can only be handed over from the day that it ends.
 - A handover is of the requests that stand when it's recorded. If a cancellation that's dated before it
   calls a folder off, the handover says nothing about that folder's next request.
 
