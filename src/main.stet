@@ -11,6 +11,12 @@ import ./journal { BadJournal }
 import ./refusal { Refusal }
 import ./report
 
+// An archivist may append to the journal at any moment, so it's never replaced or cut short.
+claim never uses files except [
+  files.read, io.File.lock, io.open_appender, io.Appender.add, io.open_to_write, io.File.write_at,
+  io.File.sync,
+]
+
 // Prices a family's withdrawal of the papers that it deposited with an archive.
 data Options {
   json: Bool,  // print each bill or credit note as a line of JSON

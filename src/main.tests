@@ -1,4 +1,5 @@
 // These tests run the real main on a simulated machine.
+import unix { FileControl }
 import server/scenarios {
   CommandResult, check_all_or_nothing, check_concurrent, read_file, run_command, start_command,
   write_file,
@@ -647,5 +648,45 @@ test "a cancellation and another command at once act as if one ran after the oth
 test "whatever fails, a cancellation is recorded whole or not at all" with scenarios {
   with_letters_withdrawn(() => {
     check_all_or_nothing("cancel hale tom --date 2027-03-01", reads: ["bills hale"])
+  })
+}
+
+// What an archivist may append. Some of these change a bill or a note, or are a reason to refuse
+// it.
+table Appended  | line: Str {
+  comment       | "# Tom's grandson called."
+  gift_of_tom   | `{"type":"gift","part":"tom"}`
+  gift_of_diary | `{"type":"gift","part":"diary-1920"}`
+  opening       | `{"type":"opening","part":"diaries","date":"2020-01-01"}`
+  handover      | `{"type":"handover","part":"edith","date":"2027-02-01"}`
+}
+
+// An archivist's script. `append NAME` takes no lock, as with `>>`, and `show` prints the journal's
+// lines, apart from blank ones. Anything else goes to the command.
+fn archivist() -> u8 {
+  match Env.args().map(argument => "{argument}") {
+    ["append", name] => {
+      appended = Appended.from_name(name) else panic("that's in the table")
+      :ok(file) = FileControl.open_append(:path("hale"), 0x1a4) else return 1
+      :done = FileControl.append(file, "{appended.line}\n") else return 1
+    }
+    ["show"] => for line in (io.read_text("hale") catch _ { return 1 }).lines() {
+      if not line.is_blank() { Console.print(line) }
+    }
+    else => return main()
+  }
+
+  0
+}
+
+test "a line that's appended at any moment of a command stays, as if it came before or after"
+    with scenarios {
+  set_time_limit(120s)
+  command = each("withdraw hale diaries --date 2027-01-08", "cancel hale edith --date 2027-03-01")
+  append = "append {each(Appended.all).name}"
+  (first, second) = each((command, append), (append, command))
+  scenarios.run(archivist, autostart: false, files: [("hale", hale)], () => {
+    _ = withdraw_for("edith", "320.00")
+    check_concurrent(first, second, reads: ["show", "bills hale"])
   })
 }
