@@ -22,6 +22,7 @@
 16. A cancellation never calls off papers that were recorded as handed over by its date.
 17. A handover never makes a release date later, or changes an issued bill or note.
 18. A journal without a handover gives the same answers as before there were handovers, as quickly.
+19. No line that's appended to the journal is silently lost.
 
 ## Other rules
 **Folders**

@@ -100,6 +100,19 @@ work's details and each grant's terms as the journal has them now. The journal i
 deleting a withdrawal's, a handover's or a cancellation's line undoes it, unless that changes a later
 bill or note, or makes a later line be refused.
 
+A line that's appended, as with `>>`, stays even if `withdraw` or `cancel` is running. The command
+starts again if the line came before its own, and may leave a blank line. Runs take turns, by a lock
+on the journal. These limits remain:
+- Append whole lines, each in one write, and end every line with a line break. A line that's written in
+  pieces can be split, and is then refused. One that's added to an unended comment is part of it.
+- Don't edit the journal in any other way while a command runs or a script has it open. An editor
+  saves the copy that it loaded, without the lines that were added since.
+- On a network disk such as NFS, two machines that append at once can overwrite each other.
+- A crash, or a disk that fails partway through a line, can leave that line unfinished. It's refused by
+  its number, and its bill or note wasn't issued, so delete it, but keep anything appended to it.
+- A save that fails is blanked out, unless the disk refuses that too, so run `bills` to be sure. After a
+  disk error, carry on in a fresh copy of the journal, as the old one's end may not survive a power cut.
+
 A folder, deposit or gift, is refused if a line above has work or a grant on a part that it would be
 in, and it was received on or before the date of that work or award:
 
@@ -248,8 +261,9 @@ They use these words:
   `preview` gives. Neither is ever changed or dropped, and a call that's refused changes nothing.
 
 The proofs stop at the `Bill`, the `CreditNote` or the `Refusal` that the library gives. All that's
-proved of the journal is that adding a bill or a note keeps the text that was there. The proofs don't
-show that a call ends, or that it can't panic.
+proved of the journal is that adding a bill or a note keeps the text that was there, that the command
+never replaces the file or cuts it short, and that it only writes over bytes that it has found to be
+blank. The proofs don't show that a call ends, or that it can't panic.
 
 ## What's only tested
 
@@ -263,7 +277,7 @@ show that a call ends, or that it can't panic.
   a series, a box or a folder can otherwise be added.
 - Reading the journal, including one that an earlier release wrote. The text and JSON of bills and
   notes, a refusal's words, and the command, including withdrawals and cancellations that run at the
-  same time or are cut off by a crash.
+  same time, are cut off by a crash, or have a line appended as they run.
 - Size: a quote for 100,000 folders with work at every level takes about 1.5 s and 420 MB. Every
   run replays the journal, and each past withdrawal takes time in proportion to all the work and
   grants that were recorded before it. At that size it's about 8 ms each, or 8 s for 1,000. Adding

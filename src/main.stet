@@ -13,9 +13,24 @@ import ./report
 
 // An archivist may append to the journal at any moment, so it's never replaced or cut short.
 claim never uses files except [
-  files.read, io.File.lock, io.open_appender, io.Appender.add, io.open_to_write, io.File.write_at,
+  files.read,
+  io.File.lock,
+  io.open_appender,
+  io.Appender.add,
+  io.open_to_write,
+  io.File.write_at,
   io.File.sync,
+  io.sync_parent,
 ]
+
+claim before io.open_appender(_, _, _, append_only) { append_only }
+
+// Nothing is written over, except what was found to be blank.
+claim before io.File.write_at(_, at, data) {
+  any io.File.read_exact(_, read_at, size) returned some(found) {
+    read_at == at and size == data.size and found.all(byte => byte is ' ' | '\n')
+  }
+}
 
 // Prices a family's withdrawal of the papers that it deposited with an archive.
 data Options {
@@ -62,18 +77,18 @@ fn Options.show_note(self, deposit: Deposit, note: CreditNote) -> Text {
 fn run(options: Options) -> Text {
   match options.command {
     :quote(file, parts, terms) => {
-      deposit = journal.read(io.read_text(file.path()))
+      deposit = journal.read(journal_text(file.path()))
       options.show(deposit, deposit.quote(terms.request(parts)))
     }
     :withdraw(file, parts, terms) => withdraw(options, file.path(), terms.request(parts))
     :cancel(file, parts, terms) => {
       cancellation = Cancellation { date: terms.date, parts }
       if not terms.preview { return cancel(options, file.path(), cancellation) }
-      deposit = journal.read(io.read_text(file.path()))
+      deposit = journal.read(journal_text(file.path()))
       options.show_note(deposit, deposit.preview(cancellation))
     }
     :bills(file) => {
-      deposit = journal.read(io.read_text(file.path()))
+      deposit = journal.read(journal_text(file.path()))
       deposit.issued
         .map(issued => match issued {
           :bill(at) => options.show(deposit, deposit.bills[at])
@@ -108,14 +123,57 @@ fn cancel(options: Options, path: Path, cancellation: Cancellation) -> Text {
   output
 }
 
-// Runs on the same journal take turns, so two of them can't both bill or credit the same folder or
-// grant.
+// Waits for any run that's adding to the journal, so as not to see half of its line.
+fn journal_text(path: Path) -> Text {
+  file = io.open(path)
+
+  // No run can add to a journal on a disk that has no locks.
+  file.lock(shared: true) catch io.Error { reason: :unsupported, .. } {}
+  text_in(file)
+}
+
+fn text_in(file: io.File) -> Text {
+  saved = file.read_all()
+  if saved.utf8() is some(text) { return text }
+
+  // A crash can cut the last line off in the middle of a character.
+  (above, last) = saved.trim_end().cut_last('\n')
+  if last is none or above.utf8() is none { fail file.error(:not_utf8) }
+  fail BadJournal { line: above.count(byte => byte == '\n') + 2, problem: "it isn't UTF-8 text" }
+}
+
+// `change` returns the journal with a line added. If someone else adds one first, it's called
+// again.
 fn update_journal(path: Path, change: fn(Str) -> Text fails Refusal | BadJournal) {
-  io.update(path, contents => {
-    saved = contents else fail io.error(path, :missing)
-    text = saved.utf8() else fail io.error(path, :not_utf8)
-    change(text).into_bytes()
-  })
+  loop {
+    return take_turn(path, change) catch io.Error { reason: :changed, .. } { continue }
+  }
+}
+
+// Runs on the same journal take turns, so two of them can't both bill or credit the same folder or
+// grant. An archivist's `>>` waits for nobody, and could get in ahead of a line that it makes
+// wrong. So this appends blanks, which do no harm anywhere, and only writes the line over them if
+// they came straight after the text that it's based on.
+fn take_turn(path: Path, change: fn(Str) -> Text fails Refusal | BadJournal) {
+  file = io.open_to_write(path, create: false)
+  var turn = io.open_appender(path, append_only: true)
+  text = text_in(file)
+  line = change(text).bytes[text.size..]
+  blanks = line.map(byte => if byte == '\n' { byte } else { ' ' })
+
+  turn.add(blanks)
+  if file.read_exact(text.size, blanks.size) != blanks { fail file.error(:changed) }
+  {
+    file.write_at(text.size, line)
+    turn.file.sync()
+    io.sync_parent(path)
+  } catch e {
+    // Cutting the line off could take someone else's with it. A handle whose sync has failed can't
+    // be written to, which is why that wasn't this one.
+    file.write_at(text.size, blanks)
+    file.sync()
+    fail e
+  }
 }
 
 fn report_error(exit_code: u8, message: Str) -> u8 {

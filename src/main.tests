@@ -1,8 +1,8 @@
 // These tests run the real main on a simulated machine.
 import unix { FileControl }
 import server/scenarios {
-  CommandResult, check_all_or_nothing, check_concurrent, read_file, run_command, start_command,
-  write_file,
+  CommandResult, check_all_or_nothing, check_concurrent, main_host, read_file, read_file_bytes,
+  run_command, start_command, write_file,
 }
 
 const hale: Str = embed "../examples/hale.jsonl"
@@ -625,10 +625,13 @@ test "two commands at once act as if one ran after the other" (
   with_tool(() => check_concurrent(first.arguments, second.arguments))
 }
 
-test "whatever fails, a withdrawal is recorded whole or not at all" with scenarios {
-  with_tool(() => check_all_or_nothing("withdraw hale letters --date 2027-01-08", reads: [
-    "bills hale",
-  ]))
+// A power cut, or a write that stops partway, can leave an unfinished line. A test below has those.
+fn check_recorded_whole(command: Str) {
+  check_all_or_nothing(command, reads: ["bills hale"], except: [:power_loss, :cut_short])
+}
+
+test "after a kill or a disk error, a withdrawal is recorded whole or not at all" with scenarios {
+  with_tool(() => check_recorded_whole("withdraw hale letters --date 2027-01-08"))
 }
 
 // Both cancellations take Tom's letters, which can't be withdrawn again until one has.
@@ -645,9 +648,73 @@ test "a cancellation and another command at once act as if one ran after the oth
   with_letters_withdrawn(() => check_concurrent(first.arguments, second.arguments))
 }
 
-test "whatever fails, a cancellation is recorded whole or not at all" with scenarios {
+test "after a kill or a disk error, a cancellation is recorded whole or not at all" with scenarios {
+  with_letters_withdrawn(() => check_recorded_whole("cancel hale tom --date 2027-03-01"))
+}
+
+fn either_command() -> Str {
+  each("withdraw hale diaries --date 2027-01-08", "cancel hale edith --date 2027-03-01")
+}
+
+test "a power cut or a broken write at worst leaves an unfinished line, refused by its number"
+    with scenarios {
+  command = either_command()
   with_letters_withdrawn(() => {
-    check_all_or_nothing("cancel hale tom --date 2027-03-01", reads: ["bills hale"])
+    before = read_file("hale") else panic("the journal is there")
+    bills_before = run_command("bills hale")
+    _ = run_command(command)
+    bills_after = run_command("bills hale")
+    write_file("hale", before)
+
+    outcome =
+      simulate(only: [:power_loss, :cut_short, :disk_full, :crash], () => run_command(command))
+    scenarios.power_loss()
+    left = read_file_bytes("hale") else panic("the journal is there")
+    expect left.starts_with(before) and left[before.size..].count(byte => byte == '\n') <= 1
+
+    bills = run_command("bills hale")
+    if outcome.exit_code == 0 {
+      expect bills == bills_after
+    } else if bills.exit_code == 0 {
+      expect bills == bills_before or bills == bills_after
+    } else {
+      expect bills.exit_code == 2 and bills.stderr.starts_with("papers: line 22: ")
+    }
+  })
+}
+
+test "a full disk leaves only blanks, and the next line that's appended is read" with scenarios {
+  with_tool(() => {
+    main_host().edit_disk(disk => { disk.free_bytes = 100 })
+    expect run_command("withdraw hale edith --date 2027-01-08").exit_code == 2
+    expect read_file("hale") == hale + " ".repeat(100)
+
+    main_host().edit_disk(disk => { disk.free_bytes = 100_000 })
+    add_line(`{"type":"gift","part":"edith"}`)
+    expect_refused("edith", "2027-01-08", given_outright("edith"))
+  })
+}
+
+test "a line that's cut off anywhere is refused by its number" with scenarios {
+  with_tool(() => {
+    add_line(
+      `{"type":"folder","id":"é","parent":"hale","pages":1,"received":"2027-01-08","tenure":"deposit"}`
+    )
+    start = (read_file("hale") else "").size
+    _ = withdraw_for("é", "0.00")
+    whole = read_file_bytes("hale") else panic("the journal is there")
+    for end in start + 1..whole.size - 1 {
+      write_file("hale", whole[..end])
+      bills = run_command("bills hale")
+      expect bills.exit_code == 2 and bills.stderr.starts_with("papers: line 22: ")
+    }
+  })
+}
+
+test "a journal in another encoding isn't read" with scenarios {
+  with_tool(() => {
+    write_file("hale", concat([[0x23, 0xe9, 0x0a], hale]))
+    expect run_command("bills hale") == failure(2, `"hale": it isn't UTF-8 text`)
   })
 }
 
@@ -682,7 +749,7 @@ fn archivist() -> u8 {
 test "a line that's appended at any moment of a command stays, as if it came before or after"
     with scenarios {
   set_time_limit(120s)
-  command = each("withdraw hale diaries --date 2027-01-08", "cancel hale edith --date 2027-03-01")
+  command = either_command()
   append = "append {each(Appended.all).name}"
   (first, second) = each((command, append), (append, command))
   scenarios.run(archivist, autostart: false, files: [("hale", hale)], () => {
