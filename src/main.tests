@@ -450,6 +450,45 @@ test "a called-off folder shares only the work recorded since, and can be given"
   })
 }
 
+fn gift_of(part: Str) -> Text { `{"type":"gift","part":"PART"}`.replace("PART", part) }
+
+test "a folder that's called off is a gift if its series was given meanwhile" with scenarios {
+  with_tool(() => {
+    _ = withdraw_for("edith", "320.00")
+    note = cancel_for("edith --preview", "320.00", "0.00")
+    before = read_file("hale") else panic("the journal is there")
+    add_line(gift_of("edith"))
+    expect_line_refused(already_requested("edith"))
+
+    write_file("hale", before + gift_of("letters"))
+    expect cancel_for("edith", "320.00", "0.00") == note
+    for part in ["edith", "letters"] { expect_refused(part, "2027-01-08", given_outright(part)) }
+    bill = json.decode<Bill>(run_command("quote hale hale --date 2027-03-01 --json").stdout)
+    expect bill.total == 400 and bill.gifts == ["edith", "tom", "mill", "diary-1921"]
+  })
+}
+
+test "a folder that's called off isn't given with the one beside it" with scenarios {
+  with_tool(() => {
+    _ = withdraw_for("edith", "320.00")
+    add_line(gift_of("tom"))
+    _ = cancel_for("edith", "320.00", "0.00")
+    expect_quote("hale", "720.00")
+  })
+}
+
+test "a folder that's called off gains an opening that it missed, but not work" with scenarios {
+  with_tool(() => {
+    _ = withdraw_for("diary-1920", "400.00")
+    add_line(`{"type":"opening","part":"diaries","date":"2027-02-01"}`)
+    add_line(rebind("diaries", "2027-02-01", `"cost":100`))
+    _ = cancel_for("diary-1920", "400.00", "0.00")
+    bill = json.decode<Bill>(run_command("quote hale diary-1920 --date 2037-01-08 --json").stdout)
+    expect bill.total == 200 and bill.charges.keys() == ["survey"]
+    expect bill.charges["survey"][0].basis == :years_open(10)
+  })
+}
+
 test "a grant that was short before it was recorded is credited with its bill" with scenarios {
   with_tool(() => {
     _ = withdraw_for("diary-1920", "400.00")
