@@ -34,6 +34,8 @@ pub type Collection {
   internal readonly tree: Tree,
   pub readonly folders: Map<Text, Folder> = Map(),
   pub readonly gifts: Set<Text> = Set(),
+  // The folders that were in a part when it was given, even if they were requested then.
+  internal readonly given: Set<Text> = Set(),
   // The day on which each folder was first opened to the public.
   pub readonly opened: Map<Text, Date> = Map(),
   pub readonly withdrawn: Map<Text, Departure> = Map(),
@@ -43,6 +45,8 @@ pub type Collection {
   claim every id, folder in @folders { folder.id == id and @tree.has(id) }
   claim every id in @gifts { @folders.has(id) }
   claim every id, _ in @withdrawn { @folders.has(id) and not @gifts.has(id) }
+  // A folder that was in a part when it was given is never on deposit again.
+  claim every id in @given { @gifts.has(id) or @withdrawn.has(id) }
   // A gift is a gift for good.
   claim every method {
     every id in old @gifts { @gifts.has(id) }
@@ -179,6 +183,15 @@ internal fn Collection.give(edit self, part_id: Str) {
     }
 
     @gifts.add(folder.id)
+  }
+
+  contents = @folders_in(part_id)
+  for at, folder in contents {
+    invariant every id: Text {
+      @given.has(id) == ((old @given).has(id) or contents[..at].any(done => done.id == id))
+    }
+
+    @given.add(folder.id)
   }
 }
 

@@ -189,6 +189,7 @@ pub type Deposit {
       @collection.gifts.has(id) == (old @collection.gifts).has(id)
     }
   }
+  claim every method except [give] { identical(@collection.given, old @collection.given) }
   claim every method except [open] { identical(@collection.opened, old @collection.opened) }
   // A call that's refused changes nothing.
   claim every method {
@@ -409,6 +410,12 @@ pub fn Deposit.give(edit self, part_id: Str) fails Refusal {
     }
   }
 
+  claim if succeeds {
+    every id: Text {
+      @collection.given.has(id) == (before.given.has(id) or before.has_folder_in(part_id, id))
+    }
+  }
+
   @collection.give(part_id)
 }
 
@@ -420,7 +427,7 @@ pub fn Deposit.open(edit self, part_id: Str, date: Date) fails Refusal {
   claim if succeeds {
     every id: Text {
       @collection.opened.get(id)
-        == if before.is_held_in(part_id, id) {
+        == if before.has_folder_in(part_id, id) {
           earlier(before.opened.get(id), date)
         } else {
           before.opened.get(id)
@@ -833,6 +840,11 @@ pub fn Deposit.withdraw(edit self, request: Request) -> Bill fails Refusal {
   claim if succeeds { @issued == old @issued + [Issued.bill((old @bills).size)] }
   claim if succeeds { identical(result, (old self).quote(request)) }
   claim if succeeds { @follows_bill(old self, result) }
+
+  // No request takes a folder that was in a part when the part was given.
+  claim if succeeds {
+    every id in @collection.given { not result.releases.has(id) }
+  }
 
   // A funder is never left with too few papers and no repayment.
   claim every id, pledge in @pledges {

@@ -21,7 +21,16 @@ const containers: List<Text> = ["h", "h/1", "h/1/1", "h/1/2", "h/2"]
 // Percentages are in hundredths.
 data Terms { notice_days: Int, ends: Int, off_per_year: Int }
 data Paper { id: Text, pages: Int, received: Int, is_gift: Bool, opened: Int?, gone: Gone? }
-data Gone { requested: Int, released: Int, bill: Int }
+
+// `is_given` and `openings` are what was recorded for the paper's parts while it was requested.
+data Gone {
+  requested: Int,
+  released: Int,
+  bill: Int,
+  is_given: Bool = false,
+  openings: List<Int> = [],
+}
+
 data Job { id: Text, part: Text, on: Int, is_funded: Bool, shares: Map<Text, Int> }
 
 data Award {
@@ -317,7 +326,10 @@ fn Model.cancel(edit self, cancellation: Cancellation, today: Int) -> CreditNote
   }
 
   for edit paper in @papers {
-    if note.called_off.has(paper.id) { paper.gone = none }
+    if not note.called_off.has(paper.id) { continue }
+    gone = paper.gone.take() else panic("it was requested")
+    if gone.is_given { paper.is_gift = true }
+    for on in gone.openings { paper.opened = min(paper.opened else on, on) }
   }
 
   for award in @awards {
@@ -466,6 +478,12 @@ fn World.give_or_open(edit self, is_gift: Bool) {
     expect @deposit.open(part, date(on)) fails refusal
     @seen.add("gift or opening: {refusal.name}")
     return
+  }
+
+  for edit paper in @model.papers {
+    if not paper.id.starts_with(part) { continue }
+    edit gone = paper.gone else continue
+    if is_gift { gone.is_given = true } else { gone.openings.push(on) }
   }
 
   if is_gift { @deposit.give(part) } else { @deposit.open(part, date(on)) }
@@ -628,6 +646,12 @@ fn World.cancel(edit self) {
   expect note.credits.keys() == expected.credits.keys()
   expect note.grants.keys() == expected.grants.keys()
 
+  for paper in requested {
+    if not note.called_off.has(paper.id) { continue }
+    if paper.gone?.is_given == true { @seen.add("called off after a gift") }
+    if paper.gone?.openings.is_empty() == false { @seen.add("called off after an opening") }
+  }
+
   if not note.released.is_empty() { @seen.add("partly released") }
   for award in @model.awards {
     check = note.grants.get(award.id) else continue
@@ -722,6 +746,8 @@ test "every bill agrees with the model, in many more histories" {
     "already_requested",
     "already_short",
     "before_last_request",
+    "called off after a gift",
+    "called off after an opening",
     "credited",
     "ended",
     "gift or opening: already_requested",
