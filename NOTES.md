@@ -21,8 +21,10 @@
 15. An issued bill never changes, and a folder is released again only after it's been called off.
 16. A cancellation never calls off papers that were recorded as handed over by its date.
 17. A handover never makes a release date later, or changes an issued bill or note.
-18. A journal without a handover gives the same answers as before there were handovers, as quickly.
+18. A journal without a handover gives the same answers as before there were handovers, as quickly,
+    unless it calls off a folder whose part was given or opened while it was requested.
 19. No line that's appended to the journal is silently lost.
+20. A folder that was in a part when the part was given is never taken by a later request.
 
 ## Other rules
 **Folders**
@@ -44,8 +46,8 @@
 - A gift or an opening of a part whose folders have all been requested is refused with reason 1.
 - A request can't be dated before the last one, or before one of its folders was received. Its date
   isn't checked against today's. A request that's wholly called off doesn't count as the last.
-- A folder counts as withdrawn from the day of its request, unless that's called off. It can't be
-  given while it waits to leave, and it takes no share of later work.
+- A folder counts as withdrawn from the day of its request, unless that's called off. A gift or an
+  opening only applies to it once it's called off, and it takes no share of later work.
 - A gift or an opening covers the folders that its part holds when it's recorded, and no later ones.
   That includes a late folder whose line is moved above it. A gift takes effect at once, whatever
   date a later request has.
@@ -118,8 +120,9 @@
   recorded. Otherwise the repayment stands, and a later cancellation may credit it. A credited grant
   binds again. Only after a handover can a bill from before the one that repaid it keep it repaid, as
   rule 13 needs.
-- A called-off folder is on deposit again, with its shares, its grants and its opening. Refusals, and
-  whatever is recorded from then on, of any date, treat it as never requested. Work, grants, gifts and
-  openings that were recorded meanwhile keep just the folders that they had.
+- A called-off folder has its shares, its grants and its opening again. Refusals, and whatever is
+  recorded from then on, of any date, treat it as never requested. It gains each gift and opening that
+  was accepted meanwhile for a part that it's in, whatever their dates, and is otherwise on deposit. Work
+  and grants that were recorded meanwhile keep just the folders that they had.
 - A note is in a bill's order: folders as they were named and then as in the tree, work and grants as
   they were recorded, and each piece of work's credits as in the tree.

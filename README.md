@@ -44,10 +44,15 @@ After the withdrawal above:
     Total credit: 127.99
     Billed to date, less credits: 320.00
 
-Each folder is credited what its bill charged it, and is on deposit again. A repaid grant on it is
+Each folder is credited what its bill charged it, and is no longer requested. A repaid grant on it is
 credited too, if enough pages now stay, or if none of the grant's folders still leaves early on a bill
 from after the grant was recorded. `bills` prints bills and notes in the order issued. With `--json`,
 a note has a `cancellation` member where a bill has `request`, and its sums are `total` and `balance`.
+
+A folder that's called off is on deposit again, unless a part that it's in was given while it was
+requested. Then it's a gift, though the note doesn't say so. It gains any opening that it missed in the
+same way, but work and grants keep just the folders that they had. **So to give only the rest of a
+series, name those parts,** each on a line of its own, and not the series.
 
 When the family collects papers before their release date, add a line to the journal:
 
@@ -178,9 +183,11 @@ They use these words:
 - A grant *stands repaid* from the bill that repays it until a note credits it.
 
 **Gifts and requests**
-- Giving a series or a box marks every folder in it that hasn't been withdrawn, and no other. A
-  folder is otherwise a gift only if it arrived as one. The mark is never removed, and no request
-  stands for a folder that has it. No folder is released twice, unless it was called off in between.
+- Giving a series or a box marks every folder in it, and no other: at once, or for one that's
+  requested, when it's called off. A folder is otherwise a gift only if it arrived as one. The mark is
+  never removed, and no request stands for a folder that has it.
+- No request takes a folder that was in a part when the part was given. No folder is released twice,
+  unless it was called off in between.
 - A request takes every deposited folder in its parts and no other, and lists the gifts there.
 - A request is refused only if it names nothing, names a part with nothing that can go, is dated
   before a request that stands or before one of its folders arrived, or has a notice that runs past
@@ -200,8 +207,8 @@ They use these words:
   the request, and no others. Each line has exactly the amount and the reason that the rules give: the
   full years of access, the end of the term, or a grant's funding. It goes by the release date on the
   bill, even if the folder is handed over sooner.
-- An opening covers the folders in its part that aren't requested when it's recorded. A folder's
-  earliest opening counts.
+- An opening covers all the folders that its part has when it's recorded, for every bill from then on.
+  A folder's earliest opening counts.
 - The reduction for access never raises a share or takes it below zero, and more years never cost
   more.
 - Bills less credits never charge more for a piece of work than the shares of the folders that have

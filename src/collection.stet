@@ -36,7 +36,8 @@ pub type Collection {
   pub readonly gifts: Set<Text> = Set(),
   // The folders that were in a part when it was given, even if they were requested then.
   internal readonly given: Set<Text> = Set(),
-  // The day on which each folder was first opened to the public.
+  // The day on which each folder was first opened to the public. An opening that's recorded while a
+  // folder is requested is here too, though only the folder's next bill can go by it.
   pub readonly opened: Map<Text, Date> = Map(),
   pub readonly withdrawn: Map<Text, Departure> = Map(),
   // This is kept so that no sum of pages can overflow.
@@ -152,20 +153,23 @@ internal spec fn Collection.is_held_in(self, part_id: Text, id: Text) -> Bool {
   @has_folder_in(part_id, id) and not @withdrawn.has(id)
 }
 
-fn Collection.held_now(self, part_id: Str) -> List<Folder> {
+// Returns the folders that a gift or an opening of a part is for. They can't all have been
+// requested.
+fn Collection.folders_to_mark(self, part_id: Str) -> List<Folder> {
   claim succeeds == any id, _ in @folders { @is_held_in(part_id, id) }
   claim if fails Refusal(refusal) { @bears_out(refusal) }
   claim if succeeds {
     every id: Text {
-      result.any(folder => folder.id == id) == @is_held_in(part_id, id)
+      result.any(folder => folder.id == id) == @has_folder_in(part_id, id)
     }
   }
 
   contents = @folders_in(part_id)
-  held = contents.filter(folder => not @withdrawn.has(folder.id))
-  if held.is_empty() { fail @why_nothing_is_on_deposit(part_id, contents) }
+  if contents.all(folder => @withdrawn.has(folder.id)) {
+    fail @why_nothing_is_on_deposit(part_id, contents)
+  }
 
-  held
+  contents
 }
 
 // `contents` is all of the part's folders, each of which has been requested or given.
@@ -174,24 +178,22 @@ fn Collection.why_nothing_is_on_deposit(self, part_id: Str, contents: [Folder]) 
   if contents.is_empty() { :nothing_held(part_id) } else { :given_outright(part_id) }
 }
 
-// Gives the archive every folder that it now holds in a part.
+// Gives the archive a part's folders. One that's requested becomes a gift only if it's called off.
 internal fn Collection.give(edit self, part_id: Str) {
-  held = @held_now(part_id)
-  for at, folder in held {
-    invariant every id: Text {
-      @gifts.has(id) == ((old @gifts).has(id) or held[..at].any(done => done.id == id))
-    }
-
-    @gifts.add(folder.id)
-  }
-
-  contents = @folders_in(part_id)
+  contents = @folders_to_mark(part_id)
   for at, folder in contents {
     invariant every id: Text {
       @given.has(id) == ((old @given).has(id) or contents[..at].any(done => done.id == id))
     }
 
+    invariant every id: Text {
+      @gifts.has(id)
+        == ((old @gifts).has(id)
+          or (contents[..at].any(done => done.id == id) and not @withdrawn.has(id)))
+    }
+
     @given.add(folder.id)
+    if not @withdrawn.has(folder.id) { @gifts.add(folder.id) }
   }
 }
 
@@ -199,13 +201,13 @@ pub spec fn earlier(first: Date?, second: Date) -> Date? {
   if first is some(date) and date <= second { first } else { second }
 }
 
-// Opens every folder that the archive now holds in a part. A folder's earliest opening counts.
+// Opens a part's folders. A folder's earliest opening counts.
 internal fn Collection.open(edit self, part_id: Str, date: Date) {
-  held = @held_now(part_id)
-  for at, folder in held {
+  contents = @folders_to_mark(part_id)
+  for at, folder in contents {
     invariant every id: Text {
       @opened.get(id)
-        == if held[..at].any(done => done.id == id) {
+        == if contents[..at].any(done => done.id == id) {
           earlier((old @opened).get(id), date)
         } else {
           (old @opened).get(id)
@@ -477,12 +479,21 @@ pub spec fn is_left_by(
   }
 }
 
-// Puts folders back on deposit, as if they had never been requested.
+// Puts folders back as if they had never been requested: on deposit, unless they've been given
+// since.
 internal fn Collection.put_back(edit self, called_off: Map<Text, Date>) {
   claim is_left_by(@withdrawn, old @withdrawn, called_off)
-  claim identical(self, Collection { ..old self, withdrawn: @withdrawn })
+  claim every id: Text {
+    @gifts.has(id) == ((old @gifts).has(id) or (called_off.has(id) and @given.has(id)))
+  }
 
-  for id, _ in called_off { _ = @withdrawn.swap_remove(id) }
+  claim if (every id, _ in called_off { not @given.has(id) }) { identical(@gifts, old @gifts) }
+  claim identical(self, Collection { ..old self, withdrawn: @withdrawn, gifts: @gifts })
+
+  for id, _ in called_off {
+    _ = @withdrawn.swap_remove(id)
+    if @given.has(id) { @gifts.add(id) }
+  }
 }
 
 // Whether a part has requested folders, and all of them had been requested by a day.

@@ -184,7 +184,7 @@ pub type Deposit {
   claim every method except [hand_over] { identical(@handovers, old @handovers) }
   claim every method except [record_work] { identical(@costs, old @costs) }
   claim every method except [record_grant] { @pledges.size == (old @pledges).size }
-  claim every method except [give] {
+  claim every method except [give, cancel] {
     every id, _ in old @collection.folders {
       @collection.gifts.has(id) == (old @collection.gifts).has(id)
     }
@@ -399,7 +399,8 @@ pub fn Deposit.add_folder(edit self, folder: Folder) fails Refusal {
   @collection.add_folder(folder)
 }
 
-// Records that the family has given the archive every folder that it now holds in a part.
+// Records that the family has given the archive every folder that's now in a part. One that has
+// been requested still leaves, unless it's called off.
 pub fn Deposit.give(edit self, part_id: Str) fails Refusal {
   spec before = old @collection
 
@@ -419,7 +420,8 @@ pub fn Deposit.give(edit self, part_id: Str) fails Refusal {
   @collection.give(part_id)
 }
 
-// Records that every folder that the archive now holds in a part is open to the public from `date`.
+// Records that every folder that's now in a part is open to the public from `date`. For one that
+// has been requested, that only matters if it's called off.
 pub fn Deposit.open(edit self, part_id: Str, date: Date) fails Refusal {
   spec before = old @collection
 
@@ -1161,7 +1163,7 @@ spec fn Deposit.follows_note(self, before: Deposit, note: CreditNote) -> Bool {
 }
 
 // Calls off the folders that haven't been released by the day of the cancellation, and issues the
-// credit note. They're on deposit again from now on.
+// credit note. They're on deposit again from now on, or are gifts if they've been given meanwhile.
 pub fn Deposit.cancel(edit self, cancellation: Cancellation) -> CreditNote fails Refusal {
   claim succeeds == (old self).can_cancel(cancellation)
   claim if succeeds { identical(@notes, old @notes + [result]) }
@@ -1177,8 +1179,22 @@ pub fn Deposit.cancel(edit self, cancellation: Cancellation) -> CreditNote fails
     }
   }
 
-  // The folders that are called off are on deposit again, and the others' release dates stand.
+  // The folders that are called off are no longer requested, and the others' release dates stand.
   claim if succeeds { @follows_note(old self, result) }
+
+  // Those that have been given become gifts, and no other folder does.
+  claim if succeeds and (every id, _ in result.called_off { not @collection.given.has(id) }) {
+    identical(@collection.gifts, old @collection.gifts)
+  }
+
+  claim if succeeds {
+    every id: Text {
+      @collection.gifts.has(id)
+        == ((old @collection.gifts).has(id)
+          or (result.called_off.has(id) and @collection.given.has(id)))
+    }
+  }
+
   claim if succeeds {
     are_refunds(result.credits, result.called_off, old @collection.withdrawn, @bills)
   }

@@ -428,7 +428,7 @@ test "a cancellation that's refused changes nothing" {
   expect deposit.collection == before and deposit.notes.is_empty() and deposit.balance == 100.01
 }
 
-test "what was recorded while a folder was requested keeps just the folders that it had" {
+test "a folder that's called off gains the gift and the opening that it missed, but not the work" {
   var deposit = hale()
   _ = deposit.withdraw(ask(["a"]))
   deposit.record_work(work("meanwhile", "box", 60, "2020-06-02"))
@@ -438,7 +438,26 @@ test "what was recorded while a folder was requested keeps just the folders that
   deposit.record_work(work("afterwards", "box", 60, "2020-06-02"))
   expect shares(deposit, "meanwhile") == ["b 60.00"]
   expect shares(deposit, "afterwards") == ["a 20.00", "b 40.00"]
-  expect deposit.collection.opened.keys() == ["b"] and deposit.collection.gifts.keys() == ["c", "b"]
+  expect deposit.collection.opened.keys() == ["a", "b"]
+  expect deposit.collection.gifts.keys() == ["c", "b", "a"]
+}
+
+test "a gift or an opening that's refused doesn't apply once its folder is called off" {
+  var deposit = repaired_in_2015()
+  _ = deposit.withdraw(ask(["box"]))
+  expect deposit.give("box") fails :already_requested("box")
+  expect deposit.open("box", day("2016-01-01")) fails :already_requested("box")
+  _ = deposit.cancel(call_off(["box"]))
+  expect deposit.quote(ask(["a"])).total == 100.01
+}
+
+test "a folder that's added after a gift is on deposit again when it's called off" {
+  var deposit = hale()
+  deposit.give("box")
+  deposit.add_folder(folder("e", "box", 1))
+  _ = deposit.withdraw(ask(["e"]))
+  _ = deposit.cancel(call_off(["e"]))
+  expect deposit.quote(ask(["box"])).releases.keys() == ["e"]
 }
 
 test "bills that are credited can add up to more than can be counted" {
