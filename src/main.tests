@@ -567,6 +567,49 @@ test "papers can't be called off from the day of their handover, and their bill 
   })
 }
 
+fn handed_over(folder: Str, date: Str) -> Text {
+  "\"{folder}\" was handed over on {date}, and can't be called off"
+}
+
+test "a misdated cancellation doesn't refund papers that were handed over" with scenarios {
+  with_tool(() => {
+    _ = withdraw_for("letters", "3,033.33")
+    add_line(handover("letters", "2027-02-01"))
+    for date in ["2026-03-01", "2027-01-31"] {
+      expect_not_called_off("letters", date, handed_over("edith", "2027-02-01"))
+    }
+
+    expect_not_called_off("tom edith", "2027-01-31", handed_over("tom", "2027-02-01"))
+    expect_not_called_off(
+      "letters diaries",
+      "2027-01-31",
+      `no papers in "diaries" are waiting to leave`,
+    )
+    expect_not_called_off(
+      "letters",
+      "2027-02-01",
+      `the requested papers in "letters" had been released by 2027-02-01`,
+    )
+  })
+}
+
+test "a handover that moved no date still stops a cancellation, and the earliest is named"
+    with scenarios {
+  with_tool(() => {
+    _ = withdraw_for("letters", "3,033.33")
+    for (date, earliest) in [
+      ("2027-05-01", "2027-05-01"),
+      ("2027-04-20", "2027-04-20"),
+      ("2027-06-01", "2027-04-20"),
+    ] {
+      add_line(handover("edith", date))
+      expect_not_called_off("letters", "2027-03-01", handed_over("edith", earliest))
+    }
+
+    _ = cancel_for("tom", "2,713.33", "320.00", "2026-03-01")
+  })
+}
+
 test "a note shows the day of a handover, whose line then can't be deleted" with scenarios {
   with_tool(() => {
     _ = withdraw_for("diary-1920 tom", "613.33")
