@@ -1170,12 +1170,10 @@ pub fn Deposit.cancel(edit self, cancellation: Cancellation) -> CreditNote fails
   claim if succeeds { @issued == old @issued + [Issued.note((old @notes).size)] }
   claim if succeeds { identical(result, (old self).preview(cancellation)) }
 
-  // Nothing is called off that was recorded as handed over by that day.
+  // Nothing is called off that was recorded as handed over, whatever the dates.
   claim if succeeds {
     every handover in @handovers {
-      every id, _ in result.called_off {
-        if handover.took(id, old @collection) { cancellation.date < handover.date }
-      }
+      every id, _ in result.called_off { not handover.took(id, old @collection) }
     }
   }
 
