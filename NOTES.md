@@ -1,5 +1,11 @@
 # Notes
 
+## Open questions
+**Should a handover that's recorded late be refused if a note has already called off some of its
+papers?** Withdraw `letters`, call off `edith` on 2027-03-01, and only then record that `letters` was
+handed over on 2027-02-01. The line is accepted for `tom`, and the credit for `edith` stands. Rule 16 is
+taken to be about handovers that were recorded before the cancellation.
+
 ## Rules that must always hold
 1. Anything given outright to the archive is never withdrawn.
 2. A cost is divided exactly among the contents of what it's recorded on. No cent is lost or made up.
@@ -19,7 +25,7 @@
 14. Calling off just the folders of the latest bill, with nothing recorded in between, credits its
     total and leaves every quote as it was before that bill.
 15. An issued bill never changes, and a folder is released again only after it's been called off.
-16. A cancellation never calls off papers that were recorded as handed over by its date.
+16. No cancellation, of any date, calls off papers that are recorded as handed over.
 17. A handover never makes a release date later, or changes an issued bill or note.
 18. A journal without a handover gives the same answers as before there were handovers, as quickly,
     unless it calls off a folder whose part was given or opened while it was requested.
@@ -102,16 +108,18 @@
      would leave early on a bill that was issued after the grant was recorded. The first recorded such
      grant is named. This keeps rule 5, since a handover never bills. So if a grant ends during the
      notice, the papers that it can't spare can only be handed over from the day that it ends.
-- A handover is of the requests that stand when it's recorded. If a cancellation that's dated before it
-  calls a folder off, the handover says nothing about that folder's next request.
+- A handover is of all the requests that stand in its part when it's recorded, even those whose date it
+  doesn't move. It says nothing about a folder that's requested afterwards.
 
 **Cancellations**
 - A cancellation calls off each requested folder in its parts whose release date is after its own
-  date, whichever bill it's on. The other requested folders have been released. Its date is checked
-  against nothing else, so it can be before the request's, or before an earlier cancellation's.
+  date, whichever bill it's on. The other requested folders have been released. Its date can be
+  before the request's, or before an earlier cancellation's.
 - If any part that it names has nothing to call off, all of it is refused, for the first such part.
   The reason is that the part is unknown, or else that its requested papers had been released if it
   has any, or else that none are waiting to leave. Parts may overlap.
+- Only if no part is refused is a cancellation refused for a folder that it would call off and that was
+  handed over. It names the first such folder in the note's order, and its earliest handover.
 - Each folder is credited exactly what its bill charged it, line by line. Nothing is priced again.
 - A grant is checked if it stands repaid and covers a called-off folder. That includes a folder that
   it covers only now, because the request that's called off was dated before the award.

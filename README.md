@@ -70,10 +70,14 @@ To let such papers go, take the line out, call them off, and withdraw them again
 which repays the grant. Then add the handover. If the grant ends during the notice, no bill repays it,
 and the papers that it needs have to stay until it ends.
 
+A folder that was handed over can't be called off, whatever the cancellation's date, and even if the
+handover came after its release date. A cancellation or a preview that would do so is refused:
+
+    "edith" was handed over on 2027-02-01, and can't be called off
+
 **The program knows that papers were collected only if a handover says so.** Otherwise they count as
-released from the date on their bill, even if they're still on the shelf or went sooner. A
-cancellation's date is checked against nothing else, so one that's dated before a release or a handover
-calls off papers that may since have gone.
+released from the date on their bill, even if they're still on the shelf or went sooner, and a
+cancellation that's dated before then calls off papers that may since have gone.
 
 The exit code is 1 for a request or a cancellation that's refused, 2 for a bad command line or a
 journal that can't be read or saved, and 3 if the output was lost.
@@ -170,7 +174,7 @@ fn main() {
 
 These hold for one `Deposit`, after any series of calls. They go by what it was told, and take all
 dates on trust. So a misdated request can avoid a grant, a misdated cancellation can credit papers that
-have gone, and a bill that's deleted from the journal can be issued again.
+have gone with no handover recorded, and a bill that's deleted from the journal can be issued again.
 
 They use these words:
 - A part is *in* its parent, and in whatever that parent is in.
@@ -237,15 +241,17 @@ They use these words:
 - It's refused exactly when its part has no requested folders, or has one that was requested after its
   date, or when it would break a grant that doesn't stand repaid. Any folder or grant that the refusal
   blames really is at fault.
-- A cancellation that's dated on or after a recorded handover never calls off a request that the
-  handover was for. One that's dated earlier can, and the handover doesn't carry over to a new request.
+- Once a handover is recorded, no cancellation of any date calls off a folder that was requested in its
+  part then.
 
 **Cancellations**
 - A cancellation calls off every requested folder in its parts whose release date is after its own,
   and no other, and lists the other requested ones as released. Every other release date stands.
-- It's refused exactly when it names nothing, or names a part with nothing to call off. A refusal says
-  that a part's papers had been released only if it has requested folders and all had been, and that
-  none are waiting only if it has no requested folders.
+- It's refused exactly when it names nothing, names a part with nothing to call off, or would call off
+  a folder that was handed over. A refusal says that a part's papers had been released only if it has
+  requested folders and all had been, and that none are waiting only if it has no requested folders.
+  It blames a handover only if there's no other reason, and then gives such a folder and the day of its
+  earliest handover.
 - A note has exactly the lines that its folders had on their latest bills. For each folder and piece
   of work, bills less credits come to what its standing bill charged, or to nothing if there's none.
   So nothing is credited that wasn't billed, or credited twice.

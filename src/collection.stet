@@ -201,22 +201,31 @@ pub spec fn earlier(first: Date?, second: Date) -> Date? {
   if first is some(date) and date <= second { first } else { second }
 }
 
-// Opens a part's folders. A folder's earliest opening counts.
-internal fn Collection.open(edit self, part_id: Str, date: Date) {
-  contents = @folders_to_mark(part_id)
-  for at, folder in contents {
-    invariant every id: Text {
-      @opened.get(id)
-        == if contents[..at].any(done => done.id == id) {
-          earlier((old @opened).get(id), date)
+// Gives each folder a date, unless it has an earlier one.
+pub fn keep_earliest(edit dates: Map<Text, Date>, ids: [Text], date: Date) {
+  claim every id: Text {
+    dates.get(id)
+      == if ids.has(id) { earlier((old dates).get(id), date) } else { (old dates).get(id) }
+  }
+
+  for at, id in ids {
+    invariant every key: Text {
+      dates.get(key)
+        == if ids[..at].has(key) {
+          earlier((old dates).get(key), date)
         } else {
-          (old @opened).get(id)
+          (old dates).get(key)
         }
     }
 
-    edit opened = @opened.get_or_insert(folder.id, date)
-    if date < opened { opened = date }
+    edit earliest = dates.get_or_insert(id, date)
+    if date < earliest { earliest = date }
   }
+}
+
+// Opens a part's folders. A folder's earliest opening counts.
+internal fn Collection.open(edit self, part_id: Str, date: Date) {
+  keep_earliest(edit @opened, @folders_to_mark(part_id).map(folder => Text(folder.id)), date)
 }
 
 internal fn Collection.can_withdraw(self, id: Str) -> Bool {
@@ -405,7 +414,7 @@ internal spec fn Collection.can_call_off(self, part_id: Text, date: Date) -> Boo
 internal fn Collection.requested_in(self, part_ids: [Text], date: Date) -> Map<Text, Departure> {
   claim succeeds
     == (part_ids.size > 0 and every part_id in part_ids { @can_call_off(part_id, date) })
-  claim if fails Refusal(refusal) { @bears_out(refusal) }
+  claim if fails Refusal(refusal) { @bears_out(refusal) and refusal is not :handed_over(_, _) }
   claim if succeeds {
     every id: Text {
       result.get(id) == if @is_in_any(part_ids, id) { @withdrawn.get(id) } else { none }
@@ -503,8 +512,11 @@ internal spec fn Collection.was_requested_by(self, part_id: Text, date: Date) ->
   }
 }
 
-// Finds the folders that a handover releases early, each with the release date that it had.
-internal fn Collection.waiting_in(self, part_id: Str, date: Date) -> Map<Text, Date> {
+// The folders that a handover is for, and those of them that it releases early, each with the
+// release date that it had.
+pub data Collected { folders: List<Text>, waiting: Map<Text, Date> }
+
+internal fn Collection.collected_from(self, part_id: Str, date: Date) -> Collected {
   claim succeeds == @was_requested_by(part_id, date)
   claim if fails Refusal(refusal) {
     @bears_out(refusal) and refusal is not :needed_by_grant(_, _, _)
@@ -513,36 +525,43 @@ internal fn Collection.waiting_in(self, part_id: Str, date: Date) -> Map<Text, D
   claim if fails :not_yet_requested(id, requested) { @tree.holds(part_id, id) and date < requested }
   claim if succeeds {
     every id: Text {
-      result.get(id) == if @tree.holds(part_id, id) { @due_after(id, date) } else { none }
+      result.folders.has(id) == (@tree.holds(part_id, id) and @withdrawn.has(id))
     }
   }
 
-  contents = @folders_in(part_id)
-  prove every id: Text {
-    contents.any(folder => folder.id == id) == @has_folder_in(part_id, id)
+  claim if succeeds {
+    every id: Text {
+      result.waiting.get(id) == if @tree.holds(part_id, id) { @due_after(id, date) } else { none }
+    }
   }
 
-  var waiting = Map<Text, Date>(), has_requested = false
-  for at, folder in contents {
-    invariant has_requested == contents[..at].any(done => @withdrawn.has(done.id))
+  contents = @tree.contents(part_id)
+  prove every id: Text { contents.any(each => each == id) == @tree.holds(part_id, id) }
+
+  var folders = List<Text>(), waiting = Map<Text, Date>()
+  for at, id in contents {
+    invariant every key: Text {
+      folders.has(key) == (contents[..at].any(done => done == key) and @withdrawn.has(key))
+    }
+
     invariant every done in contents[..at] {
-      if @withdrawn.get(done.id) is some(gone) { gone.requested <= date }
+      if @withdrawn.get(done) is some(gone) { gone.requested <= date }
     }
 
-    invariant every id: Text {
-      waiting.get(id)
-        == if contents[..at].any(done => done.id == id) { @due_after(id, date) } else { none }
+    invariant every key: Text {
+      waiting.get(key)
+        == if contents[..at].any(done => done == key) { @due_after(key, date) } else { none }
     }
 
-    gone = @withdrawn.get(folder.id) else continue
-    if date < gone.requested { fail Refusal.not_yet_requested(folder.id, gone.requested) }
-    has_requested = true
-    if date < gone.released { waiting[folder.id] = gone.released }
+    gone = @withdrawn.get(id) else continue
+    if date < gone.requested { fail Refusal.not_yet_requested(id, gone.requested) }
+    folders.push(id)
+    if date < gone.released { waiting[id] = gone.released }
   }
 
-  if not has_requested { fail Refusal.nothing_waiting(part_id) }
+  if folders.is_empty() { fail Refusal.nothing_waiting(part_id) }
 
-  waiting
+  Collected { folders, waiting }
 }
 
 internal spec fn Collection.due_after(self, id: Text, date: Date) -> Date? {

@@ -9,7 +9,8 @@ import ./agreement { Agreement }
 import ./amounts { Money }
 import ./bill { Bill, Charge, GrantCheck, Release, Request, cents, lines_for, lines_to }
 import ./collection {
-  Collection, Container, Departure, Folder, earlier, is_brought_forward, is_left_by,
+  Collected, Collection, Container, Departure, Folder, earlier, is_brought_forward, is_left_by,
+  keep_earliest,
 }
 import ./costs { Cost, Share, Work, is_proportional, share_of, shares_in }
 import ./credit { Cancellation, CreditNote, RepaymentCheck }
@@ -56,6 +57,8 @@ pub type Deposit {
   repaid: Set<Text> = Set(),
   // Every handover that has been recorded.
   handovers: ProofOnly<List<Handover>> = proof_only([]),
+  // By folder, the day of its earliest handover.
+  handed_over: Map<Text, Date> = Map(),
   // This is kept so that a cancellation needn't search for the last request that stands.
   requests: Requests = Requests.new(),
   // These are kept so that adding a folder needn't search all the work and grants.
@@ -71,14 +74,14 @@ pub type Deposit {
   }
   // Grants are checked against the dates that the bills gave, unless a handover came sooner.
   claim every id, gone in @collection.withdrawn { is_from_latest_bill(@bills, id, gone) }
-  // Papers that were handed over count as released by that day, for as long as their request
-  // stands.
+  // Papers that were handed over count as released by that day.
   claim every handover in @handovers { handover.bills_before <= @bills.size }
   claim every handover in @handovers {
     every id, gone in @collection.withdrawn {
       if handover.took(id, @collection) { gone.released <= handover.date }
     }
   }
+  claim are_earliest_of(@handed_over, @handovers, @collection)
   // The last request is the latest that stands.
   claim @requests.list_all(@collection.withdrawn)
   claim @requests.end_with_last_of(@collection.withdrawn)
@@ -205,6 +208,53 @@ spec fn Handover.took(self, id: Text, collection: Collection) -> Bool {
   collection.withdrawn.get(id) is some(gone)
     and collection.tree.holds(@part, id)
     and gone.bill < @bills_before
+}
+
+// Whether `dates` has each folder that a handover took, with the earliest such day, and no others.
+spec fn are_earliest_of(
+  dates: Map<Text, Date>,
+  handovers: [Handover],
+  collection: Collection,
+) -> Bool {
+  (every id, date in dates {
+    any handover in handovers { handover.took(id, collection) and handover.date == date }
+  })
+    and every handover in handovers {
+      every id, _ in collection.withdrawn {
+        if handover.took(id, collection) { dates.get(id) is some(date) and date <= handover.date }
+      }
+    }
+}
+
+proof fn a_handover_keeps_the_earliest(
+  handovers: [Handover],
+  added: Handover,
+  before: Collection,
+  after: Collection,
+  had: Map<Text, Date>,
+  has: Map<Text, Date>,
+) {
+  require are_earliest_of(had, handovers, before)
+  require every handover in handovers {
+    every id: Text { handover.took(id, after) == handover.took(id, before) }
+  }
+
+  require every id: Text {
+    has.get(id)
+      == if added.took(id, after) { earlier(had.get(id), added.date) } else { had.get(id) }
+  }
+
+  claim are_earliest_of(has, handovers + [added], after)
+
+  prove every id, date in has {
+    any handover in handovers + [added] { handover.took(id, after) and handover.date == date }
+  } by {
+    if had.get(id) == date {
+      prove any handover in handovers { handover.took(id, after) and handover.date == date }
+    } else {
+      prove (handovers + [added])[handovers.size] == added
+    }
+  }
 }
 
 spec fn is_within_shares(charges: Map<Text, List<Charge>>, costs: Map<Text, Cost>) -> Bool {
@@ -951,7 +1001,8 @@ spec fn Deposit.would_owe(self, grant_id: Text, after: Map<Text, Departure>) -> 
 }
 
 // Records that the family collected a part's requested folders on `date`. Those that were still
-// waiting are released on that day instead. Nothing is priced again.
+// waiting are released on that day instead, and none can be called off any more. Nothing is priced
+// again.
 pub fn Deposit.hand_over(edit self, part_id: Str, date: Date) fails Refusal {
   spec before = old self
 
@@ -979,11 +1030,26 @@ pub fn Deposit.hand_over(edit self, part_id: Str, date: Date) fails Refusal {
     }
   }
 
-  waiting = @collection.waiting_in(part_id, date)
+  Collected { folders, waiting } = @collection.collected_from(part_id, date)
+  prove every _, gone in @collection.withdrawn { gone.bill < @bills.size }
   @check_handover(part_id, waiting, date)
   @collection.release_on(waiting, date)
+  keep_earliest(edit @handed_over, folders, date)
   @handovers =
     proof_only(@handovers + [Handover { part: part_id, date, bills_before: @bills.size }])
+  prove every id: Text {
+    folders.has(id)
+      == Handover { part: part_id, date, bills_before: @bills.size }.took(id, @collection)
+  }
+
+  proof a_handover_keeps_the_earliest(
+    before.handovers,
+    Handover { part: part_id, date, bills_before: @bills.size },
+    before.collection,
+    @collection,
+    before.handed_over,
+    @handed_over,
+  )
   proof a_handover_keeps_the_bills(
     @bills, @notes, waiting, date, before.collection.withdrawn, @collection.withdrawn,
   )
@@ -1028,9 +1094,19 @@ fn Deposit.check_handover(self, part_id: Str, waiting: Map<Text, Date>, date: Da
   }
 }
 
-spec fn Deposit.can_cancel(self, cancellation: Cancellation) -> Bool {
+spec fn Deposit.finds_papers_waiting(self, cancellation: Cancellation) -> Bool {
   cancellation.parts.size > 0
     and every part_id in cancellation.parts { @collection.can_call_off(part_id, cancellation.date) }
+}
+
+spec fn Deposit.would_call_off(self, id: Text, cancellation: Cancellation) -> Bool {
+  @collection.is_in_any(cancellation.parts, id)
+    and @collection.due_after(id, cancellation.date) is not none
+}
+
+spec fn Deposit.can_cancel(self, cancellation: Cancellation) -> Bool {
+  @finds_papers_waiting(cancellation)
+    and every id, _ in @handed_over { not @would_call_off(id, cancellation) }
 }
 
 // Whether a note calls off the requested folders in its parts that are released after its day, and
@@ -1070,6 +1146,18 @@ spec fn Deposit.is_rechecked_by(
 // Returns the credit note that `cancel` would issue.
 pub fn Deposit.preview(self, cancellation: Cancellation) -> CreditNote fails Refusal {
   claim succeeds == @can_cancel(cancellation)
+
+  claim if succeeds {
+    every id, _ in result.called_off { not @handed_over.has(id) }
+  }
+
+  // A handover is only the reason if there's no other.
+  claim if fails :handed_over(id, date) {
+    @finds_papers_waiting(cancellation)
+      and @would_call_off(id, cancellation)
+      and @handed_over.get(id) == date
+  }
+
   claim if fails Refusal(refusal) { @collection.bears_out(refusal) }
   claim if succeeds {
     result.cancellation == cancellation and @has_right_folders(result)
@@ -1099,6 +1187,7 @@ pub fn Deposit.preview(self, cancellation: Cancellation) -> CreditNote fails Ref
   var called_off = Map<Text, Date>(), released = Map<Text, Date>()
   for id, gone in @collection.requested_in(cancellation.parts, cancellation.date) {
     if cancellation.date < gone.released {
+      if @handed_over.get(id) is some(date) { fail Refusal.handed_over(id, date) }
       called_off[id] = gone.requested
     } else {
       released[id] = gone.released
@@ -1204,6 +1293,10 @@ pub fn Deposit.cancel(edit self, cancellation: Cancellation) -> CreditNote fails
   claim if succeeds { result.adds_up() }
 
   note = @preview(cancellation)
+  prove every handover in @handovers {
+    every id, _ in note.called_off { not handover.took(id, @collection) }
+  }
+
   spec before = @collection.withdrawn
   @collection.put_back(note.called_off)
   proof a_note_keeps_the_balance(@bills, @notes, note, before, @collection.withdrawn)

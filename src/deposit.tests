@@ -572,7 +572,7 @@ test "a handover releases the folders that still wait in its part, whichever bil
   expect deposit.bills == bills and deposit.issued.size == 2
 }
 
-test "a handover on or after the release date changes nothing" {
+test "a handover on or after the release date moves no date" {
   var deposit = hale()
   _ = deposit.withdraw(ask(["a"]))
   before = deposit.collection
@@ -580,16 +580,24 @@ test "a handover on or after the release date changes nothing" {
   expect deposit.collection == before
 }
 
-test "papers that were handed over can only be called off by an earlier cancellation" {
+test "papers that were handed over can't be called off, even by an earlier cancellation" {
   var deposit = repaired_in_2015()
   _ = deposit.withdraw(ask(["a"]))
   deposit.hand_over("a", day("2020-06-15"))
   expect deposit.cancel(call_off(["a"], "2020-06-15")) fails :already_released_by("a", _)
-  expect deposit.cancel(call_off(["a"], "2020-06-14")).total == 100.01
-  expect deposit.hand_over("a", day("2020-06-15")) fails :nothing_waiting("a")
+  expect deposit.cancel(call_off(["a"], each("0001-01-01", "2020-06-14"))) fails :handed_over(
+    "a",
+    day("2020-06-15"),
+  )
+  expect release_dates(deposit) == ["a 2020-06-15"] and deposit.balance == 100.01
+}
 
+test "a handover doesn't hold a folder in its part that's only requested afterwards" {
+  var deposit = hale()
   _ = deposit.withdraw(ask(["a"]))
-  expect release_dates(deposit) == ["a 2020-07-01"]
+  deposit.hand_over("box", day("2020-06-15"))
+  _ = deposit.withdraw(ask(["b"]))
+  expect deposit.cancel(call_off(["box"], "2020-06-15")).called_off.keys() == ["b"]
 }
 
 test "a handover that's refused names the first folder in the tree, and changes nothing" {
@@ -619,7 +627,7 @@ test "papers that wait for a grant can't be handed over until it ends" {
     "fund",
     day("2025-01-01"),
   )
-  expect deposit.collection == before
+  expect deposit.collection == before and deposit.preview(call_off(["box"])).called_off.size == 2
 
   deposit.hand_over("a", day("2020-06-01"))
   deposit.hand_over("box", day("2025-01-01"))
@@ -651,7 +659,7 @@ test "a repayment that let papers be handed over stands when its own bill is cal
   expect deposit.withdraw(ask(["a"])).total == 500
   deposit.hand_over("b", day("2020-06-15"))
   expect repayments(deposit.cancel(call_off(["a"]))) == ["fund 10/30 false 0.00"]
-  expect repayments(deposit.cancel(call_off(["b"], "2020-06-14"))) == ["fund 30/30 true 500.00"]
+  expect deposit.cancel(call_off(["b"], "2020-06-14")) fails :handed_over("b", _)
 }
 
 fn with_grant_recorded_after_b() -> Deposit {

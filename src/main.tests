@@ -550,7 +550,7 @@ fn folders_on(note: CreditNote) -> (List<Text>, List<Text>) {
   (note.called_off.keys(), note.released.map((id, date) => "{id} {date}"))
 }
 
-test "papers can't be called off from the day of their handover, and their bill stands"
+test "papers count as released from the day of their handover, and their bill stands"
     with scenarios {
   with_tool(() => {
     bill = withdraw_for("edith", "320.00")
@@ -561,7 +561,7 @@ test "papers can't be called off from the day of their handover, and their bill 
       expect_not_called_off("edith", date, reason)
     }
 
-    _ = cancel_for("edith --preview", "320.00", "0.00", "2027-01-31")
+    expect_not_called_off("edith", "2027-01-31", handed_over("edith", "2027-02-01"))
     expect run_command("bills hale").stdout == bill and bill.contains("1915-18  2027-04-08\n")
     expect run_command("bills hale --json") == as_json
   })

@@ -22,13 +22,14 @@ const containers: List<Text> = ["h", "h/1", "h/1/1", "h/1/2", "h/2"]
 data Terms { notice_days: Int, ends: Int, off_per_year: Int }
 data Paper { id: Text, pages: Int, received: Int, is_gift: Bool, opened: Int?, gone: Gone? }
 
-// `is_given` and `openings` are what was recorded for the paper's parts while it was requested.
+// The last three are what was recorded for the paper's parts while it was requested.
 data Gone {
   requested: Int,
   released: Int,
   bill: Int,
   is_given: Bool = false,
   openings: List<Int> = [],
+  handovers: List<Int> = [],
 }
 
 data Job { id: Text, part: Text, on: Int, is_funded: Bool, shares: Map<Text, Int> }
@@ -271,6 +272,11 @@ fn Model.start_note(self, cancellation: Cancellation, today: Int) -> CreditNote 
     fail Refusal.nothing_waiting(part)
   }
 
+  for id, _ in called_off {
+    gone = @papers.first_where(paper => paper.id == id)?.gone else panic("it's been requested")
+    if gone.handovers.min() is some(on) { fail Refusal.handed_over(id, date(on)) }
+  }
+
   CreditNote {
     cancellation,
     called_off,
@@ -355,7 +361,7 @@ fn Model.handed_over(self, part: Str, on: Int) -> Model {
       fail Refusal.not_yet_requested(paper.id, date(gone.requested))
     }
 
-    paper.gone = Gone { ..gone, released: min(gone.released, on) }
+    paper.gone = Gone { ..gone, released: min(gone.released, on), handovers: gone.handovers + [on] }
   }
 
   if not @papers.any(paper => paper.id.starts_with(part) and paper.gone is not none) {
@@ -695,7 +701,10 @@ fn World.hand_over(edit self) {
     parts: [part],
   }) fails :already_released_by(part, date(on))
 
-  @seen.add(if after.papers == @model.papers { "handover: no change" } else { "handover: early" })
+  is_early = @model.papers.any(
+    paper => paper.id.starts_with(part) and paper.gone is some(gone) and on < gone.released
+  )
+  @seen.add(if is_early { "handover: early" } else { "handover: no change" })
   for award in after.awards {
     if after.is_broken(award) and not @model.is_broken(award) { @seen.add("handover: left short") }
   }
@@ -805,7 +814,7 @@ test "every credit note agrees with the model, when grants come late and minds c
 test "every handover agrees with the model, when families wait and then collect early" {
   set_time_limit(120s)
   var histories = Map<Text, Int>()
-  for seed in 0..500 {
+  for seed in 0..800 {
     var world = World.new(seed)
     for number in 0..12 { world.add_folder(number) }
     world.today += 500
@@ -823,6 +832,7 @@ test "every handover agrees with the model, when families wait and then collect 
   }
 
   for kind in [
+    "handed_over",
     "handover: early",
     "handover: left short",
     "handover: needed_by_grant",

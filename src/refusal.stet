@@ -25,6 +25,7 @@ pub type Refusal =
   | nothing_waiting(part: Text)
   | not_yet_requested(folder: Text, requested: Date)
   | needed_by_grant(part: Text, grant: Text, ends: Date)
+  | handed_over(folder: Text, date: Date)
 
 pub Refusal is Shown {
   fn text(self) -> Text {
@@ -56,6 +57,8 @@ pub Refusal is Shown {
       :nothing_waiting(part) => "no papers in \"{part}\" are waiting to leave"
       :not_yet_requested(folder, requested) => "\"{folder}\" wasn't requested until {requested}"
       :needed_by_grant(part, grant, ends) => "handing over \"{part}\" before {ends} would break the grant \"{grant}\", which isn't repaid"
+      :handed_over(folder, date) =>
+        "\"{folder}\" was handed over on {date}, and can't be called off"
     }
   }
 }

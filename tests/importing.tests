@@ -77,6 +77,8 @@ test "another project can record a handover, and tell why one is refused" {
   expect deposit.hand_over("tom", date) fails :needed_by_grant("tom", "heritage", _)
   deposit.hand_over("edith", date)
   expect deposit.preview(Cancellation { date, parts: ["letters"] }).released["edith"] == date
+  misdated = Cancellation { date: new_year(2026), parts: ["letters"] }
+  expect deposit.cancel(misdated) fails :handed_over("edith", date)
 }
 
 test "another project can tell why a folder or a piece of work is refused" {
