@@ -47,3 +47,34 @@ handovers 0 49999 >> journal
 expect_accepted
 handovers 50000 50000 >> journal
 expect_refused_for all
+
+# However many grants there are, and whether or not they have pages to spare.
+{
+  cat collection
+  { echo all; seq -f 's%.0f' 0 39; seq -f 'b%.0f' 0 1999; seq -f 'f%.0f' 0 39999; } | grants 0
+  { seq -f 's%.0f' 40 99; seq -f 'b%.0f' 2000 4999; seq -f 'f%.0f' 40000 99999; } | grants 100
+} > journal
+withdraw_series 41
+handovers 0 39999 >> journal
+expect_accepted
+handovers 40999 40999 >> journal
+expect_refused_for s40
+
+# A grant that was recorded after the request stops none of them, though they leave it short.
+cp collection journal
+withdraw_series 40
+{ echo all | grants 100; handovers 0 39999; } >> journal
+expect_accepted
+
+# Every other folder is called off in between.
+{ cat collection; echo all | grants 60; } > journal
+withdraw_series 81
+handovers 0 2 79998 | awk '{
+  print
+  f = 2 * NR - 1
+  printf "{\"type\":\"cancellation\",\"cancellation\":{\"date\":\"2027-02-01\",\"parts\":[\"f%d\"]},", f
+  printf "\"called_off\":{\"f%d\":\"2027-01-08\"},", f
+  print "\"released\":{},\"credits\":{},\"grants\":{},\"total\":0,\"balance\":0}"
+}' >> journal
+handovers 80000 80000 >> journal
+expect_refused_for all
