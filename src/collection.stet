@@ -133,12 +133,9 @@ internal fn Collection.held_on(self, part_id: Str, date: Date) -> List<Folder> {
   claim if fails Refusal(refusal) { @bears_out(refusal) }
   claim if succeeds { @lists(result, id => @was_held_in(part_id, id, date)) }
 
-  contents = @folders_in(part_id)
-  held = contents.filter(folder => {
-    folder.received <= date and not @was_withdrawn_before(folder.id, date)
-  })
-
-  if contents.all(folder => date < folder.received) { fail Refusal.nothing_held_on(part_id, date) }
+  var held = @folders_in(part_id)
+  if held.all(folder => date < folder.received) { fail Refusal.nothing_held_on(part_id, date) }
+  held.retain(folder => folder.received <= date and not @was_withdrawn_before(folder.id, date))
   if held.is_empty() { fail Refusal.already_requested_by(part_id, date) }
 
   held

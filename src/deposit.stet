@@ -16,9 +16,11 @@ import ./costs { Cost, Share, Work, is_proportional, share_of, shares_in }
 import ./credit { Cancellation, CreditNote, RepaymentCheck }
 import ./cutoffs { Cutoffs }
 import ./grants {
-  Grant, Pledge, a_bill_settles_a_grant, a_handover_only_harms_a_grant, a_new_grant_is_settled,
-  a_note_settles_a_grant, spending_leaves_a_grant_settled, undoing_credits_a_grant,
-  earliest_releases, only_a_breach_leaves_a_grant_short,
+  Grant, Pledge, is_moved, moves_of, only_a_changed_tally_breaks_a_grant,
+  spending_leaves_the_tallies, Tallies, Tally, a_bill_settles_a_grant,
+  a_handover_only_harms_a_grant, a_new_grant_is_settled, a_note_settles_a_grant,
+  spending_leaves_a_grant_settled, undoing_credits_a_grant, earliest_releases,
+  only_a_breach_leaves_a_grant_short,
 }
 import ./ledger {
   a_bill_keeps_the_balance, a_handover_keeps_the_bills, a_new_bill_is_the_latest,
@@ -61,6 +63,8 @@ pub type Deposit {
   handed_over: Map<Text, Date> = Map(),
   // This is kept so that a cancellation needn't search for the last request that stands.
   requests: Requests = Requests.new(),
+  // These are kept so that a handover needn't count any grant's pages.
+  tallies: Tallies = Tallies.new(),
   // These are kept so that adding a folder needn't search all the work and grants.
   cutoffs: Cutoffs,
   // This is kept so that no bill's total can overflow.
@@ -106,6 +110,7 @@ pub type Deposit {
   // A grant stands repaid just when it has to. See no_grant_is_left_broken_and_unpaid.
   claim every id, pledge in @pledges { pledge.is_settled(@collection.withdrawn, @repaid.has(id)) }
   claim every _, pledge in @pledges { pledge.bills_before <= @bills.size }
+  claim @tallies.are_for(@pledges.values(), @collection.withdrawn)
   // A grant counts each of its folders once, at its real size.
   claim every id, pledge in @pledges {
     pledge.grant.id == id and pledge.matches(@collection.folders)
@@ -541,6 +546,12 @@ pub fn Deposit.record_work(edit self, work: Work) fails Refusal {
       @collection.withdrawn,
       @repaid.has(grant_id),
     )
+    proof spending_leaves_the_tallies(
+      @tallies,
+      (old @pledges).values(),
+      @pledges.values(),
+      @collection.withdrawn,
+    )
   }
 
   @total_recorded = total_recorded
@@ -579,6 +590,8 @@ pub fn Deposit.record_grant(edit self, grant: Grant) fails Refusal {
   @total_recorded = @total_recorded.checked_add(grant.amount) else fail Refusal.too_much_money
   prove not @repaid.has(grant.id)
   @pledges[grant.id] = Pledge.new(grant, folders, @bills.size)
+  @tallies.add_grant(@pledges[grant.id], @collection.withdrawn)
+  prove identical(@pledges.values(), (old @pledges).values() + [@pledges[grant.id]])
   proof a_new_grant_is_settled(@pledges[grant.id], @collection.withdrawn)
   @cutoffs.raise(@collection.tree, grant.part, grant.awarded)
 }
@@ -913,7 +926,15 @@ pub fn Deposit.withdraw(edit self, request: Request) -> Bill fails Refusal {
   }
 
   spec before = @collection.withdrawn
+  moves = moves_of(bill.releases, id => Departure {
+    requested: request.date,
+    released: bill.releases[id].date,
+    bill: @bills.size,
+  })
+
+  @tallies.update(@tallies.after(moves, @pledges, @collection))
   @collection.mark_withdrawn(bill.releases, request.date, @bills.size)
+  prove is_moved(@collection.withdrawn, before, moves)
   proof a_new_bill_is_the_latest(@bills, bill, before, @collection.withdrawn)
   proof a_bill_keeps_the_balance(@bills, @notes, bill, before, @collection.withdrawn)
   prove every _, pledge in @pledges {
@@ -1032,8 +1053,18 @@ pub fn Deposit.hand_over(edit self, part_id: Str, date: Date) fails Refusal {
 
   Collected { folders, waiting } = @collection.collected_from(part_id, date)
   prove every _, gone in @collection.withdrawn { gone.bill < @bills.size }
-  @check_handover(part_id, waiting, date)
+  moves = moves_of(waiting, id => Departure { ..@collection.withdrawn[id], released: date })
+  prove every after: Map<Text, Departure> {
+    if before.is_handed_over_in(after, part_id, date) {
+      is_moved(after, @collection.withdrawn, moves)
+    }
+  }
+
+  tallies = @tallies.after(moves, @pledges, @collection)
+  @check_handover(part_id, tallies)
+  @tallies.update(tallies)
   @collection.release_on(waiting, date)
+  prove is_moved(@collection.withdrawn, before.collection.withdrawn, moves)
   keep_earliest(edit @handed_over, folders, date)
   @handovers =
     proof_only(@handovers + [Handover { part: part_id, date, bills_before: @bills.size }])
@@ -1067,31 +1098,49 @@ pub fn Deposit.hand_over(edit self, part_id: Str, date: Date) fails Refusal {
   }
 }
 
-// A handover issues no bill, so it mustn't break a grant that doesn't stand repaid.
-fn Deposit.check_handover(self, part_id: Str, waiting: Map<Text, Date>, date: Date) {
+// A handover issues no bill, so it mustn't break a grant that doesn't stand repaid. `tallies` are
+// those that it would change.
+fn Deposit.check_handover(self, part_id: Str, tallies: Map<Size, Tally>) {
   claim if fails Refusal(refusal) { refusal is :needed_by_grant(_, _, _) }
   claim every after: Map<Text, Departure> {
-    if is_brought_forward(after, @collection.withdrawn, waiting, date) {
+    if @tallies.would_be_for(tallies, @pledges.values(), after) {
       if fails :needed_by_grant(_, id, _) {
         @would_owe(id, after)
       } else {
-        every id, pledge in @pledges {
-          if any _, due in waiting { date < pledge.grant.ends <= due } { not @would_owe(id, after) }
-        }
+        every id, _ in @pledges { not @would_owe(id, after) }
       }
     }
   }
 
-  last_due = waiting.values().max() else return
-  for id, pledge in @pledges {
-    // Any other grant keeps the same pages, so they needn't be counted.
-    ends_meanwhile = date < pledge.grant.ends <= last_due
-    if ends_meanwhile
-        and not @is_repaid(id)
-        and pledge.forbids_handover(waiting, date, @collection) {
-      fail Refusal.needed_by_grant(part_id, id, pledge.grant.ends)
+  owed = tallies.filter((at, tally) => {
+    pledge = @pledges.value_at(at)
+    pledge.is_broken_by(tally) and not @is_repaid(pledge.grant.id)
+  })
+
+  prove every after: Map<Text, Departure> {
+    every id, _ in @pledges {
+      if @tallies.would_be_for(tallies, @pledges.values(), after) {
+        @pledges.position(id) is some(at) and @would_owe(id, after) == owed.has(at)
+      }
     }
+  } by {
+    at = @pledges.position(id) else 0
+    only_a_changed_tally_breaks_a_grant(
+      @tallies,
+      tallies,
+      @pledges.values(),
+      at,
+      @repaid.has(id),
+      @collection.withdrawn,
+      after,
+    )
+    prove identical(@pledges.values()[at], @pledges[id])
+      and identical(@pledges.value_at(at), @pledges[id])
   }
+
+  first = owed.keys().min() else return
+  grant = @pledges.value_at(first).grant
+  fail Refusal.needed_by_grant(part_id, grant.id, grant.ends)
 }
 
 spec fn Deposit.finds_papers_waiting(self, cancellation: Cancellation) -> Bool {
@@ -1298,7 +1347,10 @@ pub fn Deposit.cancel(edit self, cancellation: Cancellation) -> CreditNote fails
   }
 
   spec before = @collection.withdrawn
+  moves = moves_of(note.called_off, _ => none)
+  @tallies.update(@tallies.after(moves, @pledges, @collection))
   @collection.put_back(note.called_off)
+  prove is_moved(@collection.withdrawn, before, moves)
   proof a_note_keeps_the_balance(@bills, @notes, note, before, @collection.withdrawn)
   @requests.rewind(@collection.withdrawn)
   drop_repayments(edit @repaid, note)

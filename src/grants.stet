@@ -1,5 +1,5 @@
 // Grants, and whether the papers that remain still satisfy them.
-part handovers, releases, repayments
+part releases, repayments, tallies
 
 import time { Date }
 import ./amounts { Money, Pages, Percent, whole_percent }

@@ -178,6 +178,24 @@ pub proof fn a_note_settles_a_grant(
   calling_off_breaks_no_grant(pledge, called_off, before, after)
 }
 
+// Papers that leave sooner never mend a grant.
+pub proof fn a_handover_only_harms_a_grant(
+  pledge: Pledge,
+  was_repaid: Bool,
+  waiting: Map<Text, Date>,
+  date: Date,
+  before: Map<Text, Departure>,
+  after: Map<Text, Departure>,
+) {
+  require pledge.is_settled(before, was_repaid), is_brought_forward(after, before, waiting, date)
+
+  claim if was_repaid { pledge.is_broken(after) }
+  claim pledge.is_settled(after, pledge.is_broken(after))
+
+  prove pledge.promised(after) == pledge.promised(before)
+  prove pledge.on_shelf(after) <= pledge.on_shelf(before)
+}
+
 // Once the departures are as they were, the grant is broken only if it stood repaid then.
 pub proof fn undoing_credits_a_grant(
   pledge: Pledge,
