@@ -59,3 +59,13 @@ withdrawals=$(time_bills billed)
 
 { cat billed; awk "$lines"' BEGIN { balance = 999990; for (f = 0; f < 1000; f++) note(f, f) }'; } > journal
 expect_quick 0.00
+
+# Each note has folders from two bills, and names them out of order.
+{ cat billed; awk "$lines"' BEGIN { balance = 999990; for (f = 0; f < 1000; f += 2) note(f, f + 1) }'; } > journal
+expect_quick 0.00
+
+# Each note has one of the many folders on a bill.
+cp start journal
+"$PROGRAM" withdraw journal $(seq -f 's%.0f' 0 9) --date 2027-01-08 > bill
+awk "$lines"' BEGIN { balance = 9999990; for (f = 0; f < 1000; f++) note(f, f) }' >> journal
+expect_quick 90,000.00
