@@ -297,7 +297,7 @@ blank. The proofs don't show that a call ends, or that it can't panic.
   a folder takes no longer for the work that's recorded, or for its depth in the tree. Work that a
   grant pays for takes a step for each level between its part and the grant's. Cancelling all 100,000
   folders takes about one and a half times as long as withdrawing them, since it reads their bill
-  too. A past cancellation takes about as long to replay as a past withdrawal. A handover takes time
+  too. A past cancellation takes about as long to replay as a past withdrawal, or less. A handover takes time
   in proportion to its part, and a step for each grant on each folder whose date it moves.
 
 ## What's checked at run time

@@ -120,6 +120,10 @@ proof fn wanted_lines(earlier: [Charge], lines: [Charge], is_wanted: fn(Text) ->
 fn in_shelf_order(lines: [Charge], cost: Cost) -> List<Charge> {
   claim is_permutation(result, lines)
 
-  shelf = Set.of(cost.shares.map(share => share.folder))
+  if lines.size == 1 { return lines }
+
+  // Work can have far more shares than a note has lines, so only the note's are indexed.
+  wanted = Set.of(lines.map(line => line.folder))
+  shelf = Set.of(cost.shares.filter(share => wanted.has(share.folder)).map(share => share.folder))
   lines.sorted_by(line => shelf.position(line.folder) else panic("only a share is charged"))
 }
