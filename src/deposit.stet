@@ -253,12 +253,6 @@ proof fn a_handover_keeps_the_earliest(
 
   prove every id, date in has {
     any handover in handovers + [added] { handover.took(id, after) and handover.date == date }
-  } by {
-    if had.get(id) == date {
-      prove any handover in handovers { handover.took(id, after) and handover.date == date }
-    } else {
-      prove (handovers + [added])[handovers.size] == added
-    }
   }
 }
 

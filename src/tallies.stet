@@ -346,7 +346,6 @@ pub fn Tallies.update(edit self, changed: Map<Size, Tally>) {
   }
 
   for at, tally in changed {
-    invariant @by_grant.size == (old @by_grant).size
     invariant every i, was in old @by_grant {
       @by_grant[i] == if _rest.has(i) { was } else { (old self).latest(changed, i) }
     }
@@ -367,10 +366,6 @@ pub proof fn spending_leaves_the_tallies(
   }
 
   claim tallies.are_for(after, withdrawn)
-
-  prove every at, pledge in after { pledge.is_tallied_by(tallies.by_grant[at], withdrawn) } by {
-    prove before[at].is_tallied_by(tallies.by_grant[at], withdrawn)
-  }
 }
 
 // A grant is only newly broken if its tally has changed, and then that says whether it is.
