@@ -107,7 +107,9 @@ grant checks is refused when the journal is next read, and so is one that would 
 folders, credits, grant checks or sums. Other edits aren't, and `bills` prints titles, each piece of
 work's details and each grant's terms as the journal has them now. The journal is the only record:
 deleting a withdrawal's, a handover's or a cancellation's line undoes it, unless that changes a later
-bill or note, or makes a later line be refused.
+bill or note, or makes a later line be refused. A journal from an earlier release is refused too, until
+it's corrected, if it calls off papers that were handed over, or has a bill that ignores a gift or an
+opening from while its folder was requested.
 
 A line that's appended, as with `>>`, stays even if `withdraw` or `cancel` is running. The command
 starts again if the line came before its own, and may leave a blank line. Runs take turns, by a lock
@@ -285,7 +287,8 @@ blank. The proofs don't show that a call ends, or that it can't panic.
   the order of a bill's or a note's lines. Also which part, folder or grant a refusal names, and the
   reasons for refusal beyond what's said above. A slow model checks whole bills and notes, and why
   calls are refused, on random agreements and histories.
-- That a history without a handover gets the answers that it did before there were handovers.
+- That a history without a handover gets the answers that it did before there were handovers,
+  unless it calls off a folder whose part was given or opened meanwhile.
 - That a late folder is refused for the first recorded of the work or grants that it missed, and when
   a series, a box or a folder can otherwise be added.
 - Reading the journal, including one that an earlier release wrote. The text and JSON of bills and
@@ -297,8 +300,8 @@ blank. The proofs don't show that a call ends, or that it can't panic.
   a folder takes no longer for the work that's recorded, or for its depth in the tree. Work that a
   grant pays for takes a step for each level between its part and the grant's. Cancelling all 100,000
   folders takes about one and a half times as long as withdrawing them, since it reads their bill
-  too. A past cancellation takes about as long to replay as a past withdrawal, or less. A handover takes time
-  in proportion to its part, and a step for each grant on each folder whose date it moves.
+  too. A past cancellation takes about as long to replay as a past withdrawal, or less. A handover
+  takes time in proportion to its part, and a step for each grant on each folder whose date it moves.
 
 ## What's checked at run time
 

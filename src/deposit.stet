@@ -16,11 +16,10 @@ import ./costs { Cost, Share, Work, is_proportional, share_of, shares_in }
 import ./credit { Cancellation, CreditNote, RepaymentCheck }
 import ./cutoffs { Cutoffs }
 import ./grants {
-  Grant, Pledge, is_moved, moves_of, only_a_changed_tally_breaks_a_grant,
-  spending_leaves_the_tallies, Tallies, Tally, a_bill_settles_a_grant,
-  a_handover_only_harms_a_grant, a_new_grant_is_settled, a_note_settles_a_grant,
-  spending_leaves_a_grant_settled, undoing_credits_a_grant, earliest_releases,
-  only_a_breach_leaves_a_grant_short,
+  Grant, Pledge, Tallies, Tally, a_bill_settles_a_grant, a_handover_only_harms_a_grant,
+  a_new_grant_is_settled, a_note_settles_a_grant, earliest_releases, is_moved, moves_of,
+  only_a_breach_leaves_a_grant_short, only_a_changed_tally_breaks_a_grant,
+  spending_leaves_a_grant_settled, spending_leaves_the_tallies, undoing_credits_a_grant,
 }
 import ./ledger {
   a_bill_keeps_the_balance, a_handover_keeps_the_bills, a_new_bill_is_the_latest,
@@ -85,6 +84,7 @@ pub type Deposit {
       if handover.took(id, @collection) { gone.released <= handover.date }
     }
   }
+  // Each folder that was handed over has the day of its earliest handover.
   claim are_earliest_of(@handed_over, @handovers, @collection)
   // The last request is the latest that stands.
   claim @requests.list_all(@collection.withdrawn)
@@ -110,6 +110,7 @@ pub type Deposit {
   // A grant stands repaid just when it has to. See no_grant_is_left_broken_and_unpaid.
   claim every id, pledge in @pledges { pledge.is_settled(@collection.withdrawn, @repaid.has(id)) }
   claim every _, pledge in @pledges { pledge.bills_before <= @bills.size }
+  // The tallies are never out of date.
   claim @tallies.are_for(@pledges.values(), @collection.withdrawn)
   // A grant counts each of its folders once, at its real size.
   claim every id, pledge in @pledges {

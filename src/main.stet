@@ -26,9 +26,12 @@ claim never uses files except [
 claim before io.open_appender(_, _, _, append_only) { append_only }
 
 // Nothing is written over, except what was found to be blank.
-claim before io.File.write_at(_, at, data) {
-  any io.File.read_exact(_, read_at, size) returned some(found) {
-    read_at == at and size == data.size and found.all(byte => byte is ' ' | '\n')
+claim before io.File.write_at(file, at, data) {
+  any io.File.read_exact(source, read_at, size) returned some(found) {
+    source.name == file.name
+      and read_at == at
+      and size == data.size
+      and found.all(byte => byte is ' ' | '\n')
   }
 }
 

@@ -9,7 +9,7 @@ ulimit -t 60
   seq -f '{"type":"work","id":"w%.0f","part":"all","kind":"cataloging","date":"2016-01-01","cost":99999.99}' 0 9
 } > start
 
-# Each piece of work costs f0 99 cents, and every other folder 100.
+# Awk that writes bills and notes. Each piece of work costs f0 99 cents, and every other folder 100.
 lines='
 function money(cents) { return sprintf("%d.%02d", cents / 100, cents % 100) }
 function share(f) { return f ? 100 : 99 }
@@ -57,11 +57,13 @@ expect_quick() {
 { cat start; awk "$lines"' BEGIN { for (f = 0; f < 1000; f++) bill(f) }'; } > billed
 withdrawals=$(time_bills billed)
 
-{ cat billed; awk "$lines"' BEGIN { balance = 999990; for (f = 0; f < 1000; f++) note(f, f) }'; } > journal
+cp billed journal
+awk "$lines"' BEGIN { balance = 999990; for (f = 0; f < 1000; f++) note(f, f) }' >> journal
 expect_quick 0.00
 
 # Each note has folders from two bills, and names them out of order.
-{ cat billed; awk "$lines"' BEGIN { balance = 999990; for (f = 0; f < 1000; f += 2) note(f, f + 1) }'; } > journal
+cp billed journal
+awk "$lines"' BEGIN { balance = 999990; for (f = 0; f < 1000; f += 2) note(f, f + 1) }' >> journal
 expect_quick 0.00
 
 # Each note has one of the many folders on a bill.
