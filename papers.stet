@@ -1,5 +1,6 @@
 // The library, as another project imports it. Start with `Deposit`, whose methods are in
-// src/deposit.stet.
+// src/deposit.stet. src/bill.stet describes the answer to a request, src/credit.stet the answer to
+// a cancellation, and src/refusal.stet the reasons why a call can be refused.
 pub module
 
 import ./src/agreement
@@ -61,6 +62,10 @@ pub type Percent = amounts.Percent
 pub type BadJournal = journal.BadJournal
 
 // Replays a journal, in the format that README.md describes.
+//
+// The library writes journal lines only for bills and notes, by the two functions below. Its caller
+// has to write the others. A gift, a handover or anything else that's recorded only in the
+// `Deposit` is missing when the journal is next read.
 pub fn read_journal(text: Str) -> Deposit fails BadJournal { journal.read(text) }
 
 // Returns the journal with a line added for a bill that its deposit has just issued.
