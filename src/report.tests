@@ -118,3 +118,21 @@ test "a title can't forge a line of a credit note" {
   text = previewed(forged, "letters", "2027-04-08")
   expect text.count("\nTotal credit") == 1 and not text.contains("\u{1b}")
 }
+
+test "a collection with no title is headed by its id, and one year of access is singular" {
+  expect quoted(hale.replace(`"title":"Hale family papers",`, ""), "tom", date: "2018-01-08") == """
+    hale: request of 2018-01-08
+
+    Withdrawn  Title                  Earliest release
+    tom        Tom to Edith, 1915-17  2018-04-08
+
+    Work                                            Cost   Share  Reduced for          Due
+    survey: cataloging of hale, 2015-06-01      1,400.00
+      tom                                                 160.00  1 year of access  152.00
+    listing: cataloging of letters, 2016-03-01  1,000.00
+      tom                                                 266.66  1 year of access  253.32
+
+    Total due: 405.32
+
+    """
+}

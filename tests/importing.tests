@@ -55,6 +55,21 @@ test "another project can keep a journal, and lay a bill out" {
   expect papers.read_journal("") fails BadJournal { line: 1, .. }
 }
 
+test "the library adds a line for a bill, and none for a gift that was recorded before it" {
+  var deposit = papers.read_journal(hale)
+  date = Date.of(2027, 1, 8) else panic("that's a date")
+  deposit.give("tom")
+  bill = deposit.withdraw(Request { date, parts: ["diaries"] })
+  expect bill.total == 400 and deposit.collection.gifts.keys() == ["mill", "diary-1921", "tom"]
+  expect deposit.collection.folders["tom"].tenure == :deposit
+
+  journal = papers.journal_with_bill(hale, bill)
+  expect journal.lines().size == hale.lines().size + 1
+  reread = papers.read_journal(journal)
+  expect not reread.collection.gifts.has("tom")
+  expect reread.quote(Request { date, parts: ["tom"] }).total == 213.33
+}
+
 test "another project can call a withdrawal off, and keep and lay out the credit note" {
   var deposit = papers.read_journal(hale)
   bill = deposit.withdraw(Request { date: new_year(2027), parts: ["letters"] })

@@ -6,7 +6,9 @@ import ../main {
   withdraw_for,
 }
 import ./lines
-import ./reasons { already_released, already_requested, given_outright, nothing_waiting }
+import ./reasons {
+  already_released, already_requested, before_last_request, given_outright, nothing_waiting,
+}
 
 test "a preview changes nothing, and is the note that a cancellation then issues" with scenarios {
   with_tool(() => {
@@ -57,6 +59,16 @@ test "a repayment stands while a later bill breaks the grant, and is credited af
   })
 }
 
+test "a repayment can stand for a request that asked to wait" with scenarios {
+  with_tool(() => {
+    add_line(lines.grant("county", "hale", amount: 5000, keep_percent: 90, ends: "2035-01-01"))
+    _ = withdraw_for("tom", "5,213.33")
+    expect withdraw_for("diary-1920 --wait", "400.00").contains("diary, 1920  2027-04-08\n")
+    expect cancel_for("tom", "213.33", "5,400.00", "2027-02-01")
+      .contains("county  90% of hale until 2035-01-01  500 of 700  repayment stands")
+  })
+}
+
 test "a grant that was short before it was recorded is credited with its bill" with scenarios {
   with_tool(() => {
     _ = withdraw_for("diary-1920", "400.00")
@@ -83,11 +95,7 @@ test "papers can be called off once, and only before the day of their release" w
 test "a request that was dated far ahead by a slip stops blocking others" with scenarios {
   with_tool(() => {
     _ = withdraw_for("letters", "0.00", "2072-01-08")
-    expect_request_refused(
-      "diaries",
-      "2027-01-08",
-      "a request can't be dated before the last one, of 2072-01-08",
-    )
+    expect_request_refused("diaries", "2027-01-08", before_last_request("2072-01-08"))
     _ = cancel_for("letters", "0.00", "0.00", "2027-01-09")
     _ = withdraw_for("diaries", "400.00")
   })

@@ -3,10 +3,11 @@ import server/scenarios { run_command, write_file }
 import ../credit { CreditNote }
 import ../main {
   add_line, cancel_for, expect_accepted, expect_cancellation_refused, expect_line_refused,
-  last_note, saved_text, with_letters_withdrawn, with_tool, withdraw_for,
+  expect_quote, expect_request_refused, failure, last_note, quote_for, saved_text,
+  with_letters_withdrawn, with_tool, withdraw_for,
 }
 import ./lines
-import ./reasons { already_released, handed_over, nothing_waiting }
+import ./reasons { already_released, before_last_request, handed_over, nothing_waiting }
 
 fn folders_on(note: CreditNote) -> (List<Text>, List<Text>) {
   (note.called_off.keys(), note.released.map((id, date) => "{id} {date}"))
@@ -139,5 +140,39 @@ test "papers that wait for a grant are only handed over once it's repaid" with s
     _ = withdraw_for("tom", "2,713.33", "2027-03-01")
     add_line(lines.handover("letters", "2027-03-01"))
     expect_accepted()
+  })
+}
+
+test "a handover that's recorded late passes over a folder that was called off" with scenarios {
+  with_tool(() => {
+    _ = withdraw_for("letters", "3,033.33")
+    _ = cancel_for("edith", "2,820.00", "213.33")
+    before = run_command("bills hale")
+    add_line(lines.handover("letters", "2027-02-01"))
+    expect run_command("bills hale") == before
+    expect_cancellation_refused("tom", "2027-01-31", handed_over("tom", "2027-02-01"))
+    expect_quote("edith", "2,820.00")
+  })
+}
+
+test "papers that were priced for the end of the term can be collected inside it" with scenarios {
+  with_tool(() => {
+    expect quote_for("diary-1920", "2039-10-02").total == 400
+    bill = withdraw_for("diary-1920", "0.00", "2039-10-03")
+    expect bill.contains("diary, 1920  2040-01-01\n")
+    add_line(lines.handover("diary-1920", "2039-10-03"))
+    expect run_command("bills hale").stdout == bill
+  })
+}
+
+test "repaying a grant doesn't let a handover in if a later request stands" with scenarios {
+  with_letters_withdrawn(() => {
+    _ = withdraw_for("diaries", "400.00", "2027-03-01")
+    _ = cancel_for("tom", "127.99", "720.00", "2027-02-01")
+    expect_request_refused("tom", "2027-02-01", before_last_request("2027-03-01"))
+    _ = withdraw_for("tom", "2,713.33", "2027-03-01")
+    add_line(lines.handover("tom", "2027-02-01"))
+    expect run_command("bills hale")
+      == failure(2, `line 25: "tom" wasn't requested until 2027-03-01`)
   })
 }

@@ -76,3 +76,22 @@ test "a credit note that couldn't be printed can be printed again" with scenario
     expect run_command("bills hale").stdout.ends_with("less credits: 127.99\n")
   })
 }
+
+const readme: Str = embed "../../README.md"
+
+// Runs a command that README.md shows, on the Hale example.
+fn run_as_shown(command: Str, arguments: Str) -> Text {
+  expect readme.contains("\n    out/papers {command} journal.jsonl {arguments}\n")
+  run_command("{command} hale {arguments}").stdout
+}
+
+test "README.md's commands print what it says" with scenarios {
+  with_tool(() => {
+    bill = run_as_shown("quote", "letters --date 2027-01-08")
+    indented = bill.lines().map(line => if line.is_empty() { "" } else { "    {line}" })
+    expect bill.ends_with("Total due: 3,033.33\n") and readme.contains(indented.join("\n"))
+    expect run_as_shown("withdraw", "letters --date 2027-01-08 --wait").ends_with("due: 447.99\n")
+    expect run_as_shown("cancel", "letters --date 2028-06-01 --preview")
+      .contains("credit: 127.99\n")
+  })
+}

@@ -17,3 +17,7 @@ pub fn nothing_waiting(part: Str) -> Text { "no papers in \"{part}\" are waiting
 pub fn handed_over(folder: Str, date: Str) -> Text {
   "\"{folder}\" was handed over on {date}, and can't be called off"
 }
+
+pub fn before_last_request(last: Str) -> Text {
+  "a request can't be dated before the last one, of {last}"
+}

@@ -119,6 +119,20 @@ test "a grant can pay for earlier work on its part, or within it" with scenarios
   })
 }
 
+test "a grant can pay for work on papers that came after its award, and doesn't protect them"
+    with scenarios {
+  with_tool(() => {
+    add_line(lines.folder("maps", "box-2", 50, "2024-01-01"))
+    add_line(lines.grant("county", "letters", 5000, 100, awarded: "2023-01-01", ends: "2037-01-01"))
+    add_line(lines.work("flatten", "maps", "2025-01-01", "5000", paid_by: "county"))
+    bill = quote_for("maps")
+    expect bill.total == 0
+    expect bill.grants.map((id, check) => {
+      "{id}: {check.kept_pages} of {check.covered_pages}, {check.outcome.name}"
+    }) == ["heritage: 300 of 300, satisfied", "county: 300 of 300, satisfied"]
+  })
+}
+
 fn work_or_grant(part: Str, date: Str) -> Text {
   each(lines.work("rebind", part, date, "800"), lines.grant("county", part, awarded: date))
 }
