@@ -1,13 +1,8 @@
 #!/bin/sh
-# Appends a gift to the journal while a command adds to it. It starts in an empty folder.
-set -eu
+# Appends a gift to the journal while a command adds to it.
+. "$(dirname "$0")/helpers/common.sh"
 
-hale=$(dirname "$0")/../examples/hale.jsonl
 gift='{"type":"gift","part":"tom"}'
-
-expect_equal() {
-  [ "$1" = "$2" ] || { echo "expected '$2', but got '$1'"; exit 1; }
-}
 
 # The gift has to hold, and `bills` has to print what the commands did.
 check() {

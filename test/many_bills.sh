@@ -1,34 +1,24 @@
 #!/bin/sh
 # Runs each command on a journal of 40,000 bills, of both kinds. Each takes under a second of CPU,
-# and over a minute if a bill costs more than the one before it. It starts in an empty folder.
-set -eu
+# and over a minute if a bill costs more than the one before it.
+. "$(dirname "$0")/helpers/common.sh"
 ulimit -t 15
 
-awk '
-function folder(id) {
-  printf "{\"type\":\"folder\",\"id\":\"%s\",\"parent\":\"all\",\"pages\":1,", id
-  print "\"received\":\"2015-01-01\",\"tenure\":\"deposit\"}"
-}
-BEGIN {
-  printf "{\"type\":\"agreement\",\"collection\":\"all\",\"term_ends\":\"2040-01-01\","
-  print "\"notice_days\":0,\"percent_off_per_year\":5}"
-  folder("kept")
+journal_lines '
+  agreement(0)
+  folder("kept", "all", 1)
   for (g = 0; g < 5; g++) {
-    printf "{\"type\":\"grant\",\"id\":\"g%d\",\"part\":\"kept\",\"amount\":100,", g
-    print "\"awarded\":\"2016-01-01\",\"ends\":\"2030-01-01\",\"keep_percent\":100}"
-    checks = checks (g ? "," : "") "\"g" g "\":{\"covered_pages\":1,\"kept_pages\":1,"
-    checks = checks "\"outcome\":\"satisfied\",\"amount\":0}"
+    grant("g" g, "kept", 100, 100, "2030-01-01")
+    checks = checks (g ? "," : "") quoted("g" g)
+    checks = checks ":{\"covered_pages\":1,\"kept_pages\":1,\"outcome\":\"satisfied\",\"amount\":0}"
   }
   for (f = 0; f < 40000; f++) {
-    folder("f" f)
-    printf "{\"type\":\"withdrawal\",\"request\":{\"date\":\"2027-01-08\",\"parts\":[\"f%d\"],", f
-    printf "\"grants\":\"%s\"},", f % 2 ? "wait" : "repay"
-    printf "\"releases\":{\"f%d\":{\"date\":\"2027-01-08\"}},", f
-    printf "\"gifts\":[],\"charges\":{},\"grants\":{%s},\"total\":0}\n", checks
+    folder("f" f, "all", 1)
+    bill("f" f, f % 2 ? "wait" : "repay", "2027-01-08", "", checks, 0)
   }
-}' > journal
+' > journal
 
-[ "$("$PROGRAM" quote journal all --date 2027-01-08 | tail -n 1)" = "Total due: 500.00" ]
-[ "$("$PROGRAM" withdraw journal all --date 2027-01-08 --wait | tail -n 1)" = "Total due: 0.00" ]
-[ "$("$PROGRAM" bills journal | grep -c '^Total due: 0.00$')" = 40001 ]
-[ "$("$PROGRAM" bills journal --json | grep -c '"total":0.00}$')" = 40001 ]
+expect_last_line "Total due: 500.00" quote journal all --date 2027-01-08
+expect_last_line "Total due: 0.00" withdraw journal all --date 2027-01-08 --wait
+expect_equal "$("$PROGRAM" bills journal | grep -c '^Total due: 0.00$')" 40001
+expect_equal "$("$PROGRAM" bills journal --json | grep -c '"total":0.00}$')" 40001
