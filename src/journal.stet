@@ -7,7 +7,7 @@ import ./bill { Bill }
 import ./collection { Container, Folder }
 import ./costs { Work }
 import ./credit { CreditNote }
-import ./deposit { Deposit }
+import ./deposit { Deposit, Issued }
 import ./grants { Grant }
 
 data Gift { part: Text }
@@ -101,17 +101,26 @@ fn replay(edit so_far: Deposit?, entry: Entry) {
 pub fn with_bill(journal: Str, bill: Bill) -> Text {
   claim result.starts_with(journal)
 
-  with_entry(journal, :withdrawal(bill))
+  journal + line_after(journal, :withdrawal(bill))
 }
 
 // Returns the journal with a line added for a credit note that its deposit has just issued.
 pub fn with_note(journal: Str, note: CreditNote) -> Text {
   claim result.starts_with(journal)
 
-  with_entry(journal, :cancellation(note))
+  journal + line_after(journal, :cancellation(note))
 }
 
-fn with_entry(journal: Str, entry: Entry) -> Text {
+// Returns what to append to the journal for a bill or a note that its deposit has just issued.
+pub fn line_to_append(journal: Str, deposit: Deposit, issued: Issued) -> Text {
+  line_after(journal, match issued {
+    :bill(at) => :withdrawal(deposit.bills[at])
+    :note(at) => :cancellation(deposit.notes[at])
+  })
+}
+
+// This begins with a line break if the journal's last line has none.
+fn line_after(journal: Str, entry: Entry) -> Text {
   line_break = if journal.ends_with("\n") { "" } else { "\n" }
-  "{journal}{line_break}{json.encode(entry)}\n"
+  "{line_break}{json.encode(entry)}\n"
 }

@@ -6,7 +6,7 @@ import system
 import time { Date }
 import ./bill { Bill, Request }
 import ./credit { Cancellation, CreditNote }
-import ./deposit { Deposit }
+import ./deposit { Deposit, Issued }
 import ./journal { BadJournal }
 import ./refusal { Refusal }
 import ./report
@@ -68,7 +68,7 @@ fn Terms.request(self, parts: [Text]) -> Request {
   Request { date: @date, parts, grants: if @wait { :wait } else { :repay } }
 }
 
-fn Options.show(self, deposit: Deposit, bill: Bill) -> Text {
+fn Options.show_bill(self, deposit: Deposit, bill: Bill) -> Text {
   if @json { json.encode(bill) + "\n" } else { report.bill_text(deposit, bill) }
 }
 
@@ -76,53 +76,63 @@ fn Options.show_note(self, deposit: Deposit, note: CreditNote) -> Text {
   if @json { json.encode(note) + "\n" } else { report.note_text(deposit, note) }
 }
 
+fn Options.show(self, deposit: Deposit, issued: Issued) -> Text {
+  match issued {
+    :bill(at) => @show_bill(deposit, deposit.bills[at])
+    :note(at) => @show_note(deposit, deposit.notes[at])
+  }
+}
+
 // Returns what to print.
 fn run(options: Options) -> Text {
   match options.command {
     :quote(file, parts, terms) => {
       deposit = journal.read(journal_text(file.path()))
-      options.show(deposit, deposit.quote(terms.request(parts)))
+      options.show_bill(deposit, deposit.quote(terms.request(parts)))
     }
-    :withdraw(file, parts, terms) => withdraw(options, file.path(), terms.request(parts))
+    :withdraw(file, parts, terms) => record(options, file.path(), :withdraw(terms.request(parts)))
     :cancel(file, parts, terms) => {
       cancellation = Cancellation { date: terms.date, parts }
-      if not terms.preview { return cancel(options, file.path(), cancellation) }
+      if not terms.preview { return record(options, file.path(), :cancel(cancellation)) }
       deposit = journal.read(journal_text(file.path()))
       options.show_note(deposit, deposit.preview(cancellation))
     }
     :bills(file) => {
       deposit = journal.read(journal_text(file.path()))
       deposit.issued
-        .map(issued => match issued {
-          :bill(at) => options.show(deposit, deposit.bills[at])
-          :note(at) => options.show_note(deposit, deposit.notes[at])
-        })
+        .map(issued => options.show(deposit, issued))
         .join(if options.json { "" } else { "\n" })
     }
   }
 }
 
-fn withdraw(options: Options, path: Path, request: Request) -> Text {
-  var output = ""
-  update_journal(path, text => {
-    var deposit = journal.read(text)
-    bill = deposit.withdraw(request)
-    output = options.show(deposit, bill)
-    journal.with_bill(text, bill)
-  })
+// What a command can add to the journal.
+type Change = withdraw(Request) | cancel(Cancellation)
 
-  output
+fn Change.make(self, edit deposit: Deposit) -> Issued {
+  match self {
+    :withdraw(request) => _ = deposit.withdraw(request)
+    :cancel(cancellation) => _ = deposit.cancel(cancellation)
+  }
+
+  deposit.issued.last() else panic("a bill or a note has just been issued")
 }
 
-fn cancel(options: Options, path: Path, cancellation: Cancellation) -> Text {
-  var output = ""
-  update_journal(path, text => {
-    var deposit = journal.read(text)
-    note = deposit.cancel(cancellation)
-    output = options.show_note(deposit, note)
-    journal.with_note(text, note)
-  })
+// Adds a change's bill or credit note to the journal, and returns what to print. If someone else
+// adds a line first, it starts again.
+fn record(options: Options, path: Path, change: Change) -> Text {
+  loop {
+    return try_to_record(options, path, change) catch io.Error { reason: :changed, .. } { continue }
+  }
+}
 
+fn try_to_record(options: Options, path: Path, change: Change) -> Text {
+  var turn = Turn.wait_for(path)
+  text = text_in(turn.editor)
+  var deposit = journal.read(text)
+  issued = change.make(edit deposit)
+  output = options.show(deposit, issued)
+  turn.append(journal.line_to_append(text, deposit, issued), text.size)
   output
 }
 
@@ -145,36 +155,42 @@ fn text_in(file: io.File) -> Text {
   fail BadJournal { line: above.count(byte => byte == '\n') + 2, problem: "it isn't UTF-8 text" }
 }
 
-// `change` returns the journal with a line added. If someone else adds one first, it's called
-// again.
-fn update_journal(path: Path, change: fn(Str) -> Text fails Refusal | BadJournal) {
-  loop {
-    return take_turn(path, change) catch io.Error { reason: :changed, .. } { continue }
-  }
+// One run's turn at adding to the journal. Other runs wait until it's dropped, so two of them can't
+// both bill or credit the same folder or grant. It needs two handles on the file, since one that
+// appends can't write anywhere else, and one that writes at a position can't safely append.
+type Turn {
+  path: Path,
+  // This holds the lock, and adds bytes at the end, wherever that is by then.
+  appender: io.Appender,
+  // This reads the journal, and writes over the bytes that the appender has added.
+  editor: io.File,
 }
 
-// Runs on the same journal take turns, so two of them can't both bill or credit the same folder or
-// grant. An archivist's `>>` waits for nobody, and could get in ahead of a line that it makes
-// wrong. So this appends blanks, which do no harm anywhere, and only writes the line over them if
-// they came straight after the text that it's based on.
-fn take_turn(path: Path, change: fn(Str) -> Text fails Refusal | BadJournal) {
-  file = io.open_to_write(path, create: false)
-  var turn = io.open_appender(path, append_only: true)
-  text = text_in(file)
-  line = change(text).bytes[text.size..]
-  blanks = line.map(byte => if byte == '\n' { byte } else { ' ' })
+fn Turn.wait_for(path: Path) -> Turn {
+  // This comes first, since opening an appender would create a journal that's missing.
+  editor = io.open_to_write(path, create: false)
+  Turn { path, appender: io.open_appender(path, append_only: true), editor }
+}
 
-  turn.add(blanks)
-  if file.read_exact(text.size, blanks.size) != blanks { fail file.error(:changed) }
+// Adds a line that's only right straight after the journal's first `size` bytes. An archivist's
+// `>>` waits for nobody, and could get in ahead of it. So this appends blanks, which do no harm
+// anywhere, and writes the line over them only if they came at that place. Otherwise it fails with
+// `:changed`.
+fn Turn.append(edit self, line: [u8], size: Size) {
+  blanks = line.map(byte => if byte == '\n' { byte } else { ' ' })
+  @appender.add(blanks)
+  if @editor.read_exact(size, blanks.size) != blanks { fail @editor.error(:changed) }
   {
-    file.write_at(text.size, line)
-    turn.file.sync()
-    io.sync_parent(path)
+    @editor.write_at(size, line)
+
+    // Either handle would sync the whole file. But one whose sync has failed refuses every later
+    // write, and the editor may still have to blank the line out.
+    @appender.file.sync()
+    io.sync_parent(@path)
   } catch e {
-    // Cutting the line off could take someone else's with it. A handle whose sync has failed can't
-    // be written to, which is why that wasn't this one.
-    file.write_at(text.size, blanks)
-    file.sync()
+    // Cutting the line off instead could take someone else's with it.
+    @editor.write_at(size, blanks)
+    @editor.sync()
     fail e
   }
 }
