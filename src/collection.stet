@@ -10,7 +10,7 @@ pub type Id = Text where not it.is_empty(), "can't be empty"
 // A series or a box.
 pub data Container { id: Id, parent: Id, title: Text = "" }
 
-// A deposit still belongs to the family. A gift belongs to the archive.
+// How a folder arrived: as a deposit, which still belonged to the family, or as a gift.
 pub type Tenure = deposit | gift
 
 pub data Folder {
@@ -19,6 +19,8 @@ pub data Folder {
   title: Text = "",
   pages: Pages,
   received: Date,
+  // This is only how it arrived, and stays `deposit` if it's given later. `Collection.gifts` says
+  // whether the archive owns it now.
   tenure: Tenure,
 }
 
@@ -33,9 +35,11 @@ pub data Selection { folders: List<Folder>, gifts: List<Text> }
 pub type Collection {
   internal readonly tree: Tree,
   pub readonly folders: Map<Text, Folder> = Map(),
+  // The folders that the archive owns, whether they arrived as gifts or were given later.
   pub readonly gifts: Set<Text> = Set(),
-  // The folders that were in a part when it was given, even if they were requested then.
-  internal readonly given: Set<Text> = Set(),
+  // The folders that no request can take any more, because they were in a part when it was given.
+  // One that was already requested then still leaves, and only joins `gifts` if it's called off.
+  internal readonly barred_by_gift: Set<Text> = Set(),
   // The day on which each folder was first opened to the public. An opening that's recorded while a
   // folder is requested is here too, though only the folder's next bill can go by it.
   pub readonly opened: Map<Text, Date> = Map(),
@@ -47,7 +51,7 @@ pub type Collection {
   claim every id in @gifts { @folders.has(id) }
   claim every id, _ in @withdrawn { @folders.has(id) and not @gifts.has(id) }
   // A folder that was in a part when it was given is never on deposit again.
-  claim every id in @given { @gifts.has(id) or @withdrawn.has(id) }
+  claim every id in @barred_by_gift { @gifts.has(id) or @withdrawn.has(id) }
   // A gift is a gift for good.
   claim every method {
     every id in old @gifts { @gifts.has(id) }
@@ -145,15 +149,15 @@ internal fn Collection.was_withdrawn_before(self, id: Str, date: Date) -> Bool {
   @withdrawn.get(id) is some(departure) and departure.requested < date
 }
 
-// Whether `id` is a folder in a part, and hasn't been withdrawn.
-internal spec fn Collection.is_held_in(self, part_id: Text, id: Text) -> Bool {
+// Whether `id` is a folder in a part, and no request stands for it.
+internal spec fn Collection.is_unrequested_in(self, part_id: Text, id: Text) -> Bool {
   @has_folder_in(part_id, id) and not @withdrawn.has(id)
 }
 
 // Returns the folders that a gift or an opening of a part is for. They can't all have been
 // requested.
 fn Collection.folders_to_mark(self, part_id: Str) -> List<Folder> {
-  claim succeeds == any id, _ in @folders { @is_held_in(part_id, id) }
+  claim succeeds == any id, _ in @folders { @is_unrequested_in(part_id, id) }
   claim if fails Refusal(refusal) { @bears_out(refusal) }
   claim if succeeds {
     every id: Text {
@@ -180,7 +184,8 @@ internal fn Collection.give(edit self, part_id: Str) {
   contents = @folders_to_mark(part_id)
   for at, folder in contents {
     invariant every id: Text {
-      @given.has(id) == ((old @given).has(id) or contents[..at].any(done => done.id == id))
+      @barred_by_gift.has(id)
+        == ((old @barred_by_gift).has(id) or contents[..at].any(done => done.id == id))
     }
 
     invariant every id: Text {
@@ -189,7 +194,7 @@ internal fn Collection.give(edit self, part_id: Str) {
           or (contents[..at].any(done => done.id == id) and not @withdrawn.has(id)))
     }
 
-    @given.add(folder.id)
+    @barred_by_gift.add(folder.id)
     if not @withdrawn.has(folder.id) { @gifts.add(folder.id) }
   }
 }
@@ -490,15 +495,18 @@ pub spec fn is_left_by(
 internal fn Collection.put_back(edit self, called_off: Map<Text, Date>) {
   claim is_left_by(@withdrawn, old @withdrawn, called_off)
   claim every id: Text {
-    @gifts.has(id) == ((old @gifts).has(id) or (called_off.has(id) and @given.has(id)))
+    @gifts.has(id) == ((old @gifts).has(id) or (called_off.has(id) and @barred_by_gift.has(id)))
   }
 
-  claim if (every id, _ in called_off { not @given.has(id) }) { identical(@gifts, old @gifts) }
+  claim if (every id, _ in called_off { not @barred_by_gift.has(id) }) {
+    identical(@gifts, old @gifts)
+  }
+
   claim identical(self, Collection { ..old self, withdrawn: @withdrawn, gifts: @gifts })
 
   for id, _ in called_off {
     _ = @withdrawn.swap_remove(id)
-    if @given.has(id) { @gifts.add(id) }
+    if @barred_by_gift.has(id) { @gifts.add(id) }
   }
 }
 

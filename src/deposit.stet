@@ -198,7 +198,9 @@ pub type Deposit {
       @collection.gifts.has(id) == (old @collection.gifts).has(id)
     }
   }
-  claim every method except [give] { identical(@collection.given, old @collection.given) }
+  claim every method except [give] {
+    identical(@collection.barred_by_gift, old @collection.barred_by_gift)
+  }
   claim every method except [open] { identical(@collection.opened, old @collection.opened) }
   // A call that's refused changes nothing.
   claim every method {
@@ -454,16 +456,17 @@ pub fn Deposit.add_folder(edit self, folder: Folder) fails Refusal {
 pub fn Deposit.give(edit self, part_id: Str) fails Refusal {
   spec before = old @collection
 
-  claim succeeds == any id, _ in before.folders { before.is_held_in(part_id, id) }
+  claim succeeds == any id, _ in before.folders { before.is_unrequested_in(part_id, id) }
   claim if succeeds {
     every id: Text {
-      @collection.gifts.has(id) == (before.gifts.has(id) or before.is_held_in(part_id, id))
+      @collection.gifts.has(id) == (before.gifts.has(id) or before.is_unrequested_in(part_id, id))
     }
   }
 
   claim if succeeds {
     every id: Text {
-      @collection.given.has(id) == (before.given.has(id) or before.has_folder_in(part_id, id))
+      @collection.barred_by_gift.has(id)
+        == (before.barred_by_gift.has(id) or before.has_folder_in(part_id, id))
     }
   }
 
@@ -475,7 +478,7 @@ pub fn Deposit.give(edit self, part_id: Str) fails Refusal {
 pub fn Deposit.open(edit self, part_id: Str, date: Date) fails Refusal {
   spec before = old @collection
 
-  claim succeeds == any id, _ in before.folders { before.is_held_in(part_id, id) }
+  claim succeeds == any id, _ in before.folders { before.is_unrequested_in(part_id, id) }
   claim if succeeds {
     every id: Text {
       @collection.opened.get(id)
@@ -903,7 +906,7 @@ pub fn Deposit.withdraw(edit self, request: Request) -> Bill fails Refusal {
 
   // No request takes a folder that was in a part when the part was given.
   claim if succeeds {
-    every id in @collection.given { not result.releases.has(id) }
+    every id in @collection.barred_by_gift { not result.releases.has(id) }
   }
 
   // A funder is never left with too few papers and no repayment.
@@ -1314,7 +1317,8 @@ pub fn Deposit.cancel(edit self, cancellation: Cancellation) -> CreditNote fails
   claim if succeeds { @follows_note(old self, result) }
 
   // Those that have been given become gifts, and no other folder does.
-  claim if succeeds and (every id, _ in result.called_off { not @collection.given.has(id) }) {
+  claim if succeeds
+      and (every id, _ in result.called_off { not @collection.barred_by_gift.has(id) }) {
     identical(@collection.gifts, old @collection.gifts)
   }
 
@@ -1322,7 +1326,7 @@ pub fn Deposit.cancel(edit self, cancellation: Cancellation) -> CreditNote fails
     every id: Text {
       @collection.gifts.has(id)
         == ((old @collection.gifts).has(id)
-          or (result.called_off.has(id) and @collection.given.has(id)))
+          or (result.called_off.has(id) and @collection.barred_by_gift.has(id)))
     }
   }
 

@@ -111,12 +111,13 @@ fn Model.pages_of(self, award: Award) -> (Int, Int) {
   (covered.sum(paper => paper.pages), kept.sum(paper => paper.pages))
 }
 
-fn Model.is_broken(self, award: Award) -> Bool {
+// Whether too few of an award's pages stay until it ends, whichever bills take the others.
+fn Model.is_short(self, award: Award) -> Bool {
   (covered, kept) = @pages_of(award)
   kept * 10_000 < covered * award.keep
 }
 
-// Returns the awards that are broken, and that this paper leaves early.
+// Returns the awards that are short, and that this paper leaves early.
 fn Model.breached_by(self, paper: Paper) -> List<Award> {
   gone = paper.gone else return []
   @awards.filter(award => {
@@ -124,7 +125,7 @@ fn Model.breached_by(self, paper: Paper) -> List<Award> {
       and gone.released < award.ends
       and award.papers.has(paper.id)
       and not @repaid.has(award.id)
-      and @is_broken(award)
+      and @is_short(award)
   })
 }
 
@@ -167,12 +168,12 @@ fn Model.charge(self, job: Job, paper: Paper, released: Int) -> Charge {
 fn Model.check(self, award: Award, today: Int, was_repaid: Bool) -> GrantCheck {
   (covered_pages, kept_pages) = @pages_of(award)
   is_over = today + @terms.notice_days >= award.ends
-  outcome = outcome_of(was_repaid, @repaid.has(award.id), is_over, @is_broken(award))
+  outcome = outcome_of(was_repaid, @repaid.has(award.id), is_over, @is_short(award))
   amount = Hundredths.units(if outcome is :repaid { award.cents } else { 0 })
   GrantCheck { covered_pages, kept_pages, outcome, amount }
 }
 
-table outcome_of(was_repaid: Bool, is_repaid: Bool, is_over: Bool, is_broken: Bool) -> Outcome {
+table outcome_of(was_repaid: Bool, is_repaid: Bool, is_over: Bool, is_short: Bool) -> Outcome {
   true | _    | _    | _     => :repaid_before
   _    | true | _    | _     => :repaid
   _    | _    | true | _     => :ended
@@ -299,8 +300,8 @@ fn Model.loses_papers_from(self, award: Award, first_bill: Int) -> Bool {
 }
 
 // Whether papers that were requested after an award was recorded leave in breach of it.
-fn Model.is_owed(self, award: Award) -> Bool {
-  @is_broken(award) and @loses_papers_from(award, award.first_bill)
+fn Model.is_broken(self, award: Award) -> Bool {
+  @is_short(award) and @loses_papers_from(award, award.first_bill)
 }
 
 fn Model.repaid_on(self, award: Award) -> Int {
@@ -312,8 +313,8 @@ fn Model.repaid_on(self, award: Award) -> Int {
 // changed.
 fn Model.check_repayment(self, award: Award) -> RepaymentCheck {
   (covered_pages, kept_pages) = @pages_of(award)
-  is_mended = not @is_broken(award) or not @loses_papers_from(award, @repaid_on(award))
-  is_credited = is_mended and not (@has_handover and @is_owed(award))
+  is_mended = not @is_short(award) or not @loses_papers_from(award, @repaid_on(award))
+  is_credited = is_mended and not (@has_handover and @is_broken(award))
   amount = Hundredths.units(if is_credited { award.cents } else { 0 })
   RepaymentCheck { covered_pages, kept_pages, is_credited, amount }
 }
@@ -369,7 +370,7 @@ fn Model.handed_over(self, part: Str, on: Int) -> Model {
   }
 
   for award in @awards {
-    if after.is_owed(award) and not @repaid.has(award.id) {
+    if after.is_broken(award) and not @repaid.has(award.id) {
       fail Refusal.needed_by_grant(part, award.id, date(award.ends))
     }
   }
@@ -662,7 +663,7 @@ fn World.cancel(edit self) {
   for award in @model.awards {
     check = note.grants.get(award.id) else continue
     verdict = if check.is_credited { "credited" } else { "not credited" }
-    @seen.add(if @model.is_broken(award) { "short and {verdict}" } else { verdict })
+    @seen.add(if @model.is_short(award) { "short and {verdict}" } else { verdict })
     if not check.is_credited and not @model.loses_papers_from(award, @model.repaid_on(award)) {
       @seen.add("not credited because of a handover")
     }
@@ -706,7 +707,7 @@ fn World.hand_over(edit self) {
   )
   @seen.add(if is_early { "handover: early" } else { "handover: no change" })
   for award in after.awards {
-    if after.is_broken(award) and not @model.is_broken(award) { @seen.add("handover: left short") }
+    if after.is_short(award) and not @model.is_short(award) { @seen.add("handover: left short") }
   }
 
   @model = after
