@@ -1,5 +1,5 @@
 // Grants, and whether the papers that remain still satisfy them.
-part releases, repayments, tallies
+part grants/releases, grants/repayments, grants/tallies
 
 import time { Date }
 import ./amounts { Money, Pages, Percent, whole_percent }

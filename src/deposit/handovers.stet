@@ -1,0 +1,174 @@
+// Recording that the family has collected papers.
+part of deposit
+
+// Whether `after` has these departures, with each one in a part released by a day at the latest.
+spec fn Deposit.is_handed_over_in(
+  self,
+  after: Map<Text, Departure>,
+  part_id: Text,
+  date: Date,
+) -> Bool {
+  every id: Text {
+    if @collection.withdrawn.get(id) is some(gone)
+        and @collection.tree.holds(part_id, id)
+        and gone.released > date {
+      after.get(id) == Departure { ..gone, released: date }
+    } else {
+      after.get(id) == @collection.withdrawn.get(id)
+    }
+  }
+}
+
+// Whether these departures would leave a grant broken and unpaid.
+spec fn Deposit.would_owe(self, grant_id: Text, after: Map<Text, Departure>) -> Bool {
+  @pledges.get(grant_id) is some(pledge)
+    and pledge.is_broken(after)
+    and not @stands_repaid(grant_id)
+}
+
+// Records that the family collected a part's requested folders on `date`. Those that were still
+// waiting are released on that day instead, and none can be called off any more. Nothing is priced
+// again.
+pub fn Deposit.hand_over(edit self, part_id: Str, date: Date) fails Refusal {
+  spec before = old self
+
+  claim if succeeds {
+    before.is_handed_over_in(@collection.withdrawn, part_id, date)
+  }
+
+  claim if succeeds { before.collection.was_requested_by(part_id, date) }
+  claim if succeeds {
+    @handovers == before.handovers + [Handover { part: part_id, date, bills_before: @bills.size }]
+  }
+
+  claim if fails :not_yet_requested(id, requested) {
+    @collection.tree.holds(part_id, id) and date < requested
+  }
+
+  // Otherwise it's only refused for a grant that it would leave broken and unpaid.
+  claim if fails and before.collection.was_requested_by(part_id, date) {
+    fails :needed_by_grant(_, _, _)
+  }
+
+  claim if fails :needed_by_grant(_, grant_id, _) {
+    every after: Map<Text, Departure> {
+      if before.is_handed_over_in(after, part_id, date) { before.would_owe(grant_id, after) }
+    }
+  }
+
+  Collected { folders, waiting } = @collection.collected_from(part_id, date)
+  prove every _, gone in @collection.withdrawn { gone.bill < @bills.size }
+  moves = moves_of(waiting, id => Departure { ..@collection.withdrawn[id], released: date })
+  prove every after: Map<Text, Departure> {
+    if before.is_handed_over_in(after, part_id, date) {
+      is_moved(after, @collection.withdrawn, moves)
+    }
+  }
+
+  tallies = @tallies.after(moves, @pledges, @collection)
+  @check_handover(part_id, tallies)
+  @tallies.update(tallies)
+  @collection.release_on(waiting, date)
+  prove is_moved(@collection.withdrawn, before.collection.withdrawn, moves)
+  keep_earliest(edit @handed_over, folders, date)
+  @handovers =
+    proof_only(@handovers + [Handover { part: part_id, date, bills_before: @bills.size }])
+  prove every id: Text {
+    folders.has(id)
+      == Handover { part: part_id, date, bills_before: @bills.size }.took(id, @collection)
+  }
+
+  proof a_handover_keeps_the_earliest(
+    before.handovers,
+    Handover { part: part_id, date, bills_before: @bills.size },
+    before.collection,
+    @collection,
+    before.handed_over,
+    @handed_over,
+  )
+  proof a_handover_keeps_the_bills(
+    @bills, @notes, waiting, date, before.collection.withdrawn, @collection.withdrawn,
+  )
+  prove every id, pledge in @pledges {
+    pledge.is_settled(@collection.withdrawn, @repaid.has(id))
+  } by {
+    a_handover_only_harms_a_grant(
+      pledge,
+      @repaid.has(id),
+      waiting,
+      date,
+      before.collection.withdrawn,
+      @collection.withdrawn,
+    )
+  }
+}
+
+// A handover issues no bill, so it mustn't break a grant that doesn't stand repaid. `tallies` are
+// those that it would change.
+fn Deposit.check_handover(self, part_id: Str, tallies: Map<Size, Tally>) {
+  claim if fails Refusal(refusal) { refusal is :needed_by_grant(_, _, _) }
+  claim every after: Map<Text, Departure> {
+    if @tallies.would_be_for(tallies, @pledges.values(), after) {
+      if fails :needed_by_grant(_, id, _) {
+        @would_owe(id, after)
+      } else {
+        every id, _ in @pledges { not @would_owe(id, after) }
+      }
+    }
+  }
+
+  owed = tallies.filter((at, tally) => {
+    pledge = @pledges.value_at(at)
+    pledge.is_broken_by(tally) and not @is_repaid(pledge.grant.id)
+  })
+
+  prove every after: Map<Text, Departure> {
+    every id, _ in @pledges {
+      if @tallies.would_be_for(tallies, @pledges.values(), after) {
+        @pledges.position(id) is some(at) and @would_owe(id, after) == owed.has(at)
+      }
+    }
+  } by {
+    at = @pledges.position(id) else 0
+    only_a_changed_tally_breaks_a_grant(
+      @tallies,
+      tallies,
+      @pledges.values(),
+      at,
+      @repaid.has(id),
+      @collection.withdrawn,
+      after,
+    )
+    prove identical(@pledges.values()[at], @pledges[id])
+      and identical(@pledges.value_at(at), @pledges[id])
+  }
+
+  first = owed.keys().min() else return
+  grant = @pledges.value_at(first).grant
+  fail Refusal.needed_by_grant(part_id, grant.id, grant.ends)
+}
+
+proof fn a_handover_keeps_the_earliest(
+  handovers: [Handover],
+  added: Handover,
+  before: Collection,
+  after: Collection,
+  had: Map<Text, Date>,
+  has: Map<Text, Date>,
+) {
+  require are_earliest_of(had, handovers, before)
+  require every handover in handovers {
+    every id: Text { handover.took(id, after) == handover.took(id, before) }
+  }
+
+  require every id: Text {
+    has.get(id)
+      == if added.took(id, after) { earlier(had.get(id), added.date) } else { had.get(id) }
+  }
+
+  claim are_earliest_of(has, handovers + [added], after)
+
+  prove every id, date in has {
+    any handover in handovers + [added] { handover.took(id, after) and handover.date == date }
+  }
+}
