@@ -1,7 +1,6 @@
 // The tree of series, boxes and folders, and who owns each folder.
 import time { Date }
 import ./amounts { Pages }
-import ./bill { Release }
 import ./refusal { Refusal }
 import ./tree { Tree }
 
@@ -28,6 +27,9 @@ pub data Folder {
 // unless the request is called off. `released` is the date on its bill, or that of an earlier
 // handover. `bill` is the position of its bill among the deposit's.
 pub data Departure { requested: Date, released: Date, bill: Size }
+
+// A change to the departures. By folder, it has the new one, or none if the folder is called off.
+pub type Moves = Map<Text, Departure?>
 
 // What a request's parts hold: the folders that can go, and the gifts that have to stay.
 pub data Selection { folders: List<Folder>, gifts: List<Text> }
@@ -382,30 +384,6 @@ fn Collection.select_part(self, part_id: Text, requested: Date) -> Selection {
   Selection { folders, gifts }
 }
 
-internal fn Collection.mark_withdrawn(
-  edit self,
-  releases: Map<Text, Release>,
-  requested: Date,
-  bill: Size,
-) {
-  proved require every id, _ in releases { @can_withdraw(id) }
-
-  claim every id: Text {
-    @withdrawn.has(id) == ((old @withdrawn).has(id) or releases.has(id))
-  }
-
-  claim every id, departure in old @withdrawn { @withdrawn.get(id) == departure }
-  claim every id, release in releases {
-    @withdrawn.get(id) == Departure { requested, released: release.date, bill }
-  }
-
-  claim identical(self, Collection { ..old self, withdrawn: @withdrawn })
-
-  for id, release in releases {
-    @withdrawn[id] = Departure { requested, released: release.date, bill }
-  }
-}
-
 // Whether a part has a requested folder that's released after a day.
 internal spec fn Collection.can_call_off(self, part_id: Text, date: Date) -> Bool {
   any id, gone in @withdrawn { @tree.holds(part_id, id) and gone.released > date }
@@ -479,37 +457,6 @@ fn Collection.why_nothing_is_waiting(
   if has_released { :already_released_by(part_id, date) } else { :nothing_waiting(part_id) }
 }
 
-// Whether `after` has the departures that `before` has, apart from those that are called off.
-pub spec fn is_left_by(
-  after: Map<Text, Departure>,
-  before: Map<Text, Departure>,
-  called_off: Map<Text, Date>,
-) -> Bool {
-  every id: Text {
-    after.get(id) == if called_off.has(id) { none } else { before.get(id) }
-  }
-}
-
-// Puts folders back as if they had never been requested: on deposit, unless they've been given
-// since.
-internal fn Collection.put_back(edit self, called_off: Map<Text, Date>) {
-  claim is_left_by(@withdrawn, old @withdrawn, called_off)
-  claim every id: Text {
-    @gifts.has(id) == ((old @gifts).has(id) or (called_off.has(id) and @barred_by_gift.has(id)))
-  }
-
-  claim if (every id, _ in called_off { not @barred_by_gift.has(id) }) {
-    identical(@gifts, old @gifts)
-  }
-
-  claim identical(self, Collection { ..old self, withdrawn: @withdrawn, gifts: @gifts })
-
-  for id, _ in called_off {
-    _ = @withdrawn.swap_remove(id)
-    if @barred_by_gift.has(id) { @gifts.add(id) }
-  }
-}
-
 // Whether a part has requested folders, and all of them had been requested by a day.
 internal spec fn Collection.was_requested_by(self, part_id: Text, date: Date) -> Bool {
   (any id, _ in @withdrawn { @tree.holds(part_id, id) }) and every id, gone in @withdrawn {
@@ -517,9 +464,17 @@ internal spec fn Collection.was_requested_by(self, part_id: Text, date: Date) ->
   }
 }
 
-// The folders that a handover is for, and those of them that it releases early, each with the
-// release date that it had.
-pub data Collected { folders: List<Text>, waiting: Map<Text, Date> }
+// The folders that a handover is for, and the moves of those that it releases early.
+pub data Collected { folders: List<Text>, moves: Moves }
+
+// The departure of a folder that was still waiting on a day, if it's released then instead.
+internal spec fn Collection.brought_forward(self, id: Text, date: Date) -> Departure? {
+  if @withdrawn.get(id) is some(gone) and gone.released > date {
+    Departure { ..gone, released: date }
+  } else {
+    none
+  }
+}
 
 internal fn Collection.collected_from(self, part_id: Str, date: Date) -> Collected {
   claim succeeds == @was_requested_by(part_id, date)
@@ -536,14 +491,18 @@ internal fn Collection.collected_from(self, part_id: Str, date: Date) -> Collect
 
   claim if succeeds {
     every id: Text {
-      result.waiting.get(id) == if @tree.holds(part_id, id) { @due_after(id, date) } else { none }
+      result.moves.has(id) == (@tree.holds(part_id, id) and @due_after(id, date) is not none)
     }
+  }
+
+  claim if succeeds {
+    every id, departure in result.moves { departure == @brought_forward(id, date) }
   }
 
   contents = @tree.contents(part_id)
   prove every id: Text { contents.any(each => each == id) == @tree.holds(part_id, id) }
 
-  var folders = List<Text>(), waiting = Map<Text, Date>()
+  var folders = List<Text>(), moves = Moves()
   for at, id in contents {
     invariant every key: Text {
       folders.has(key) == (contents[..at].any(done => done == key) and @withdrawn.has(key))
@@ -554,59 +513,101 @@ internal fn Collection.collected_from(self, part_id: Str, date: Date) -> Collect
     }
 
     invariant every key: Text {
-      waiting.get(key)
-        == if contents[..at].any(done => done == key) { @due_after(key, date) } else { none }
+      moves.has(key)
+        == (contents[..at].any(done => done == key) and @due_after(key, date) is not none)
     }
+
+    invariant every key, departure in moves { departure == @brought_forward(key, date) }
 
     gone = @withdrawn.get(id) else continue
     if date < gone.requested { fail Refusal.not_yet_requested(id, gone.requested) }
     folders.push(id)
-    if date < gone.released { waiting[id] = gone.released }
+    if date < gone.released { moves[id] = Departure { ..gone, released: date } }
   }
 
   if folders.is_empty() { fail Refusal.nothing_waiting(part_id) }
 
-  Collected { folders, waiting }
+  Collected { folders, moves }
 }
 
 internal spec fn Collection.due_after(self, id: Text, date: Date) -> Date? {
   if @withdrawn.get(id) is some(gone) and gone.released > date { gone.released } else { none }
 }
 
-// Whether `after` has the departures that `before` has, with the waiting ones released on `date`.
-pub spec fn is_brought_forward(
+// Whether `after` has the departures that `before` has, apart from those that are called off.
+pub spec fn is_left_by(
   after: Map<Text, Departure>,
   before: Map<Text, Departure>,
-  waiting: Map<Text, Date>,
-  date: Date,
+  called_off: Map<Text, Date>,
 ) -> Bool {
   every id: Text {
-    if waiting.get(id) is some(due) {
-      before.get(id) is some(gone)
-        and gone.released == due
-        and date < due
-        and after.get(id) == Departure { ..gone, released: date }
+    after.get(id) == if called_off.has(id) { none } else { before.get(id) }
+  }
+}
+
+// Whether `after` has the departures that `before` has, though some may be released sooner, but not
+// before their request.
+pub spec fn is_brought_forward(after: Map<Text, Departure>, before: Map<Text, Departure>) -> Bool {
+  every id: Text {
+    if before.get(id) is some(gone) {
+      after.get(id) is some(now)
+        and now == Departure { ..gone, released: now.released }
+        and (now.released == gone.released or gone.requested <= now.released < gone.released)
     } else {
-      after.get(id) == before.get(id)
+      not after.has(id)
     }
   }
 }
 
-internal fn Collection.release_on(edit self, waiting: Map<Text, Date>, date: Date) {
-  proved require every id, due in waiting { @due_after(id, date) == due }
+pub spec fn is_moved(
+  after: Map<Text, Departure>,
+  before: Map<Text, Departure>,
+  moves: Moves,
+) -> Bool {
+  every id: Text {
+    after.get(id) == if moves.has(id) { moves[id] } else { before.get(id) }
+  }
+}
 
-  claim is_brought_forward(@withdrawn, old @withdrawn, waiting, date)
-  claim identical(self, Collection { ..old self, withdrawn: @withdrawn })
+pub fn moves_of<V>(folders: Map<Text, V>, departure: pure fn(Text) -> Departure?) -> Moves {
+  claim every id: Text { result.has(id) == folders.has(id) }
+  claim every id, gone in result { gone == departure(id) }
 
-  for id, _ in waiting {
-    invariant every key: Text {
-      if waiting.has(key) and not _rest.has(key) and (old @withdrawn).get(key) is some(gone) {
-        @withdrawn.get(key) == Departure { ..gone, released: date }
-      } else {
-        @withdrawn.get(key) == (old @withdrawn).get(key)
-      }
+  var moves = Moves()
+  for id, _ in folders { moves[id] = departure(id) }
+  moves
+}
+
+// Whether every folder that has a departure in `moves` is still the family's.
+internal spec fn Collection.allows(self, moves: Moves) -> Bool {
+  every id, departure in moves {
+    departure is none or (@folders.has(id) and not @gifts.has(id))
+  }
+}
+
+// Changes the departures. A folder that's called off is as if it had never been requested: on
+// deposit, unless it's been given since. A deposit calls this through `Plan.carry_out`.
+internal fn Collection.apply(edit self, moves: Moves) {
+  proved require @allows(moves)
+
+  claim is_moved(@withdrawn, old @withdrawn, moves)
+  claim every id: Text {
+    @gifts.has(id)
+      == ((old @gifts).has(id) or (moves.has(id) and moves[id] is none and @barred_by_gift.has(id)))
+  }
+
+  claim if (every id, departure in moves { departure is not none or not @barred_by_gift.has(id) }) {
+    identical(@gifts, old @gifts)
+  }
+
+  claim identical(self, Collection { ..old self, withdrawn: @withdrawn, gifts: @gifts })
+
+  for id, departure in moves {
+    if departure is some(gone) {
+      @withdrawn[id] = gone
+    } else {
+      _ = @withdrawn.swap_remove(id)
+      if @barred_by_gift.has(id) { @gifts.add(id) }
     }
-
-    @withdrawn[id].released = date
   }
 }

@@ -63,12 +63,14 @@ test "series can be nested very deeply" {
   expect collection.tree.around("a").size == 20_002
 }
 
+fn move(id: Text, departure: Departure?) -> Moves { Map.of_pairs([(id, departure)]) }
+
 // "a" leaves in 2021 and "b" in 2025.
 fn with_box_requested() -> Collection {
   var collection = letters()
   for bill, (id, released) in [("a", "2021-01-01"), ("b", "2025-01-01")] {
-    releases = Map.of_pairs([(Text(id), Release { date: day(released) })])
-    collection.mark_withdrawn(releases, day("2020-01-01"), bill)
+    departure = Departure { requested: day("2020-01-01"), released: day(released), bill }
+    collection.apply(move(id, departure))
   }
 
   collection
@@ -94,8 +96,8 @@ test "a cancellation is refused for the first part that has nothing waiting" {
 
 test "a folder that's put back is as if it had never been requested" {
   var collection = with_box_requested()
-  collection.put_back(Map.of_pairs([("a", day("2020-01-01"))]))
+  collection.apply(move("a", none))
   expect collection.can_withdraw("a") and not collection.can_withdraw("b")
-  collection.put_back(Map.of_pairs([("b", day("2020-01-01"))]))
+  collection.apply(move("b", none))
   expect collection == letters()
 }

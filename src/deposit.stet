@@ -12,15 +12,15 @@ import ./agreement { Agreement }
 import ./amounts { Money }
 import ./bill { Bill, Charge, GrantCheck, Release, Request, cents, lines_for, lines_to }
 import ./collection {
-  Collected, Collection, Container, Departure, Folder, earlier, is_brought_forward, is_left_by,
-  keep_earliest,
+  Collected, Collection, Container, Departure, Folder, Moves, earlier, is_brought_forward,
+  is_left_by, is_moved, keep_earliest, moves_of,
 }
 import ./costs { Cost, Share, Work, is_proportional, share_of, shares_in }
 import ./credit { Cancellation, CreditNote, RepaymentCheck }
 import ./cutoffs { Cutoffs }
 import ./grants {
-  Grant, Pledge, Tallies, Tally, a_bill_settles_a_grant, a_handover_only_harms_a_grant,
-  a_new_grant_is_settled, a_note_settles_a_grant, earliest_releases, is_moved, moves_of,
+  Grant, Plan, Pledge, Tallies, Tally, a_bill_settles_a_grant, a_handover_only_harms_a_grant,
+  a_new_grant_is_settled, a_note_settles_a_grant, earliest_releases,
   only_a_breach_leaves_a_grant_short, only_a_changed_tally_breaks_a_grant,
   spending_leaves_a_grant_settled, spending_leaves_the_tallies, undoing_credits_a_grant,
 }
@@ -343,3 +343,6 @@ pub fn Deposit.is_repaid(self, grant_id: Str) -> Bool {
 
   @repaid.has(grant_id)
 }
+
+// Every change to the departures starts as a plan, which can be checked before it's carried out.
+fn Deposit.plan(self, take moves: Moves) -> Plan { @tallies.plan(moves, @pledges, @collection) }

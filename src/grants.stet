@@ -4,7 +4,9 @@ part grants/releases, grants/repayments, grants/tallies
 import time { Date }
 import ./amounts { Money, Pages, Percent, whole_percent }
 import ./bill { Bill, GrantCheck, Outcome, Release }
-import ./collection { Collection, Departure, Folder, Id, is_brought_forward, is_left_by }
+import ./collection {
+  Collection, Departure, Folder, Id, Moves, is_brought_forward, is_left_by, is_moved,
+}
 import ./costs { Work }
 import ./credit { RepaymentCheck }
 import ./ledger { is_extended_by }

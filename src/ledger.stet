@@ -176,16 +176,11 @@ pub proof fn a_note_keeps_the_balance(
 pub proof fn a_handover_keeps_the_bills(
   bills: [Bill],
   notes: [CreditNote],
-  waiting: Map<Text, Date>,
-  date: Date,
   before: Map<Text, Departure>,
   after: Map<Text, Departure>,
 ) {
-  require is_balanced(bills, notes, before), is_brought_forward(after, before, waiting, date)
+  require is_balanced(bills, notes, before), is_brought_forward(after, before)
   require every id, gone in before { is_from_latest_bill(bills, id, gone) }
-  require every id, gone in before {
-    if waiting.has(id) { gone.requested <= date }
-  }
 
   claim is_balanced(bills, notes, after)
   claim every id, gone in after { is_from_latest_bill(bills, id, gone) }

@@ -206,10 +206,7 @@ pub fn Deposit.cancel(edit self, cancellation: Cancellation) -> CreditNote fails
   }
 
   spec before = @collection.withdrawn
-  moves = moves_of(note.called_off, _ => none)
-  @tallies.update(@tallies.after(moves, @pledges, @collection))
-  @collection.put_back(note.called_off)
-  prove is_moved(@collection.withdrawn, before, moves)
+  @plan_call_off(note.called_off).carry_out(edit @collection, edit @tallies)
   proof a_note_keeps_the_balance(@bills, @notes, note, before, @collection.withdrawn)
   @requests.rewind(@collection.withdrawn)
   drop_repayments(edit @repaid, note)
@@ -229,6 +226,10 @@ pub fn Deposit.cancel(edit self, cancellation: Cancellation) -> CreditNote fails
   @issued.push(:note(@notes.size))
   @notes.push(note)
   note
+}
+
+fn Deposit.plan_call_off(self, called_off: Map<Text, Date>) -> Plan {
+  @plan(moves_of(called_off, _ => none))
 }
 
 fn drop_repayments(edit repaid: Set<Text>, note: CreditNote) {

@@ -56,20 +56,17 @@ pub fn Deposit.hand_over(edit self, part_id: Str, date: Date) fails Refusal {
     }
   }
 
-  Collected { folders, waiting } = @collection.collected_from(part_id, date)
+  Collected { folders, moves } = @collection.collected_from(part_id, date)
   prove every _, gone in @collection.withdrawn { gone.bill < @bills.size }
-  moves = moves_of(waiting, id => Departure { ..@collection.withdrawn[id], released: date })
   prove every after: Map<Text, Departure> {
     if before.is_handed_over_in(after, part_id, date) {
       is_moved(after, @collection.withdrawn, moves)
     }
   }
 
-  tallies = @tallies.after(moves, @pledges, @collection)
-  @check_handover(part_id, tallies)
-  @tallies.update(tallies)
-  @collection.release_on(waiting, date)
-  prove is_moved(@collection.withdrawn, before.collection.withdrawn, moves)
+  plan = @plan(moves)
+  @check_handover(part_id, plan.changed)
+  plan.carry_out(edit @collection, edit @tallies)
   keep_earliest(edit @handed_over, folders, date)
   @handovers =
     proof_only(@handovers + [Handover { part: part_id, date, bills_before: @bills.size }])
@@ -87,7 +84,7 @@ pub fn Deposit.hand_over(edit self, part_id: Str, date: Date) fails Refusal {
     @handed_over,
   )
   proof a_handover_keeps_the_bills(
-    @bills, @notes, waiting, date, before.collection.withdrawn, @collection.withdrawn,
+    @bills, @notes, before.collection.withdrawn, @collection.withdrawn,
   )
   prove every id, pledge in @pledges {
     pledge.is_settled(@collection.withdrawn, @repaid.has(id))
@@ -95,8 +92,6 @@ pub fn Deposit.hand_over(edit self, part_id: Str, date: Date) fails Refusal {
     a_handover_only_harms_a_grant(
       pledge,
       @repaid.has(id),
-      waiting,
-      date,
       before.collection.withdrawn,
       @collection.withdrawn,
     )

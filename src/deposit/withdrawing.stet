@@ -37,15 +37,7 @@ pub fn Deposit.withdraw(edit self, request: Request) -> Bill fails Refusal {
   }
 
   spec before = @collection.withdrawn
-  moves = moves_of(bill.releases, id => Departure {
-    requested: request.date,
-    released: bill.releases[id].date,
-    bill: @bills.size,
-  })
-
-  @tallies.update(@tallies.after(moves, @pledges, @collection))
-  @collection.mark_withdrawn(bill.releases, request.date, @bills.size)
-  prove is_moved(@collection.withdrawn, before, moves)
+  @plan_releases(bill.releases, request.date).carry_out(edit @collection, edit @tallies)
   proof a_new_bill_is_the_latest(@bills, bill, before, @collection.withdrawn)
   proof a_bill_keeps_the_balance(@bills, @notes, bill, before, @collection.withdrawn)
   prove every _, pledge in @pledges {
@@ -87,6 +79,12 @@ pub fn Deposit.withdraw(edit self, request: Request) -> Bill fails Refusal {
   @issued.push(:bill(@bills.size))
   @bills.push(bill)
   bill
+}
+
+// Plans the departures of the next bill.
+fn Deposit.plan_releases(self, releases: Map<Text, Release>, requested: Date) -> Plan {
+  bill = @bills.size
+  @plan(moves_of(releases, id => Departure { requested, released: releases[id].date, bill }))
 }
 
 fn add_repayments(edit repaid: Set<Text>, bill: Bill) {

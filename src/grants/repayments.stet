@@ -182,12 +182,10 @@ pub proof fn a_note_settles_a_grant(
 pub proof fn a_handover_only_harms_a_grant(
   pledge: Pledge,
   was_repaid: Bool,
-  waiting: Map<Text, Date>,
-  date: Date,
   before: Map<Text, Departure>,
   after: Map<Text, Departure>,
 ) {
-  require pledge.is_settled(before, was_repaid), is_brought_forward(after, before, waiting, date)
+  require pledge.is_settled(before, was_repaid), is_brought_forward(after, before)
 
   claim if was_repaid { pledge.is_broken(after) }
   claim pledge.is_settled(after, pledge.is_broken(after))

@@ -8,27 +8,8 @@ pub data Tally { covered: Int = 0, kept: Int = 0, taken: Int = 0 }
 // Grants go by their positions among the deposit's. `grants_on` is by folder.
 pub type Tallies { by_grant: List<Tally> = [], grants_on: Map<Text, List<Size>> = Map() }
 
-// By folder, the departure that it's about to have, if any.
-pub type Moves = Map<Text, Departure?>
-
-pub spec fn is_moved(
-  after: Map<Text, Departure>,
-  before: Map<Text, Departure>,
-  moves: Moves,
-) -> Bool {
-  every id: Text {
-    after.get(id) == if moves.has(id) { moves[id] } else { before.get(id) }
-  }
-}
-
-pub fn moves_of<V>(folders: Map<Text, V>, departure: pure fn(Text) -> Departure?) -> Moves {
-  claim every id: Text { result.has(id) == folders.has(id) }
-  claim every id, gone in result { gone == departure(id) }
-
-  var moves = Moves()
-  for id, _ in folders { moves[id] = departure(id) }
-  moves
-}
+// Some moves that haven't been made yet, and the tally that each grant on their folders would have.
+pub type Plan { pub readonly moves: Moves, pub readonly changed: Map<Size, Tally> }
 
 // What one folder adds to a grant's tally.
 fn Pledge.tally_of(self, pages: Pages, departure: Departure?) -> Tally {
@@ -176,20 +157,21 @@ spec fn departure_after(
   if moves.position(id) is some(at) and at < count { moves[id] } else { withdrawn.get(id) }
 }
 
-// Returns the tally that each grant on the folders would have after their moves.
-pub fn Tallies.after(
+// Works out what some moves would do to the grants.
+pub fn Tallies.plan(
   self,
-  moves: Moves,
+  take moves: Moves,
   pledges: Map<Text, Pledge>,
   collection: Collection,
-) -> Map<Size, Tally> {
+) -> Plan {
   spec withdrawn = collection.withdrawn
 
   proved require @are_for(pledges.values(), withdrawn)
   proved require every pledge in pledges.values() { pledge.matches(collection.folders) }
 
+  claim identical(result.moves, moves)
   claim every after: Map<Text, Departure> {
-    if is_moved(after, withdrawn, moves) { @would_be_for(result, pledges.values(), after) }
+    if is_moved(after, withdrawn, moves) { @would_be_for(result.changed, pledges.values(), after) }
   }
 
   var changed = Map<Size, Tally>()
@@ -211,7 +193,16 @@ pub fn Tallies.after(
     }
   }
 
-  changed
+  Plan { moves, changed }
+}
+
+// Makes the moves. This is the one way in which a deposit's departures change, so that its tallies
+// always change with them.
+pub fn Plan.carry_out(self, edit collection: Collection, edit tallies: Tallies) {
+  proved require collection.allows(@moves)
+
+  collection.apply(@moves)
+  tallies.update(@changed)
 }
 
 // Whether `now` is a grant's tally after a folder's move, if it `was` that before.
@@ -338,7 +329,7 @@ proof fn one_more_move(
   }
 }
 
-pub fn Tallies.update(edit self, changed: Map<Size, Tally>) {
+fn Tallies.update(edit self, changed: Map<Size, Tally>) {
   claim every pledges: List<Pledge> {
     every withdrawn: Map<Text, Departure> {
       if (old self).would_be_for(changed, pledges, withdrawn) { @are_for(pledges, withdrawn) }
