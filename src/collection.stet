@@ -332,6 +332,7 @@ fn add_by_id(edit by_id: Map<Text, Folder>, folders: [Folder]) {
     (old by_id).get(id) == folder or (folder.id == id and folders.has(folder))
   }
 
+  by_id.reserve(folders.size)
   for folder in folders { by_id[folder.id] = folder }
 }
 
@@ -369,14 +370,17 @@ fn Collection.select_part(self, part_id: Text, requested: Date) -> Selection {
   }
 
   gifts = contents.filter(folder => @gifts.has(folder.id)).map(folder => Text(folder.id))
-  folders = contents.filter(folder => @can_withdraw(folder.id))
+  if not contents.any(folder => @can_withdraw(folder.id)) {
+    fail @why_nothing_is_on_deposit(part_id, contents)
+  }
+
+  var folders = contents
+  folders.retain(folder => @can_withdraw(folder.id))
   prove every id: Text {
     folders.any(folder => folder.id == id) == (@is_on_deposit(id) and @tree.holds(part_id, id))
   }
 
   prove every folder in folders { @folders.get(folder.id) == folder }
-  if folders.is_empty() { fail @why_nothing_is_on_deposit(part_id, contents) }
-
   if folders.first_where(folder => requested < folder.received) is some(late) {
     fail Refusal.not_yet_received(late.id, late.received)
   }
@@ -569,12 +573,13 @@ pub spec fn is_moved(
   }
 }
 
-pub fn moves_of<V>(folders: Map<Text, V>, departure: pure fn(Text) -> Departure?) -> Moves {
+pub fn moves_of<V>(folders: Map<Text, V>, departure: pure fn(V) -> Departure?) -> Moves {
   claim every id: Text { result.has(id) == folders.has(id) }
-  claim every id, gone in result { gone == departure(id) }
+  claim every id, value in folders { result[id] == departure(value) }
 
   var moves = Moves()
-  for id, _ in folders { moves[id] = departure(id) }
+  moves.reserve(folders.size)
+  for id, value in folders { moves[id] = departure(value) }
   moves
 }
 

@@ -20,7 +20,7 @@ import ./credit { Cancellation, CreditNote, RepaymentCheck }
 import ./cutoffs { Cutoffs }
 import ./grants {
   Grant, Plan, Pledge, Tallies, Tally, a_bill_settles_a_grant, a_handover_only_harms_a_grant,
-  a_new_grant_is_settled, a_note_settles_a_grant, earliest_releases,
+  a_new_grant_is_settled, a_note_settles_a_grant, a_plan_tallies_a_bill,
   only_a_breach_leaves_a_grant_short, only_a_changed_tally_breaks_a_grant,
   spending_leaves_a_grant_settled, spending_leaves_the_tallies, undoing_credits_a_grant,
 }
@@ -65,7 +65,7 @@ pub type Deposit {
   handed_over: Map<Text, Date> = Map(),
   // This is kept so that a cancellation needn't search for the last request that stands.
   requests: Requests = Requests.new(),
-  // These are kept so that a handover needn't count any grant's pages.
+  // Each grant's pages, which are kept up to date so that no call has to count them.
   tallies: Tallies = Tallies.new(),
   // These are kept so that adding a folder needn't search all the work and grants.
   cutoffs: Cutoffs,
@@ -346,3 +346,14 @@ pub fn Deposit.is_repaid(self, grant_id: Str) -> Bool {
 
 // Every change to the departures starts as a plan, which can be checked before it's carried out.
 fn Deposit.plan(self, take moves: Moves) -> Plan { @tallies.plan(moves, @pledges, @collection) }
+
+// Returns the tally that a grant would have if a plan were carried out.
+fn Deposit.tally_under(self, plan: Plan, grant_id: Str) -> Tally {
+  claim result == @planned_tally(plan, grant_id)
+
+  @tallies.get(plan.changed, @pledges.position(grant_id) else panic("that's a recorded grant"))
+}
+
+spec fn Deposit.planned_tally(self, plan: Plan, grant_id: Text) -> Tally {
+  @tallies.latest(plan.changed, @pledges.position(grant_id) else 0)
+}

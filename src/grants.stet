@@ -1,4 +1,5 @@
-// Grants, and whether the papers that remain still satisfy them.
+// Grants, and whether the papers that remain still satisfy them. A grant's pages are counted
+// only by its `Tally`, in grants/tallies.stet.
 part grants/releases, grants/repayments, grants/tallies
 
 import time { Date }
@@ -69,37 +70,12 @@ fn Grant.is_satisfied(self, kept_pages: Int, covered_pages: Int) -> Bool {
   i128(kept_pages) * whole_percent >= i128(covered_pages) * @keep_percent.units
 }
 
-// A request can be entered after a grant that's dated later. Its folders were never promised.
-fn Pledge.covers(self, folder: Str, collection: Collection) -> Bool {
-  not collection.was_withdrawn_before(folder, @grant.awarded)
-}
-
-fn Pledge.has_lost(self, folder: Str, collection: Collection) -> Bool {
-  collection.withdrawn.get(folder) is some(departure) and departure.released < @grant.ends
-}
-
 fn Pledge.would_lose(self, folder: Str, releases: Map<Text, Release>) -> Bool {
   releases.get(folder) is some(release) and release.date < @grant.ends
 }
 
-fn Pledge.covered_pages(self, collection: Collection) -> Int {
-  claim result == @promised(collection.withdrawn)
-
-  @folders.sum(item => if @covers(item.folder, collection) { Int(item.pages) } else { 0 })
-}
-
-// Counts the covered pages that would stay until the grant ends.
-fn Pledge.kept_pages(self, collection: Collection, releases: Map<Text, Release>) -> Int {
-  claim result == @staying(releases, collection.withdrawn)
-
-  @folders.sum(item => {
-    stays = not @has_lost(item.folder, collection) and not @would_lose(item.folder, releases)
-    if stays and @covers(item.folder, collection) { Int(item.pages) } else { 0 }
-  })
-}
-
-// The rule, for claims. These call none of the functions above, so that a slip in one can't change
-// the rule too.
+// The rule, for claims. These call none of the code that applies it, so that a slip there can't
+// change the rule too.
 internal spec fn Pledge.promised(self, withdrawn: Map<Text, Departure>) -> Int {
   @folders.sum(item => {
     if withdrawn.get(item.folder) is some(gone) and gone.requested < @grant.awarded {
@@ -150,7 +126,11 @@ internal spec fn Pledge.is_breached_by(
 internal spec fn Pledge.is_short(self, withdrawn: Map<Text, Departure>) -> Bool {
   opaque
 
-  @is_too_few(@folders.sum(item => @grant.pages_on_shelf(item, withdrawn)), withdrawn)
+  @is_too_few(@on_shelf(withdrawn), withdrawn)
+}
+
+spec fn Pledge.on_shelf(self, withdrawn: Map<Text, Departure>) -> Int {
+  @folders.sum(item => @grant.pages_on_shelf(item, withdrawn))
 }
 
 spec fn Grant.pages_on_shelf(self, item: Covered, withdrawn: Map<Text, Departure>) -> Int {
@@ -196,28 +176,31 @@ internal spec fn Pledge.is_reported_by(
     }
 }
 
-// Checks the grant against what would remain after `releases`, none of which is before `ready`.
+// Checks the grant against the tally that it would have after `releases`, none of which is before
+// `ready`.
 internal fn Pledge.check(
   self,
-  collection: Collection,
+  tally: Tally,
   releases: Map<Text, Release>,
   ready: Date,
   was_repaid: Bool,
 ) -> GrantCheck {
   proved require every _, release in releases { release.date >= ready }
 
-  claim (result.outcome is :repaid)
-    == (not was_repaid and @is_breached_by(releases, collection.withdrawn))
-  claim @is_reported_by(result, releases, collection.withdrawn, ready, was_repaid)
+  claim every withdrawn: Map<Text, Departure> {
+    if @is_tallied_with(tally, releases, withdrawn) {
+      (result.outcome is :repaid) == (not was_repaid and @is_breached_by(releases, withdrawn))
+        and @is_reported_by(result, releases, withdrawn, ready, was_repaid)
+    }
+  }
+
   claim result.amount == if result.outcome is :repaid { @grant.amount } else { 0 }
 
-  covered_pages = @covered_pages(collection)
-  kept_pages = @kept_pages(collection, releases)
   outcome: Outcome = if was_repaid {
     :repaid_before
   } else if @grant.ends <= ready {
     :ended
-  } else if @grant.is_satisfied(kept_pages, covered_pages) {
+  } else if @grant.is_satisfied(tally.kept, tally.covered) {
     :satisfied
   } else if @folders.any(item => @would_lose(item.folder, releases)) {
     :repaid
@@ -226,7 +209,7 @@ internal fn Pledge.check(
   }
 
   amount: Money = if outcome is :repaid { @grant.amount } else { 0 }
-  GrantCheck { covered_pages, kept_pages, outcome, amount }
+  GrantCheck { covered_pages: tally.covered, kept_pages: tally.kept, outcome, amount }
 }
 
 // A request that's dated before the award can't make a grant short, because requests come in order:
@@ -249,7 +232,7 @@ pub proof fn only_a_breach_leaves_a_grant_short(
   }
 
   spec grant = pledge.grant
-  spec on_shelf = pledge.folders.sum(item => grant.pages_on_shelf(item, after))
+  spec on_shelf = pledge.on_shelf(after)
 
   claim if pledge.is_short(after) and not pledge.is_short(before) {
     grant.awarded <= requested and pledge.is_breached_by(releases, before)
@@ -264,7 +247,7 @@ pub proof fn only_a_breach_leaves_a_grant_short(
     if every item in pledge.folders {
       not (releases.get(item.folder) is some(release) and release.date < grant.ends)
     } {
-      prove on_shelf == pledge.folders.sum(item => grant.pages_on_shelf(item, before))
+      prove on_shelf == pledge.on_shelf(before)
     }
   }
 }

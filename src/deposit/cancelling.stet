@@ -121,6 +121,23 @@ fn Deposit.check_repayments(self, called_off: Map<Text, Date>) -> Map<Text, Repa
   }
 
   var checks = Map<Text, RepaymentCheck>()
+  if @repaid.is_empty() { return checks }
+
+  plan = @plan_call_off(called_off)
+  prove every left: Map<Text, Departure> {
+    every id, pledge in @pledges {
+      if is_left_by(left, @collection.withdrawn, called_off) {
+        pledge.is_tallied_by(@planned_tally(plan, id), left)
+      }
+    }
+  } by {
+    at = @pledges.position(id) else 0
+    prove identical(@pledges.values()[at], @pledges[id])
+    prove if is_left_by(left, @collection.withdrawn, called_off) {
+      is_moved(left, @collection.withdrawn, plan.moves)
+    }
+  }
+
   for id, pledge in @pledges {
     invariant every key, item in @pledges {
       checks.has(key)
@@ -142,7 +159,7 @@ fn Deposit.check_repayments(self, called_off: Map<Text, Date>) -> Map<Text, Repa
     }
 
     if @repaid.has(id) and pledge.covers_any(called_off) {
-      checks[id] = pledge.check_repayment(called_off, @collection)
+      checks[id] = pledge.check_repayment(@tally_under(plan, id))
     }
   }
 

@@ -191,25 +191,15 @@ fn Deposit.releases_for(
     every id, pledge in @pledges { not @must_repay(id, pledge, result, request.date) }
   }
 
-  earliest_releases(folders, @pledges_to_wait_for(request), @collection, ready)
-}
-
-fn Deposit.pledges_to_wait_for(self, request: Request) -> List<Pledge> {
-  claim every pledge in result {
-    request.grants is :wait
-      and @pledges.get(pledge.grant.id) == pledge
-      and @binds(pledge, request.date)
-  }
-
-  claim every _, pledge in @pledges {
-    if request.grants is :wait and @binds(pledge, request.date) { result.has(pledge) }
-  }
-
   match request.grants {
-    :repay => []
-    :wait => @pledges.values().filter(pledge => {
-      pledge.grant.awarded <= request.date and not @is_repaid(pledge.grant.id)
-    })
+    :repay => Map.of(folders, folder => (Text(folder.id), Release { date: ready }))
+    :wait => @tallies.earliest_releases(
+      folders,
+      Departure { requested: request.date, released: ready, bill: @bills.size },
+      @pledges,
+      @repaid,
+      @collection,
+    )
   }
 }
 
@@ -248,13 +238,21 @@ fn Deposit.charges_for(
   charges
 }
 
+// Plans the departures of the next bill.
+fn Deposit.plan_releases(self, releases: Map<Text, Release>, requested: Date) -> Plan {
+  bill = @bills.size
+  @plan(moves_of(releases, release => Departure { requested, released: release.date, bill }))
+}
+
 fn Deposit.check_grants(
   self,
   releases: Map<Text, Release>,
   requested: Date,
   ready: Date,
 ) -> Map<Text, GrantCheck> {
-  proved require every _, release in releases { release.date >= ready }
+  proved require every id, release in releases {
+    release.date >= ready and not @collection.withdrawn.has(id)
+  }
 
   claim every id, pledge in @pledges {
     (result.get(id) is some(check) and check.outcome is :repaid)
@@ -263,6 +261,25 @@ fn Deposit.check_grants(
 
   claim @is_reported_by(result, releases, requested, ready)
   claim every id, check in result { is_whole_or_nothing(@pledges, id, check) }
+
+  plan = @plan_releases(releases, requested)
+  prove every id, pledge in @pledges {
+    if pledge.grant.awarded <= requested {
+      pledge.is_tallied_with(@planned_tally(plan, id), releases, @collection.withdrawn)
+    }
+  } by {
+    at = @pledges.position(id) else 0
+    prove identical(@pledges.values()[at], @pledges[id])
+    if pledge.grant.awarded <= requested {
+      a_plan_tallies_a_bill(
+        pledge,
+        @planned_tally(plan, id),
+        plan.moves,
+        releases,
+        @collection.withdrawn,
+      )
+    }
+  }
 
   var checks = Map<Text, GrantCheck>()
   for id, pledge in @pledges {
@@ -282,7 +299,7 @@ fn Deposit.check_grants(
     }
 
     if pledge.grant.awarded > requested { continue }
-    checks[id] = pledge.check(@collection, releases, ready, @is_repaid(id))
+    checks[id] = pledge.check(@tally_under(plan, id), releases, ready, @is_repaid(id))
   }
 
   checks

@@ -81,12 +81,6 @@ pub fn Deposit.withdraw(edit self, request: Request) -> Bill fails Refusal {
   bill
 }
 
-// Plans the departures of the next bill.
-fn Deposit.plan_releases(self, releases: Map<Text, Release>, requested: Date) -> Plan {
-  bill = @bills.size
-  @plan(moves_of(releases, id => Departure { requested, released: releases[id].date, bill }))
-}
-
 fn add_repayments(edit repaid: Set<Text>, bill: Bill) {
   claim every id: Text { repaid.has(id) == (bill.repays(id) or (old repaid).has(id)) }
 

@@ -7,41 +7,19 @@ internal fn Pledge.covers_any(self, called_off: Map<Text, Date>) -> Bool {
   @folders.any(item => called_off.has(item.folder))
 }
 
-// Checks the grant against the releases that would still stand.
-internal fn Pledge.check_repayment(
-  self,
-  called_off: Map<Text, Date>,
-  collection: Collection,
-) -> RepaymentCheck {
+// Checks the grant against the tally that it would have after a cancellation.
+internal fn Pledge.check_repayment(self, tally: Tally) -> RepaymentCheck {
   claim every after: Map<Text, Departure> {
-    if is_left_by(after, collection.withdrawn, called_off) { @is_rechecked_by(result, after) }
+    if @is_tallied_by(tally, after) { @is_rechecked_by(result, after) }
+  } by {
+    a_tally_follows_the_rule(self, tally, after)
   }
 
   claim result.amount == if result.is_credited { @grant.amount } else { 0 }
 
-  covered_pages = @folders.sum(item => {
-    if called_off.has(item.folder) or @covers(item.folder, collection) {
-      Int(item.pages)
-    } else {
-      0
-    }
-  })
-
-  kept_pages = @folders.sum(item => {
-    stays = @covers(item.folder, collection) and not @has_lost(item.folder, collection)
-    if called_off.has(item.folder) or stays { Int(item.pages) } else { 0 }
-  })
-
-  is_still_taken = @folders.any(item => {
-    not called_off.has(item.folder)
-      and @covers(item.folder, collection)
-      and @has_lost(item.folder, collection)
-      and collection.withdrawn[item.folder].bill >= @bills_before
-  })
-
-  is_credited = @grant.is_satisfied(kept_pages, covered_pages) or not is_still_taken
+  is_credited = not @is_broken_by(tally)
   amount: Money = if is_credited { @grant.amount } else { 0 }
-  RepaymentCheck { covered_pages, kept_pages, is_credited, amount }
+  RepaymentCheck { covered_pages: tally.covered, kept_pages: tally.kept, is_credited, amount }
 }
 
 // The rule, for claims. As for a bill, these call none of the code that applies it.
@@ -53,10 +31,6 @@ internal spec fn Pledge.is_rechecked_by(
   check.covered_pages == @promised(withdrawn)
     and check.kept_pages == @on_shelf(withdrawn)
     and check.is_credited == not @is_broken(withdrawn)
-}
-
-spec fn Pledge.on_shelf(self, withdrawn: Map<Text, Departure>) -> Int {
-  @folders.sum(item => @grant.pages_on_shelf(item, withdrawn))
 }
 
 spec fn Grant.loses(self, gone: Departure) -> Bool {

@@ -1,4 +1,6 @@
-// Running counts of each grant's pages, so that a handover needn't count them.
+// Running counts of each grant's pages. Bills, notes, handovers and release dates all go by these,
+// and `Pledge.tally_of` is the one place that says how a folder counts. To see how a grant would
+// stand after some moves, make a `Plan` of them.
 part of grants
 
 // The pages that a grant covers, those of them that stay until it ends, and those that don't and
@@ -14,6 +16,8 @@ pub type Plan { pub readonly moves: Moves, pub readonly changed: Map<Size, Tally
 // What one folder adds to a grant's tally.
 fn Pledge.tally_of(self, pages: Pages, departure: Departure?) -> Tally {
   gone = departure else return Tally { covered: pages, kept: pages }
+
+  // A request can be entered after a grant that's dated later. Its folders were never promised.
   if gone.requested < @grant.awarded { return Tally {} }
   if gone.released >= @grant.ends { return Tally { covered: pages, kept: pages } }
 
@@ -46,6 +50,52 @@ internal spec fn Pledge.is_tallied_by(self, tally: Tally, withdrawn: Map<Text, D
   @adds_up_to(tally, id => withdrawn.get(id))
 }
 
+// Whether `tally` is right once some moves have been made.
+internal spec fn Pledge.is_tallied_after(
+  self,
+  tally: Tally,
+  moves: Moves,
+  withdrawn: Map<Text, Departure>,
+) -> Bool {
+  opaque
+
+  @adds_up_to(tally, id => departure_after(withdrawn, moves, moves.size, id))
+}
+
+// Whether `tally` has the pages that a bill with these releases has to show.
+internal spec fn Pledge.is_tallied_with(
+  self,
+  tally: Tally,
+  releases: Map<Text, Release>,
+  withdrawn: Map<Text, Departure>,
+) -> Bool {
+  tally.covered == @promised(withdrawn) and tally.kept == @staying(releases, withdrawn)
+}
+
+pub proof fn a_plan_tallies_a_bill(
+  pledge: Pledge,
+  tally: Tally,
+  moves: Moves,
+  releases: Map<Text, Release>,
+  withdrawn: Map<Text, Departure>,
+) {
+  require pledge.is_tallied_after(tally, moves, withdrawn)
+  require every id: Text { moves.has(id) == releases.has(id) }
+  require every id, release in releases {
+    not withdrawn.has(id)
+      and moves[id] is some(gone)
+      and gone.requested >= pledge.grant.awarded
+      and gone.released == release.date
+  }
+
+  claim pledge.is_tallied_with(tally, releases, withdrawn)
+
+  prove every id: Text {
+    departure_after(withdrawn, moves, moves.size, id)
+      == if releases.has(id) { moves[id] } else { withdrawn.get(id) }
+  }
+}
+
 internal fn Pledge.is_broken_by(self, tally: Tally) -> Bool {
   claim every withdrawn: Map<Text, Departure> {
     if @is_tallied_by(tally, withdrawn) { result == @is_broken(withdrawn) }
@@ -64,6 +114,13 @@ proof fn a_tally_follows_the_rule(pledge: Pledge, tally: Tally, withdrawn: Map<T
     withdrawn.get(item.folder) is some(gone)
       and pledge.grant.loses(gone)
       and gone.bill >= pledge.bills_before
+  }
+}
+
+// Whether `positions` has the position of each pledge as often as that pledge lists a folder.
+spec fn are_covering(positions: [Size], pledges: [Pledge], id: Text) -> Bool {
+  positions.all(at => at < pledges.size) and every at, pledge in pledges {
+    positions.count(each => each == at) == pledge.entries_for(id)
   }
 }
 
@@ -93,8 +150,15 @@ pub spec fn Tallies.would_be_for(
     and every at, pledge in pledges { pledge.is_tallied_by(@latest(changed, at), withdrawn) }
 }
 
-spec fn Tallies.latest(self, changed: Map<Size, Tally>, at: Size) -> Tally {
+pub spec fn Tallies.latest(self, changed: Map<Size, Tally>, at: Size) -> Tally {
   changed.get(at) else (@by_grant.get(at) else Tally {})
+}
+
+// Returns a grant's tally, or the one that it's about to have if that's among the `changed`.
+pub fn Tallies.get(self, changed: Map<Size, Tally>, at: Size) -> Tally {
+  claim result == @latest(changed, at)
+
+  changed.get(at) else @by_grant[at]
 }
 
 pub fn Tallies.new() -> Tallies {
@@ -170,11 +234,16 @@ pub fn Tallies.plan(
   proved require every pledge in pledges.values() { pledge.matches(collection.folders) }
 
   claim identical(result.moves, moves)
+  claim every at, pledge in pledges.values() {
+    pledge.is_tallied_after(@latest(result.changed, at), moves, withdrawn)
+  }
+
   claim every after: Map<Text, Departure> {
     if is_moved(after, withdrawn, moves) { @would_be_for(result.changed, pledges.values(), after) }
   }
 
   var changed = Map<Size, Tally>()
+  changed.reserve(min(moves.size, pledges.size))
   for done in 0..moves.size {
     invariant every at, pledge in pledges.values() {
       pledge.adds_up_to(@latest(changed, at), id => departure_after(withdrawn, moves, done, id))
