@@ -1,6 +1,7 @@
-// The library, as another project imports it. Start with `Deposit`, whose methods are in
-// src/deposit.stet. src/bill.stet describes the answer to a request, src/credit.stet the answer to
-// a cancellation, and src/refusal.stet the reasons why a call can be refused.
+// The library, as another project imports it. Start with `Deposit`, which is in src/deposit.stet,
+// with its methods in src/deposit/. src/bill.stet describes the answer to a request,
+// src/credit.stet the answer to a cancellation, and src/refusal.stet the reasons why a call can be
+// refused.
 pub module
 
 import ./src/agreement

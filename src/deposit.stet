@@ -5,7 +5,7 @@
 //
 // This file has the type and the rules that always hold of it. Its methods are in deposit/.
 part deposit/recording, deposit/quoting, deposit/withdrawing, deposit/handovers, deposit/cancelling
-part deposit/undoing
+part deposit/proofs, deposit/undoing
 
 import time { Date }
 import ./agreement { Agreement }
@@ -33,7 +33,7 @@ import ./ledger {
 import ./lemmas { sums_by_key, sums_match }
 import ./refunds { refunds }
 import ./refusal { Refusal }
-import ./requests { Requests, a_new_request_is_the_last }
+import ./requests { Requests, a_handover_keeps_the_requests, a_new_request_is_the_last }
 
 // A position among a deposit's bills, or among its credit notes.
 pub type Issued = bill(Size) | note(Size)

@@ -2,7 +2,7 @@
 // wholly called off, with no search of the bills.
 import time { Date }
 import ./bill { Bill, Release }
-import ./collection { Departure }
+import ./collection { Departure, is_brought_forward }
 import ./ledger { is_extended_by }
 
 type Requested { folder: Text, date: Date }
@@ -73,6 +73,17 @@ pub proof fn a_new_request_is_the_last(
   require is_extended_by(after, before, bill, position)
 
   claim later.list_all(after) and later.end_with_last_of(after)
+}
+
+pub proof fn a_handover_keeps_the_requests(
+  requests: Requests,
+  before: Map<Text, Departure>,
+  after: Map<Text, Departure>,
+) {
+  require requests.list_all(before), requests.end_with_last_of(before)
+  require is_brought_forward(after, before)
+
+  claim requests.list_all(after) and requests.end_with_last_of(after)
 }
 
 // Goes back to the last request that still stands.

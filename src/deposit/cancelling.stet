@@ -218,30 +218,13 @@ pub fn Deposit.cancel(edit self, cancellation: Cancellation) -> CreditNote fails
   claim if succeeds { result.adds_up() }
 
   note = @preview(cancellation)
-  prove every handover in @handovers {
-    every id, _ in note.called_off { not handover.took(id, @collection) }
-  }
-
-  spec before = @collection.withdrawn
   @plan_call_off(note.called_off).carry_out(edit @collection, edit @tallies)
-  proof a_note_keeps_the_balance(@bills, @notes, note, before, @collection.withdrawn)
-  @requests.rewind(@collection.withdrawn)
   drop_repayments(edit @repaid, note)
-  prove every id, pledge in @pledges {
-    pledge.is_settled(@collection.withdrawn, @repaid.has(id))
-  } by {
-    a_note_settles_a_grant(
-      pledge,
-      (old @repaid).has(id),
-      note.called_off,
-      before,
-      @collection.withdrawn,
-    )
-  }
-
+  @requests.rewind(@collection.withdrawn)
   @balance = note.balance
   @issued.push(:note(@notes.size))
   @notes.push(note)
+  proof a_note_keeps_the_record(old self, note, @collection.withdrawn, @repaid)
   note
 }
 

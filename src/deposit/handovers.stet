@@ -31,15 +31,14 @@ spec fn Deposit.would_owe(self, grant_id: Text, after: Map<Text, Departure>) -> 
 // again.
 pub fn Deposit.hand_over(edit self, part_id: Str, date: Date) fails Refusal {
   spec before = old self
+  spec handover = Handover { part: part_id, date, bills_before: before.bills.size }
 
   claim if succeeds {
     before.is_handed_over_in(@collection.withdrawn, part_id, date)
   }
 
   claim if succeeds { before.collection.was_requested_by(part_id, date) }
-  claim if succeeds {
-    @handovers == before.handovers + [Handover { part: part_id, date, bills_before: @bills.size }]
-  }
+  claim if succeeds { @handovers == before.handovers + [handover] }
 
   claim if fails :not_yet_requested(id, requested) {
     @collection.tree.holds(part_id, id) and date < requested
@@ -57,53 +56,19 @@ pub fn Deposit.hand_over(edit self, part_id: Str, date: Date) fails Refusal {
   }
 
   Collected { folders, moves } = @collection.collected_from(part_id, date)
-  prove every _, gone in @collection.withdrawn { gone.bill < @bills.size }
-  prove every after: Map<Text, Departure> {
-    if before.is_handed_over_in(after, part_id, date) {
-      is_moved(after, @collection.withdrawn, moves)
-    }
-  }
-
   plan = @plan(moves)
-  @check_handover(part_id, plan.changed)
+  @check_handover(part_id, plan)
   plan.carry_out(edit @collection, edit @tallies)
   keep_earliest(edit @handed_over, folders, date)
-  @handovers =
-    proof_only(@handovers + [Handover { part: part_id, date, bills_before: @bills.size }])
-  prove every id: Text {
-    folders.has(id)
-      == Handover { part: part_id, date, bills_before: @bills.size }.took(id, @collection)
-  }
-
-  proof a_handover_keeps_the_earliest(
-    before.handovers,
-    Handover { part: part_id, date, bills_before: @bills.size },
-    before.collection,
-    @collection,
-    before.handed_over,
-    @handed_over,
-  )
-  proof a_handover_keeps_the_bills(
-    @bills, @notes, before.collection.withdrawn, @collection.withdrawn,
-  )
-  prove every id, pledge in @pledges {
-    pledge.is_settled(@collection.withdrawn, @repaid.has(id))
-  } by {
-    a_handover_only_harms_a_grant(
-      pledge,
-      @repaid.has(id),
-      before.collection.withdrawn,
-      @collection.withdrawn,
-    )
-  }
+  @handovers = proof_only(@handovers + [handover])
+  proof a_handover_keeps_the_record(before, handover, @collection, @handed_over)
 }
 
-// A handover issues no bill, so it mustn't break a grant that doesn't stand repaid. `tallies` are
-// those that it would change.
-fn Deposit.check_handover(self, part_id: Str, tallies: Map<Size, Tally>) {
+// A handover issues no bill, so it mustn't break a grant that doesn't stand repaid.
+fn Deposit.check_handover(self, part_id: Str, plan: Plan) {
   claim if fails Refusal(refusal) { refusal is :needed_by_grant(_, _, _) }
   claim every after: Map<Text, Departure> {
-    if @tallies.would_be_for(tallies, @pledges.values(), after) {
+    if @tallies.would_be_for(plan.changed, @pledges.values(), after) {
       if fails :needed_by_grant(_, id, _) {
         @would_owe(id, after)
       } else {
@@ -112,14 +77,14 @@ fn Deposit.check_handover(self, part_id: Str, tallies: Map<Size, Tally>) {
     }
   }
 
-  owed = tallies.filter((at, tally) => {
+  owed = plan.changed.filter((at, tally) => {
     pledge = @pledges.value_at(at)
     pledge.is_broken_by(tally) and not @is_repaid(pledge.grant.id)
   })
 
   prove every after: Map<Text, Departure> {
     every id, _ in @pledges {
-      if @tallies.would_be_for(tallies, @pledges.values(), after) {
+      if @tallies.would_be_for(plan.changed, @pledges.values(), after) {
         @pledges.position(id) is some(at) and @would_owe(id, after) == owed.has(at)
       }
     }
@@ -127,7 +92,7 @@ fn Deposit.check_handover(self, part_id: Str, tallies: Map<Size, Tally>) {
     at = @pledges.position(id) else 0
     only_a_changed_tally_breaks_a_grant(
       @tallies,
-      tallies,
+      plan.changed,
       @pledges.values(),
       at,
       @repaid.has(id),
@@ -141,29 +106,4 @@ fn Deposit.check_handover(self, part_id: Str, tallies: Map<Size, Tally>) {
   first = owed.keys().min() else return
   grant = @pledges.value_at(first).grant
   fail Refusal.needed_by_grant(part_id, grant.id, grant.ends)
-}
-
-proof fn a_handover_keeps_the_earliest(
-  handovers: [Handover],
-  added: Handover,
-  before: Collection,
-  after: Collection,
-  had: Map<Text, Date>,
-  has: Map<Text, Date>,
-) {
-  require are_earliest_of(had, handovers, before)
-  require every handover in handovers {
-    every id: Text { handover.took(id, after) == handover.took(id, before) }
-  }
-
-  require every id: Text {
-    has.get(id)
-      == if added.took(id, after) { earlier(had.get(id), added.date) } else { had.get(id) }
-  }
-
-  claim are_earliest_of(has, handovers + [added], after)
-
-  prove every id, date in has {
-    any handover in handovers + [added] { handover.took(id, after) and handover.date == date }
-  }
 }

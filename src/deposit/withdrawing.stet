@@ -30,54 +30,13 @@ pub fn Deposit.withdraw(edit self, request: Request) -> Bill fails Refusal {
   }
 
   bill = @quote(request)
-
-  // Without this, the proof that no grant is repaid twice needs a long search.
-  prove every id: Text {
-    if bill.repays(id) { @pledges.has(id) and not @repaid.has(id) }
-  }
-
-  spec before = @collection.withdrawn
   @plan_releases(bill.releases, request.date).carry_out(edit @collection, edit @tallies)
-  proof a_new_bill_is_the_latest(@bills, bill, before, @collection.withdrawn)
-  proof a_bill_keeps_the_balance(@bills, @notes, bill, before, @collection.withdrawn)
-  prove every _, pledge in @pledges {
-    if pledge.is_short(@collection.withdrawn) and not pledge.is_short(before) {
-      pledge.grant.awarded <= request.date and pledge.is_breached_by(bill.releases, before)
-    }
-  } by {
-    only_a_breach_leaves_a_grant_short(
-      pledge, bill.releases, request.date, @bills.size, before, @collection.withdrawn,
-    )
-  }
-
-  // This steadies the proof that requests come in order.
-  prove every _, gone in @collection.withdrawn { gone.requested <= bill.request.date }
   add_repayments(edit @repaid, bill)
-  prove every id, pledge in @pledges {
-    pledge.is_settled(@collection.withdrawn, @repaid.has(id))
-  } by {
-    a_bill_settles_a_grant(
-      pledge,
-      (old @repaid).has(id),
-      bill,
-      @bills.size,
-      before,
-      @collection.withdrawn,
-    )
-  }
-
   @requests.add(bill.releases, request.date)
-  proof a_new_request_is_the_last(
-    old @requests,
-    @requests,
-    bill,
-    @bills.size,
-    before,
-    @collection.withdrawn,
-  )
   @balance += bill.total
   @issued.push(:bill(@bills.size))
   @bills.push(bill)
+  proof a_bill_keeps_the_record(old self, bill, @collection.withdrawn, @repaid, @requests)
   bill
 }
 
