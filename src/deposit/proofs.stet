@@ -88,7 +88,6 @@ proof fn a_handover_keeps_the_record(
   claim are_earliest_of(handed_over, before.handovers + [handover], collection)
   claim are_settled(before.pledges, withdrawn, before.repaid)
 
-  prove is_brought_forward(withdrawn, had)
   prove every _, gone in had { gone.bill < before.bills.size }
   a_handover_keeps_the_requests(before.requests, had, withdrawn)
   a_handover_keeps_the_bills(before.bills, before.notes, had, withdrawn)

@@ -11,8 +11,6 @@ internal fn Pledge.covers_any(self, called_off: Map<Text, Date>) -> Bool {
 internal fn Pledge.check_repayment(self, tally: Tally) -> RepaymentCheck {
   claim every after: Map<Text, Departure> {
     if @is_tallied_by(tally, after) { @is_rechecked_by(result, after) }
-  } by {
-    a_tally_follows_the_rule(self, tally, after)
   }
 
   claim result.amount == if result.is_credited { @grant.amount } else { 0 }
@@ -125,12 +123,11 @@ proof fn calling_off_breaks_no_grant(
 
   claim if pledge.is_broken(after) { pledge.is_broken(before) }
 
-  prove pledge.promised(after) >= pledge.promised(before)
-
   shelf_is_what_was_not_lost(pledge, before)
+  shelf_is_what_was_not_lost(pledge, after)
 
   // No fewer pages are promised and no more are lost, so no smaller a share of them stays.
-  shelf_is_what_was_not_lost(pledge, after)
+  prove pledge.promised(after) >= pledge.promised(before)
   prove pledge.lost(after) <= pledge.lost(before)
 }
 
