@@ -43,7 +43,7 @@ The last command prints this bill:
     Total due: 3,033.33
 
 A request names one or more *parts*. A part is a series, a box, a folder or the whole collection. The
-bill has three things to say about them.
+bill says what leaves, and what's owed for it.
 
 - **What leaves.** The folders that are on deposit are released once the agreed notice is over. Gifts
   belong to the archive, so they stay.
@@ -212,9 +212,10 @@ fn main() {
 **Large journals take longer.**
 - A quote for 100,000 folders with work at every level takes about 1.5 s and 420 MB. Cancelling them all
   takes about one and a half times as long as withdrawing them.
-- Each past withdrawal or cancellation takes time in proportion to the work that was recorded before it,
-  and to the number of grants. At that size it's about 8 ms each, on every run. A handover only takes
-  time in proportion to its part, and to the grants on the folders whose dates it moves.
+- Every run replays the journal. Each past withdrawal takes time in proportion to the work and the
+  number of grants that were recorded before it, which at that size is under 10 ms. A past cancellation
+  takes about as long, or less. A handover only takes time in proportion to its part, and to the grants
+  on the folders whose dates it moves.
 
 ## What's proved
 
@@ -264,8 +265,9 @@ The compiler proves these rules for one `Deposit`, after any series of calls. Th
 - A handover is refused exactly when its part has no requested folders, or has one that was requested
   after its date, or when it would break a grant that doesn't stand repaid.
 - A cancellation calls off every requested folder in its parts whose release date is after its own, and
-  lists the other requested ones as released. It's refused exactly when it names nothing, names a part
-  with nothing to call off, or would call off a folder that was handed over, whatever the dates.
+  no other. It lists the other requested folders as released.
+- A cancellation is refused exactly when it names nothing, names a part with nothing to call off, or
+  would call off a folder that was handed over, whatever the dates.
 - A note has exactly the lines that its folders had on their latest bills, so nothing is credited that
   wasn't billed, or credited twice. It checks each repaid grant that covers those folders, gives the
   right pages, and credits the grant in full exactly when it's no longer broken.
